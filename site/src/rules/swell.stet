@@ -19,6 +19,9 @@ pub fn Swell.height(self, x: F64, tick: Int) -> F64 {
 // How far the deck leans, in radians. It's positive when the starboard side is low.
 pub fn Swell.roll(self, tick: Int) -> F64 { @steepness * @phase(tick).sin() }
 
+// How far something loose has slid downhill, from -1 at port to 1 at starboard.
+pub fn Swell.drift(self, tick: Int) -> F64 { -@phase(tick).cos() }
+
 test "the deck lies along the water under it" (tick: u16) {
   swell = Swell { steepness: 0.1, period: 6.0 }
   fall_to_starboard = (swell.height(-0.01, tick) - swell.height(0.01, tick)) / 0.02
