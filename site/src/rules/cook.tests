@@ -1,0 +1,62 @@
+// Steers across an empty deck, and returns the tongues that leave the pan.
+fn tongues(
+  moves: [(Helm, Int)],
+  pan: Int = 360,
+  reel: Reel = :one,
+  start: Int = 0,
+) -> List<Tongue> {
+  var cook = Cook {}, tick = start, thrown = List<Tongue>()
+  for (helm, ticks) in moves {
+    for _ in 0..ticks {
+      tick += 1
+      cook.step(Steering { helm }, Surroundings { reel, tick, bodies: [] }, pan)
+      if cook.tongue is some(leaving) and leaving.thrown == 0 { thrown.push(leaving) }
+    }
+  }
+
+  thrown
+}
+
+const swerve: List<(Helm, Int)> = [(:starboard, 34), (:port, 26), (:steady, 120)]
+
+test "a swerve throws one whole serving the way the cook was running" {
+  [thrown] = tongues(swerve) else panic("expected one tongue")
+  expect thrown.side == 1.0 and thrown.size >= 20 and 3.5 < thrown.target.x < 4.5
+}
+
+test "a low pan keeps its soup in one swerve, and gives it up in two" {
+  expect tongues(swerve, pan: 100).is_empty()
+  expect tongues([(Helm.port, 34)] + swerve, pan: 100).map(t => (t.side, t.size)) == [(1.0, 25)]
+}
+
+test "the same swerve throws farther downhill than uphill" {
+  downhill = tongues(swerve, reel: :four, start: 36)[0]
+  uphill = tongues(swerve, reel: :four, start: 204)[0]
+  expect downhill.target.x > uphill.target.x + 0.5
+}
+
+test "the swell alone spills nothing, even from a brimming pan" {
+  expect tongues([(:steady, 2000)], reel: Reel.all[each(0..4)]).is_empty()
+}
+
+test "a bench stops the cook, and leaning on it jolts the pan only once" {
+  var cook = Cook {}, jolts = 0
+  bench = Body { role: :bench, at: Point { z: 4.0 } }
+  for tick in 1..300 {
+    cook.step(Steering { pace: :ahead }, Surroundings { reel: :one, tick, bodies: [bench] }, 360)
+    if cook.tongue?.thrown == 0 { jolts += 1 }
+  }
+
+  expect cook.at.z.is_near(3.34, 0.001) and jolts == 1
+}
+
+test "no steering takes the cook off the deck" (reel: Reel, moves: List<(Steering, u8)>) {
+  var cook = Cook {}, tick = 0
+  for (steering, ticks) in moves {
+    for _ in 0..ticks {
+      tick += 1
+      cook.step(steering, Surroundings(reel, tick), 360)
+      expect cook.at.x.abs() < reel.half_width(cook.at.z) and 0.0 < cook.at.z <= reel.length
+    }
+  }
+}
