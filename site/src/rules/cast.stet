@@ -26,3 +26,5 @@ pub table Role | title: Str         | part: Part | height: F64 | radius: F64 | l
   in_laws      | "The in-laws"      | :bystander | 1.75        | 0.5         | 0.0
   bench        | "A bench"          | :furniture | 0.9         | 0.3         | 1.8
 }
+
+pub fn Role.has_bowl(self) -> Bool { @part is :guest | :newlywed }

@@ -20,7 +20,7 @@ pub data Tongue { number: Int, side: F64, target: Point, size: Int, thrown: Int 
 // farther.
 pub fn Tongue.of_wave(number: Int, from: Point, speed: F64, roll: F64) -> Tongue {
   side = speed.sign()
-  range = side * (1.65 + 0.7 * speed.abs()) + roll * downhill_carry
+  range = side * (1.5 + 0.7 * speed.abs()) + roll * downhill_carry
   size = (2.0 + 16.0 * speed * speed).to_int_clamped(2, most_drops)
   Tongue { number, side, target: Point { x: from.x + range, y: bowl_height, z: from.z }, size }
 }

@@ -1,0 +1,74 @@
+// One crossing, from the stern to the couple. It moves a tick at a time, by the steering alone.
+import ./cast { Role }
+import ./cook { Cook, Steering, Surroundings }
+import ./flight
+import ./party { Body }
+import ./reels { Reel }
+import ./soup { Soup, follows }
+
+// The cook is steered until he reaches the couple or the ferry docks. Then the last drops come
+// down.
+pub type Stage = under_way | at_the_bow | docked
+
+pub type Crossing {
+  pub readonly reel: Reel,
+  pub readonly tick: Int = 0,
+  pub readonly stage: Stage = :under_way,
+  pub readonly cook: Cook = Cook {},
+  pub readonly soup: Soup = Soup(),
+}
+
+pub fn Crossing.new(reel: Reel) -> Crossing { Crossing { reel } }
+
+pub fn Crossing.roll(self) -> F64 { @reel.swell().roll(@tick) }
+
+pub fn Crossing.hungry_guests(self) -> List<Role> {
+  @reel.guests().filter(guest => not @soup.has_fed(guest))
+}
+
+pub fn Crossing.is_serving_couple(self) -> Bool {
+  @stage == :at_the_bow and @soup.pan > 0 and not (@soup.has_fed(:bride) and @soup.has_fed(:groom))
+}
+
+pub fn Crossing.is_over(self) -> Bool {
+  // At the end nothing is in the air: every drop is in the pan, in a bowl or a stain.
+  claim if result {
+    @soup.pan + @soup.in_bowls() + @soup.stains.size == soup.panful
+  }
+
+  @stage != :under_way and @soup.flying.is_empty() and not @is_serving_couple()
+}
+
+pub fn Crossing.step(edit self, steering: Steering) {
+  claim follows(@soup, old @soup)
+
+  @tick += 1
+  around = Surroundings(@reel, @tick)
+  if @stage == :under_way { @steer(steering, around) }
+  if @is_serving_couple() {
+    @soup.pour(if @soup.has_fed(:bride) { :groom } else { :bride })
+  }
+
+  move_drops(edit @soup, around.bodies + [Body { role: :cook, at: @cook.at }], @reel, @tick)
+}
+
+fn Crossing.steer(edit self, steering: Steering, around: Surroundings) {
+  claim follows(@soup, old @soup)
+
+  @cook.step(steering, around, @soup.pan)
+  if @cook.tongue is some(leaving) { @soup.throw(leaving.next_drop(@cook.at)) }
+  if @tick >= @reel.docking_tick() { @stage = :docked }
+  if @cook.at.z >= @reel.length { @stage = :at_the_bow }
+  if @stage != :under_way { @cook = Cook { at: @cook.at } }
+}
+
+fn move_drops(edit account: Soup, bodies: [Body], reel: Reel, tick: Int) {
+  claim follows(account, old account)
+
+  // Going backward, a drop that lands doesn't shift those that are still to be moved.
+  for index in reverse 0..account.flying.size {
+    invariant follows(account, old account)
+
+    account.settle(index, flight.fate(account.flying[index], bodies, reel, tick))
+  }
+}

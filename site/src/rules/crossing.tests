@@ -1,0 +1,42 @@
+import ./cook { Helm, Pace }
+
+fn hold(edit crossing: Crossing, ticks: Int, helm: Helm = :steady, pace: Pace = :halt) {
+  for _ in 0..ticks { crossing.step(Steering { helm, pace }) }
+}
+
+test "drawing level with the vicar and swerving feeds him, and spills nothing" {
+  var crossing = Crossing(:one)
+  hold(edit crossing, 100, pace: :ahead)
+  hold(edit crossing, each(24..=36), helm: :starboard)
+  hold(edit crossing, 26, helm: :port)
+  hold(edit crossing, 120)
+  expect crossing.soup.bowl(:vicar) == 25 and crossing.soup.pan == 335
+  expect crossing.hungry_guests() == [:grandmother, :aunt, :captain]
+}
+
+test "the couple get a serving each when the cook reaches them" {
+  var crossing = Crossing(:one)
+  while not crossing.is_over() { hold(edit crossing, 1, pace: :ahead) }
+  expect crossing.stage == :at_the_bow
+  expect crossing.soup.bowl(:bride) == 20 and crossing.soup.bowl(:groom) == 20
+}
+
+test "if the ferry docks first, soup in the air still lands, and the couple get none" {
+  var crossing = Crossing(:one)
+  hold(edit crossing, 180 * 60 - 60)
+  hold(edit crossing, 30, helm: :starboard)
+  hold(edit crossing, 30, helm: :port)
+  expect crossing.stage == :docked and not crossing.is_over()
+  hold(edit crossing, 120, pace: :ahead)
+  expect crossing.is_over() and crossing.soup.in_bowls() == 0 and crossing.cook.at.z == 2.0
+}
+
+test "the same steering gives the same crossing" (reel: Reel, moves: List<(Steering, u8)>) {
+  var first = Crossing(reel), second = Crossing(reel)
+  for (steering, ticks) in moves {
+    hold(edit first, ticks / 4, helm: steering.helm, pace: steering.pace)
+    hold(edit second, ticks / 4, helm: steering.helm, pace: steering.pace)
+  }
+
+  expect first == second
+}

@@ -1,0 +1,52 @@
+// Where a drop in the air goes next.
+import ./party { Body, bowl_height }
+import ./reels { Reel }
+import ./soup { Drop, Fate, Stain }
+import ./space { Point, scatter, tick_seconds }
+import ./tongue { gravity }
+
+// People lunge for soup that comes down within this distance of their bowls.
+pub const reach = 0.75
+
+// How far a drop can skid from where it hits the deck.
+const spatter = 0.3
+
+pub fn fate(drop: Drop, bodies: [Body], reel: Reel, tick: Int) -> Fate {
+  velocity = drop.velocity - Point { y: gravity * tick_seconds }
+  at = drop.at + (drop.velocity + velocity) * (tick_seconds / 2.0)
+  if velocity.y < 0.0 {
+    if bodies.first_where(body => catches(body, at)) is some(body) { return :caught(body.role) }
+    if bodies.first_where(body => is_hit(body, at)) is some(body) {
+      return :splashes(stain_on(body, at, tick))
+    }
+  }
+
+  if at.y > 0.0 { return :flies(Drop { ..drop, at, velocity }) }
+  spot = Point { x: at.x + spatter * scatter(tick, 1), z: at.z + spatter * scatter(tick, 2) }
+  :splashes(Stain {
+    surface: if spot.x.abs() < reel.half_width(spot.z) { :deck } else { :sea },
+    at: spot,
+  })
+}
+
+fn catches(body: Body, at: Point) -> Bool { at.y <= bowl_height and can_reach(body, at) }
+
+fn can_reach(body: Body, at: Point) -> Bool {
+  body.role.has_bowl() and body.bowl().distance_to(at) <= reach
+}
+
+// People lean out of the way of soup that they can catch.
+fn is_hit(body: Body, at: Point) -> Bool {
+  body.role.part != :furniture
+    and at.y <= body.role.height
+    and body.at.distance_to(at) <= body.role.radius
+    and not can_reach(body, at)
+}
+
+// Soup runs down whoever it hits, and stops somewhere between the forehead and the belt.
+fn stain_on(body: Body, at: Point, tick: Int) -> Stain {
+  height = body.role.height
+  across = (at.x - body.at.x) / body.role.radius
+  spot = Point { x: 0.03 * across + 0.07 * scatter(tick, 3), y: 0.62 + 0.27 * scatter(tick, 4) }
+  Stain { surface: :person(body.role), at: spot * height }
+}

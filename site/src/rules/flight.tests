@@ -1,0 +1,35 @@
+import ./cast { Role }
+import ./soup { Surface }
+import ./tongue { Tongue }
+
+const bodies: List<Body> = [
+  Body { role: :accordionist, at: Point { x: 2.5, z: 10.0 } },
+  Body { role: :grandmother, at: Point { x: 4.8, z: 10.0 } },
+  Body { role: :bench, at: Point { x: -3.0, z: 10.0 } },
+]
+
+// Throws a drop from the middle of the deck, to come down at `x`.
+fn landing(x: F64) -> Fate {
+  thrown = Tongue { number: 0, side: x.sign(), target: Point { x, y: 0.9, z: 10.0 }, size: 1 }
+  var outcome = Fate.flies(thrown.next_drop(Point { z: 10.0 }))
+  while outcome is :flies(drop) { outcome = fate(drop, bodies, :one, 0) }
+  outcome
+}
+
+fn splashed(x: F64) -> Surface? {
+  :splashes(stain) = landing(x) else return none
+  stain.surface
+}
+
+test "soup sails over the accordionist into Grandmother's dish" {
+  expect landing(each(3.4, 3.9, 4.4)) == :caught(:grandmother)
+}
+
+test "a miss stains whatever it comes down on" {
+  expect splashed(1.5) == :deck
+  expect splashed(2.7) == :person(:accordionist)
+  expect splashed(5.1) == :person(:grandmother)
+  expect splashed(7.0) == :sea
+}
+
+test "soup falls through a bench's slats" { expect splashed(-3.0) == :deck }
