@@ -11,7 +11,7 @@ const arm_length = 0.9
 
 pub type Routine =
   | stands
-  // Goes round a circle in this many bars of the waltz, and the other way if they're negative.
+  // Goes round an oval in this many bars of the waltz, and the other way if they're negative.
   | waltzes(radius: F64, bars: Int)
   // Goes downhill across the deck, as far as `reach` to either side.
   | slides(reach: F64)
@@ -27,7 +27,7 @@ pub fn Member.body(self, swell: Swell, tick: Int) -> Body {
   offset = match @routine {
     :stands => Point {}
     :waltzes(radius, bars) =>
-      Point { x: turn(tick, bars).cos(), z: turn(tick, bars).sin() } * radius
+      Point { x: turn(tick, bars).cos(), z: 0.75 * turn(tick, bars).sin() } * radius
     :slides(reach) => Point { x: reach * swell.drift(tick) }
     :paces(reach, bars) => Point { z: reach * turn(tick, bars).sin() }
   }

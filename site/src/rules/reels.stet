@@ -98,17 +98,17 @@ fn passengers(reel: Reel) -> List<Member> {
       place(:captain, -4.7, 6.0),
       place(:bench, 0.0, 8.7, routine: :slides(3.2)),
       place(:best_man, 4.2, 11.5, routine: :slides(0.7)),
-      place(:cousins, 0.0, 15.0, routine: :waltzes(2.3, -4)),
+      place(:cousins, 0.0, 14.5, routine: :waltzes(2.3, -4)),
       place(:page_boy, -4.7, 17.5, routine: :paces(1.1, 6)),
       place(:aunt, 4.8, 23.0),
       place(:tuba_player, 2.5, 22.8),
       place(:cake, 0.0, 26.0, routine: :slides(3.4)),
       place(:colonel, -4.2, 28.5, routine: :slides(0.7)),
-      place(:in_laws, 0.0, 32.0, routine: :waltzes(2.3, 5)),
+      place(:in_laws, 0.0, 31.3, routine: :waltzes(2.3, 5)),
       place(:bridesmaid, 4.3, 34.0, routine: :waltzes(0.6, 6)),
       place(:bench, 0.0, 37.0, routine: :slides(3.2)),
       place(:vicar, -4.7, 39.5),
-      place(:neighbors, 0.0, 43.0, routine: :waltzes(2.3, -5)),
+      place(:neighbors, 0.0, 42.3, routine: :waltzes(2.3, -5)),
       place(:dog, 4.7, 45.0, routine: :paces(1.1, 5)),
       place(:bench, 0.0, 48.0, routine: :slides(3.2)),
       place(:grandmother, -4.8, 51.0),

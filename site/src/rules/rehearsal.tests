@@ -1,0 +1,70 @@
+// The search that records the head waiter's tapes. It tries keys on copies of the real crossing.
+import ./cast { Role }
+import ./crossing { Crossing }
+import ./reels { Reel }
+import ./tapes
+import ./verdict
+
+data Rehearsal { crossing: Crossing, tape: Text = "" }
+
+fn Rehearsal.then(self, key: Str, ticks: Int) -> Rehearsal {
+  if ticks <= 0 { return self }
+  var next = Rehearsal { crossing: @crossing, tape: "{@tape}{key}{ticks} " }
+  for steering in tapes.unwind("{key}{ticks}") { next.crossing.step(steering) }
+  next
+}
+
+fn Rehearsal.spilled(self) -> Int { @crossing.soup.stains.size + @crossing.soup.flying.size }
+
+fn ticks_to_walk(meters: F64) -> Int { (meters.abs() * 25.0).to_int_clamped(0, 9999) }
+
+// Steps across to `x`, waits for a gap in the traffic, and walks up to `z` without spilling.
+fn Rehearsal.walk_to(self, x: F64, z: F64, least_wait: Int) -> Rehearsal? {
+  from = @crossing.cook.at
+  aside = @then(if x < from.x { "L" } else { "R" }, ticks_to_walk(x - from.x))
+  for wait in least_wait..least_wait + 60 by 15 {
+    there = aside.then("W", wait).then("U", ticks_to_walk(z - from.z)).then("W", 20)
+    if there.spilled() == @spilled() and there.crossing.cook.at.z > z - 0.3 { return there }
+  }
+
+  none
+}
+
+fn Rehearsal.swerve_at(self, guest: Role, side: F64) -> Rehearsal? {
+  (toward, away) = if side > 0.0 { ("R", "L") } else { ("L", "R") }
+  for wind_up in [0, 18, 34] {
+    for dash in [34, 42, 26] {
+      done = @then(away, wind_up).then(toward, dash).then(away, 28).then("W", 85)
+      if done.crossing.soup.has_fed(guest) and done.spilled() == @spilled() { return done }
+    }
+  }
+
+  none
+}
+
+// Tries each lane of the deck at later and later times, until `finish` works from there.
+fn Rehearsal.approach(self, z: F64, finish: fn(Rehearsal) -> Rehearsal?) -> Rehearsal? {
+  for wait in 0..1200 by 60 {
+    for x in [@crossing.cook.at.x, 0.0, -0.8, 0.8, -1.6, 1.6] {
+      there = @walk_to(x, z, wait) else continue
+      if finish(there) is some(done) { return done }
+    }
+  }
+
+  none
+}
+
+pub fn record(reel: Reel) -> Text? {
+  var rehearsal = Rehearsal { crossing: Crossing(reel) }
+  for body in reel.bodies(0).filter(body => body.role.part == :guest) {
+    rehearsal = try rehearsal.approach(body.at.z, there => there.swerve_at(body.role, body.at.x))
+  }
+
+  (try rehearsal.approach(reel.length + 0.25, there => some(there))).tape.trim()
+}
+
+test "the search still finds a way to win the first reel" {
+  var crossing = Crossing(:one)
+  for steering in tapes.unwind("{record(:one) else ""} W60") { crossing.step(steering) }
+  expect verdict.stars(crossing) == 3
+}
