@@ -1,4 +1,3 @@
-import ./cast { Role }
 import ./soup { Surface }
 import ./tongue { Tongue }
 
