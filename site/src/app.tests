@@ -1,11 +1,10 @@
-import test_tabs { css, open_tab }
+import test_tabs { css, open_tab, wait }
 
-test "a pale deck is drawn on a dark sea" with test_tabs {
+test "the film opens on a gray deck and a pan of red soup" with test_tabs {
   tab = open_tab("/")
-  expect tab.color_at(css("canvas"), 660.0, 600.0).r > 160
-  expect tab.color_at(css("canvas"), 20.0, 400.0).r < 120
-}
-
-test "the vicar stands at the starboard rail, in black" with test_tabs {
-  expect open_tab("/").color_at(css("canvas"), 975.0, 435.0).r < 50
+  wait(100ms)
+  pan = tab.color_at(css(".deck"), 640.0, 415.0)
+  plank = tab.color_at(css(".deck"), 400.0, 700.0)
+  expect pan.r > 180 and pan.g < 70
+  expect plank.r > 120 and plank.r == plank.g == plank.b
 }

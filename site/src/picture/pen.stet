@@ -27,7 +27,7 @@ pub fn Pen.at(self, spot: Spot, draw: fn()) {
 
 pub fn Pen.faintly(self, opacity: F64, draw: fn()) {
   @context.save()
-  @context.global_alpha = opacity.clamp(0.0, 1.0)
+  @context.global_alpha = @context.global_alpha * opacity.clamp(0.0, 1.0)
   draw()
   @context.restore()
 }

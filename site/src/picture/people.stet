@@ -3,6 +3,8 @@ import math { tau }
 
 import ../rules/cast { Role }
 import ../rules/slosh { swing_ticks }
+import ../rules/soup { Soup }
+import ./tint
 import ./figure { Mood }
 import ./pen { Pen, Spot, white }
 import ./wardrobe { Costume }
@@ -34,6 +36,30 @@ pub fn draw(pen: Pen, role: Role, pose: Pose) {
       }
     }
   })
+}
+
+pub fn mood(role: Role, soup: Soup) -> Mood {
+  if soup.has_fed(role) { return :content }
+  if soup.stains.any(stain => stain.surface == :person(role)) { return :appalled }
+  if role.part == :guest { :hungry } else { :calm }
+}
+
+// Both arms, and the bowl that they hold at (x, y).
+pub fn draw_bowl(pen: Pen, role: Role, x: F64, y: F64, drops: Int) {
+  scale = figure.stature(role)
+  pen.at(Spot { scale }, () => {
+    for side in [-1.0, 1.0] {
+      figure.draw_arm(
+        pen,
+        wardrobe.costume(role),
+        side,
+        (x + side * 27.0) / scale,
+        (y + 18.0) / scale,
+      )
+    }
+  })
+
+  pen.at(Spot { x, y }, () => tint.bowl(pen, drops))
 }
 
 fn draw_waltzers(pen: Pen, role: Role, pose: Pose) {

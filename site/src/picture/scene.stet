@@ -1,26 +1,71 @@
 // One frame of the film, drawn from back to front.
 import ../rules/crossing { Crossing }
+import ../rules/flight
 import ../rules/party { Body }
+import ../rules/space { Point }
+import ../rules/tongue { pan_height }
 import ./camera { Camera }
 import ./ferry
+import ./hero
 import ./pen { Pen, black }
 import ./people { Pose }
 import ./sea
+import ./tint
 
 pub fn draw(pen: Pen, camera: Camera, crossing: Crossing) {
   sea.draw(pen, camera, crossing.reel, crossing.tick)
   ferry.draw_deck(pen, camera, crossing.reel)
+  tint.stains_underfoot(pen, camera, crossing.soup.stains)
   ferry.draw_rigging(pen, camera, crossing.reel, crossing.tick)
-  for body in crossing.reel.bodies(crossing.tick).sorted_by(body => -body.at.z) {
-    if body.at.z > camera.nearest() {
-      pen.at(camera.place(body.at), () => draw_body(pen, crossing, body))
-    }
+
+  bodies = crossing.bodies().filter(body => body.at.z > camera.nearest())
+  for body in bodies.sorted_by(body => -body.at.z) {
+    // Those astern of the cook fade, so that they never hide him.
+    opacity = (body.at.z - camera.z + 3.5) / 2.0
+    pen.faintly(opacity, () => pen.at(camera.place(body.at), () => draw_body(pen, crossing, body)))
+  }
+
+  tint.tongues(pen, camera, crossing.soup.flying)
+  if bodies.first_where(body => body.role == crossing.newlywed_being_served()) is some(newlywed) {
+    draw_pouring(pen, camera, crossing.cook.at, newlywed.bowl())
   }
 }
 
 fn draw_body(pen: Pen, crossing: Crossing, body: Body) {
   width = 100.0 * (body.role.radius + body.role.length / 2.0)
   pen.faintly(0.22, () => pen.dot(0.0, 0.0, width + 10.0, 13.0, black))
+  if body.role == :cook { return hero.draw(pen, crossing) }
+
   gaze = (crossing.cook.at.x - body.at.x).clamp(-1.0, 1.0)
-  people.draw(pen, body.role, Pose { mood: :calm, gaze, tick: crossing.tick })
+  people.draw(pen, body.role, Pose {
+    mood: people.mood(body.role, crossing.soup),
+    gaze,
+    tick: crossing.tick,
+  })
+
+  if body.role.has_bowl() {
+    held = (lunge(crossing, body) - body.at) * 100.0
+    people.draw_bowl(pen, body.role, held.x, -held.y - 0.4 * held.z, crossing.soup.bowl(body.role))
+  }
+
+  tint.stains_on(pen, body.role, crossing.soup.stains)
+}
+
+// Where a bowl is held, as its owner stretches for the soup that's coming down near it.
+fn lunge(crossing: Crossing, body: Body) -> Point {
+  coming = crossing.soup.flying
+    .filter(drop => drop.velocity.y < -2.0)
+    .map(flight.touchdown)
+    .filter(point => flight.can_reach(body, point))
+  nearest = coming.first() else return body.bowl()
+  body.bowl().toward(nearest, min(1.0, F64(coming.size) / 5.0))
+}
+
+fn draw_pouring(pen: Pen, camera: Camera, cook: Point, bowl: Point) {
+  arc = List.filled_by(14, index => {
+    share = F64(index) / 13.0
+    bowl.toward(Point { ..cook, y: pan_height }, share) + Point { y: 3.6 * share * (1.0 - share) }
+  })
+
+  tint.ribbon(pen, arc.map(point => camera.see(point)))
 }

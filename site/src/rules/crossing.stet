@@ -26,8 +26,15 @@ pub fn Crossing.hungry_guests(self) -> List<Role> {
   @reel.guests().filter(guest => not @soup.has_fed(guest))
 }
 
-pub fn Crossing.is_serving_couple(self) -> Bool {
-  @stage == :at_the_bow and @soup.pan > 0 and not (@soup.has_fed(:bride) and @soup.has_fed(:groom))
+pub fn Crossing.newlywed_being_served(self) -> Role? {
+  if @stage != :at_the_bow or @soup.pan == 0 { return none }
+  if not @soup.has_fed(:bride) { return :bride }
+  if not @soup.has_fed(:groom) { return :groom }
+  none
+}
+
+pub fn Crossing.bodies(self) -> List<Body> {
+  @reel.bodies(@tick) + [Body { role: :cook, at: @cook.at }]
 }
 
 pub fn Crossing.is_over(self) -> Bool {
@@ -36,26 +43,23 @@ pub fn Crossing.is_over(self) -> Bool {
     @soup.pan + @soup.in_bowls() + @soup.stains.size == soup.panful
   }
 
-  @stage != :under_way and @soup.flying.is_empty() and not @is_serving_couple()
+  @stage != :under_way and @soup.flying.is_empty() and @newlywed_being_served() is none
 }
 
 pub fn Crossing.step(edit self, steering: Steering) {
   claim follows(@soup, old @soup)
 
   @tick += 1
-  around = Surroundings(@reel, @tick)
-  if @stage == :under_way { @steer(steering, around) }
-  if @is_serving_couple() {
-    @soup.pour(if @soup.has_fed(:bride) { :groom } else { :bride })
-  }
+  if @stage == :under_way { @steer(steering) }
+  if @newlywed_being_served() is some(newlywed) { @soup.pour(newlywed) }
 
-  move_drops(edit @soup, around.bodies + [Body { role: :cook, at: @cook.at }], @reel, @tick)
+  move_drops(edit @soup, @bodies(), @reel, @tick)
 }
 
-fn Crossing.steer(edit self, steering: Steering, around: Surroundings) {
+fn Crossing.steer(edit self, steering: Steering) {
   claim follows(@soup, old @soup)
 
-  @cook.step(steering, around, @soup.pan)
+  @cook.step(steering, Surroundings(@reel, @tick), @soup.pan)
   if @cook.tongue is some(leaving) { @soup.throw(leaving.next_drop(@cook.at)) }
   if @tick >= @reel.docking_tick() { @stage = :docked }
   if @cook.at.z >= @reel.length { @stage = :at_the_bow }

@@ -29,9 +29,16 @@ pub fn fate(drop: Drop, bodies: [Body], reel: Reel, tick: Int) -> Fate {
   })
 }
 
+// Where a drop comes down to the height of a bowl, if nothing is in its way.
+pub fn touchdown(drop: Drop) -> Point {
+  (rise, fall) = (drop.velocity.y, max(0.0, drop.at.y - bowl_height))
+  time = (rise + (rise * rise + 2.0 * gravity * fall).sqrt()) / gravity
+  Point { ..drop.at + drop.velocity * time, y: bowl_height }
+}
+
 fn catches(body: Body, at: Point) -> Bool { at.y <= bowl_height and can_reach(body, at) }
 
-fn can_reach(body: Body, at: Point) -> Bool {
+pub fn can_reach(body: Body, at: Point) -> Bool {
   body.role.has_bowl() and body.bowl().distance_to(at) <= reach
 }
 

@@ -7,7 +7,10 @@ pub const gravity = 9.8
 pub const pan_height = 2.0
 pub const pan_radius = 0.6
 
-const flight_seconds = 1.1
+// Each drop is lobbed a little higher than the one before, which draws the tongue out.
+const first_flight_seconds = 0.88
+const lag_seconds = 0.012
+
 const most_drops = 25
 
 // How much farther soup flies downhill, in meters for each radian of roll.
@@ -39,6 +42,7 @@ pub fn Tongue.next_drop(self, cook: Point) -> Drop {
     z: 0.06 * (along * 0.4).sin(),
   }
 
+  flight_seconds = first_flight_seconds + along * lag_seconds
   lift = Point { y: gravity * flight_seconds / 2.0 }
   Drop { at: lip, velocity: (@target + waver - lip) / flight_seconds + lift, tongue: @number }
 }

@@ -1,0 +1,32 @@
+fn swerve_at(frames_a_second: Int) -> Crossing {
+  var showing = Showing.for_player(:four)
+  for steering in [
+    Steering { helm: :starboard },
+    Steering { helm: :port },
+    Steering {},
+    Steering {},
+    Steering {},
+  ] {
+    for _ in 0..frames_a_second / 2 { showing.advance(1.0 / F64(frames_a_second), steering) }
+  }
+
+  showing.crossing
+}
+
+test "every drop lands in the same place at any frame rate" {
+  expected = swerve_at(60)
+  expect expected.tick == 150 and expected.soup.stains.size >= 25
+  expect swerve_at(each(4, 24, 30, 90, 120, 144)) == expected
+}
+
+test "a stall counts as a quarter of a second" {
+  var showing = Showing.for_player(:one)
+  showing.advance(30.0, Steering {})
+  expect showing.crossing.tick == 15
+}
+
+test "the head waiter takes no notice of the player's keys" {
+  var showing = Showing.by_head_waiter(:one)
+  for _ in 0..20 { showing.advance(0.25, Steering { helm: :port }) }
+  expect showing.crossing.soup.has_fed(:vicar)
+}
