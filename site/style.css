@@ -1,6 +1,6 @@
 @import "stet/look";
 
-@palette { color: #e22b16; gray: neutral; buttons: ink }
+@palette { color: #808080; gray: neutral; buttons: ink }
 
 :root {
   --font-sans: Georgia, "Liberation Serif", "Times New Roman", serif;
@@ -26,3 +26,112 @@
   touch-action: none;
   user-select: none;
 }
+
+.cinema:focus-visible { outline: none }
+.soup { color: var(--tomato) }
+
+/* Every panel is framed like a title card. */
+
+.ornate {
+  padding: 2.2rem 2.4rem;
+  background:
+    radial-gradient(circle at 14px 14px, var(--paper) 4px, transparent 5px),
+    radial-gradient(circle at calc(100% - 14px) 14px, var(--paper) 4px, transparent 5px),
+    radial-gradient(circle at 14px calc(100% - 14px), var(--paper) 4px, transparent 5px),
+    radial-gradient(circle at calc(100% - 14px) calc(100% - 14px), var(--paper) 4px, transparent 5px),
+    var(--ink);
+  border: 4px double #cfcfcf;
+  box-shadow: 0 0 0 8px var(--ink), 0 10px 40px 8px #0008;
+  color: var(--paper);
+  text-align: center;
+}
+
+hgroup p, .programme small, .tally dt {
+  color: #b5b5b5;
+  font-size: 0.72rem;
+  letter-spacing: 0.14em;
+  text-transform: uppercase;
+}
+
+h1, h2 { font-weight: normal; font-style: italic }
+h2 { font-size: 2rem; line-height: 1.15 }
+
+.choices { display: grid; grid-template-columns: 1fr 1fr; gap: 0.5rem }
+
+/* The opening titles. */
+
+.titles {
+  position: absolute;
+  top: 50%;
+  left: 1.5rem;
+  translate: 0 -50%;
+  display: grid;
+  gap: 1.1rem;
+  width: 27rem;
+  max-height: calc(100% - 2rem);
+  overflow-y: auto;
+}
+
+.cinema:has(.titles) .deck { width: calc(100% - 30rem); margin-left: auto }
+
+.titles h1 { font-size: 2.6rem; line-height: 1.05 }
+.titles h1 .soup { display: block; font-size: 2.3em; font-weight: bold }
+.titles h1 small { display: block; margin-top: 0.4rem; color: inherit; font-size: 0.5em }
+.titles > p { font-size: 1rem }
+.titles > .link { justify-self: center; color: var(--paper); text-decoration: underline }
+
+.programme { display: grid; gap: 0.4rem; margin: 0; padding: 0; list-style: none }
+
+.programme button {
+  display: grid;
+  grid-template-columns: 1fr auto;
+  align-items: center;
+  gap: 0;
+  width: 100%;
+  padding: 0.5rem 0.8rem;
+  border: 1px solid #555;
+  text-align: left;
+}
+
+.programme button:is(:hover, :focus) { border-color: var(--paper); background: #2b2b2b }
+.programme small { grid-column: 1 / -1; letter-spacing: 0.06em }
+.programme strong { font-size: 1.2rem; font-style: italic; font-weight: normal }
+
+/* Under way. */
+
+.tally {
+  position: absolute;
+  top: 1rem;
+  left: 1rem;
+  display: flex;
+  gap: 1.1rem;
+  margin: 0;
+  padding: 0.5rem 0.9rem;
+  background: var(--ink);
+  text-align: center;
+  pointer-events: none;
+}
+
+.tally div { display: block }
+.tally dt { letter-spacing: 0.04em }
+.tally dd { margin: 0; font-size: 1.5rem; font-weight: bold; font-variant-numeric: lining-nums tabular-nums }
+
+.toolbar { position: absolute; top: 1rem; right: 1rem; display: flex; gap: 0.4rem }
+.toolbar button { background: var(--ink) }
+.take-over { position: absolute; right: 1rem; bottom: 1rem }
+
+.joystick {
+  position: absolute;
+  padding: 30px;
+  border: 2px solid var(--paper);
+  border-radius: 50%;
+  background: #0004;
+  translate: -50% -50%;
+  pointer-events: none;
+}
+
+.joystick div { width: 40px; height: 40px; border-radius: 50%; background: var(--paper) }
+
+.advice { display: grid; grid-template-columns: auto 1fr; gap: 0.5rem 0.8rem; margin: 1.2rem 0; font-size: 1rem; text-align: left }
+.advice dt { color: inherit; font-style: italic; font-weight: bold }
+.advice dd { margin: 0 }

@@ -1,6 +1,67 @@
 // Soup for the Wedding Ferry: a silent comedy in four reels.
+import icons { Icon }
+import widgets/shortcuts { Command }
+import widgets/tooltips
+
+import ./controls
+import ./game
+import ./menus
 import ./projector { Projector }
+import ./tally { Tally }
+
+type Shortcut = pause
+
+const commands = [
+  Command { id: Shortcut.pause, label: "Pause", keys: "p" },
+  Command { id: Shortcut.pause, label: "Pause", keys: "escape" },
+]
+
+var listener = shortcuts.Listener()
+
+fn press_key(event: KeyEvent) {
+  if game.screen == :playing { controls.press_key(event) }
+  if event.repeat { return }
+  shortcut = @listener.press(event, commands) else return
+  match shortcut {
+    :pause => game.pause()
+  }
+}
 
 view Page() {
-  <main class="cinema dark"><Projector/></main>
+  <main class="cinema dark" on.keydown={press_key(event)} on.keyup={controls.release_key(event)}>
+    <Projector/>
+    match game.screen {
+      :titles => <menus.Titles/>
+      :playing | :interval => <UnderWay/>
+    }
+    <Toolbar/>
+    <tooltips.Tooltips/>
+  </main>
+}
+
+view UnderWay() {
+  <Tally/>
+  <controls.Joystick/>
+  if game.film.is_taped() {
+    <button class="primary take-over" on.click={game.play(game.film.crossing.reel)}>
+      "Try it yourself"
+    </button>
+  }
+  if game.screen == :interval { <menus.Interval/> }
+}
+
+view Toolbar() {
+  <div class="toolbar">
+    if game.screen is :playing | :interval {
+      <button
+        class="icon"
+        aria-label="Pause"
+        data-tip="Pause"
+        data-tip-keys="P"
+        on.click={game.pause()}
+      >
+        <Icon name={icons.pause}/>
+      </button>
+    }
+  </div>
 }

@@ -1,6 +1,7 @@
 // The canvas that fills the window, and the loop that runs the film on it.
 import browser
 
+import ./controls
 import ./game
 import ./picture/camera { Camera }
 import ./picture/pen { Pen, Spot }
@@ -14,6 +15,10 @@ pub view Projector() {
     class="deck"
     role="img"
     aria-label="The ferry's deck, seen from behind the cook"
+    on.pointerdown={if game.screen == :playing { controls.press_pointer(event) }}
+    on.pointermove={controls.move_pointer(event)}
+    on.pointerup={controls.release_pointer(event)}
+    on.pointercancel={controls.release_pointer(event)}
     on.mount={await run(element)}
   ></canvas>
 }

@@ -34,3 +34,5 @@ fn Showing.step(edit self, steering: Steering) {
   taped = @tape.map(tape => tape.get(@crossing.tick) else Steering {})
   @crossing.step(taped else steering)
 }
+
+pub fn Showing.is_taped(self) -> Bool { @tape is not none }

@@ -1,0 +1,17 @@
+// How the page words its numbers.
+import ./rules/reels { Reel }
+import ./rules/soup { serving }
+import ./rules/space { ticks_per_second }
+
+// This rounds down, so that "2.0" is always enough for the couple.
+pub fn servings(drops: Int) -> Text { "{drops / serving}.{drops % serving * 10 / serving}" }
+
+pub fn countdown(ticks: Int) -> Text {
+  seconds = max(ticks, 0).ceil_div(ticks_per_second)
+  "{seconds / 60}:{(seconds % 60).zero_pad(2)}"
+}
+
+pub fn numbered(reel: Reel) -> Text { "Reel {reel.name}" }
+
+expect [360, 40, 39, 0].map(servings) == ["18.0", "2.0", "1.9", "0.0"]
+expect [10800, 3899, 1, -90].map(countdown) == ["3:00", "1:05", "0:01", "0:00"]
