@@ -135,3 +135,34 @@ h2 { font-size: 2rem; line-height: 1.15 }
 .advice { display: grid; grid-template-columns: auto 1fr; gap: 0.5rem 0.8rem; margin: 1.2rem 0; font-size: 1rem; text-align: left }
 .advice dt { color: inherit; font-style: italic; font-weight: bold }
 .advice dd { margin: 0 }
+
+/* Title cards hang in the sky, where they hide nothing that matters. */
+
+.title-card, .prompter { position: absolute; left: 50%; translate: -50% 0; pointer-events: none }
+.title-card { top: 1.5rem; width: min(30rem, 100% - 3rem) }
+
+.title-card p {
+  padding: 1.2rem 2rem;
+  font-size: 1.45rem;
+  font-style: italic;
+  line-height: 1.25;
+  text-wrap: balance;
+}
+
+.prompter {
+  bottom: 16%;
+  width: max-content;
+  max-width: calc(100% - 2rem);
+  padding: 0.4rem 1rem;
+  border: 2px solid var(--ink);
+  background: var(--paper);
+  color: var(--ink);
+  font-size: 1.15rem;
+  text-align: center;
+}
+
+.prompter kbd { padding: 0.1em 0.4em; background: var(--ink); color: var(--paper); font-size: 1em }
+
+@media (orientation: landscape) {
+  .prompter { left: 1rem; bottom: 1.5vh; max-width: calc(50% - 12vh - 2rem); translate: none }
+}

@@ -3,6 +3,7 @@ import icons { Icon }
 import widgets/shortcuts { Command }
 import widgets/tooltips
 
+import ./captions
 import ./controls
 import ./game
 import ./menus
@@ -41,6 +42,8 @@ view Page() {
 
 view UnderWay() {
   <Tally/>
+  <captions.TitleCard/>
+  <captions.Prompter/>
   <controls.Joystick/>
   if game.film.is_taped() {
     <button class="primary take-over" on.click={game.play(game.film.crossing.reel)}>

@@ -4,6 +4,7 @@ import browser
 import ./controls
 import ./game
 import ./picture/camera { Camera }
+import ./picture/guides
 import ./picture/pen { Pen, Spot }
 import ./picture/scene
 
@@ -42,7 +43,10 @@ fn draw(canvas: HTMLCanvasElement, pen: Pen) {
 
   crossing = game.film.crossing
   camera = Camera(width, height, crossing.cook.at.z, crossing.roll())
-  pen.at(Spot { scale }, () => scene.draw(pen, camera, crossing))
+  pen.at(Spot { scale }, () => {
+    scene.draw(pen, camera, crossing, game.film.aim())
+    if game.screen != :titles { guides.draw_gauge(pen, camera, crossing) }
+  })
 }
 
 fn resize(canvas: HTMLCanvasElement, width: Int, height: Int) {

@@ -30,7 +30,7 @@ pub fn draw(pen: Pen, crossing: Crossing) {
     tint.stains_on(pen, :cook, crossing.soup.stains)
   })
 
-  surge = (cook.slosh.height / rim(crossing.soup.pan)).clamp(-1.0, 1.0)
+  surge = crossing.surge()
   pen.at(Spot { y: -208.0, angle: 0.06 * surge }, () => draw_pan(pen, crossing.soup.pan, surge))
   if cook.bump is not none { draw_stars(pen, crossing.tick) }
 }

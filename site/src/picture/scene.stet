@@ -6,16 +6,20 @@ import ../rules/space { Point }
 import ../rules/tongue { pan_height }
 import ./camera { Camera }
 import ./ferry
+import ../rules/aim { Aim }
+import ./guides
 import ./hero
 import ./pen { Pen, black }
 import ./people { Pose }
 import ./sea
 import ./tint
 
-pub fn draw(pen: Pen, camera: Camera, crossing: Crossing) {
+pub fn draw(pen: Pen, camera: Camera, crossing: Crossing, aim: Aim?) {
   sea.draw(pen, camera, crossing.reel, crossing.tick)
   ferry.draw_deck(pen, camera, crossing.reel)
   tint.stains_underfoot(pen, camera, crossing.soup.stains)
+  guides.draw_chalk(pen, camera, crossing)
+  if aim is some(aimed) { guides.draw_aim(pen, camera, aimed) }
   ferry.draw_rigging(pen, camera, crossing.reel, crossing.tick)
 
   bodies = crossing.bodies().filter(body => body.at.z > camera.nearest())
@@ -29,6 +33,8 @@ pub fn draw(pen: Pen, camera: Camera, crossing: Crossing) {
   if bodies.first_where(body => body.role == crossing.newlywed_being_served()) is some(newlywed) {
     draw_pouring(pen, camera, crossing.cook.at, newlywed.bowl())
   }
+
+  if aim?.feeds is not none { guides.draw_cue(pen, camera, crossing.cook.at) }
 }
 
 fn draw_body(pen: Pen, crossing: Crossing, body: Body) {

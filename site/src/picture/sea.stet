@@ -46,8 +46,8 @@ fn draw_clouds(pen: Pen, camera: Camera, tone: Int, time: F64) {
 fn draw_harbor(pen: Pen, camera: Camera, progress: F64) {
   scale = camera.zoom * (0.006 + 0.012 * min(progress, 1.0))
   pen.at(Spot { x: camera.width / 2.0, y: camera.horizon + 1.0, scale }, () => {
-    pen.wash(hills, 66)
-    pen.wash(town, 46)
+    pen.faintly(0.3, () => pen.wash(hills, 10))
+    pen.wash(town, 38)
   })
 }
 

@@ -4,6 +4,7 @@ import ./cook { Cook, Steering, Surroundings }
 import ./flight
 import ./party { Body }
 import ./reels { Reel }
+import ./slosh { rim }
 import ./soup { Soup, follows }
 
 // The cook is steered until he reaches the couple or the ferry docks. Then the last drops come
@@ -21,6 +22,9 @@ pub type Crossing {
 pub fn Crossing.new(reel: Reel) -> Crossing { Crossing { reel } }
 
 pub fn Crossing.roll(self) -> F64 { @reel.swell().roll(@tick) }
+
+// How near the wave is to leaving the pan, from -1 at the port rim to 1 at the starboard rim.
+pub fn Crossing.surge(self) -> F64 { (@cook.slosh.height / rim(@soup.pan)).clamp(-1.0, 1.0) }
 
 pub fn Crossing.hungry_guests(self) -> List<Role> {
   @reel.guests().filter(guest => not @soup.has_fed(guest))

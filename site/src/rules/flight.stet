@@ -6,7 +6,10 @@ import ./space { Point, scatter, tick_seconds }
 import ./tongue { gravity }
 
 // People lunge for soup that comes down within this distance of their bowls.
-pub const reach = 0.75
+pub const reach = 0.85
+
+// A drop is caught as it falls past this height, or not at all.
+const brim = bowl_height + 0.01
 
 // How far a drop can skid from where it hits the deck.
 const spatter = 0.3
@@ -14,11 +17,12 @@ const spatter = 0.3
 pub fn fate(drop: Drop, bodies: [Body], reel: Reel, tick: Int) -> Fate {
   velocity = drop.velocity - Point { y: gravity * tick_seconds }
   at = drop.at + (drop.velocity + velocity) * (tick_seconds / 2.0)
-  if velocity.y < 0.0 {
-    if bodies.first_where(body => catches(body, at)) is some(body) { return :caught(body.role) }
-    if bodies.first_where(body => is_hit(body, at)) is some(body) {
-      return :splashes(stain_on(body, at, tick))
-    }
+  if at.y <= brim < drop.at.y and bodies.first_where(body => can_reach(body, at)) is some(body) {
+    return :caught(body.role)
+  }
+
+  if velocity.y < 0.0 and bodies.first_where(body => is_hit(body, at)) is some(body) {
+    return :splashes(stain_on(body, at, tick))
   }
 
   if at.y > 0.0 { return :flies(Drop { ..drop, at, velocity }) }
@@ -36,11 +40,12 @@ pub fn touchdown(drop: Drop) -> Point {
   Point { ..drop.at + drop.velocity * time, y: bowl_height }
 }
 
-fn catches(body: Body, at: Point) -> Bool { at.y <= bowl_height and can_reach(body, at) }
-
 pub fn can_reach(body: Body, at: Point) -> Bool {
   body.role.has_bowl() and body.bowl().distance_to(at) <= reach
 }
+
+// Whether the cook is comfortably in line with a bowl, for a throw straight across the deck.
+pub fn is_level(body: Body, cook: Point) -> Bool { (cook.z - body.at.z).abs() < 0.6 * reach }
 
 // People lean out of the way of soup that they can catch.
 fn is_hit(body: Body, at: Point) -> Bool {

@@ -9,7 +9,7 @@ const bodies: List<Body> = [
 
 // Throws a drop from the middle of the deck, to come down at `x`.
 fn landing(x: F64) -> Fate {
-  thrown = Tongue { number: 0, side: x.sign(), target: Point { x, y: 0.9, z: 10.0 }, size: 1 }
+  thrown = Tongue { start: 0, side: x.sign(), target: Point { x, y: 0.9, z: 10.0 }, size: 1 }
   var outcome = Fate.flies(thrown.next_drop(Point { z: 10.0 }))
   while outcome is :flies(drop) { outcome = fate(drop, bodies, :one, 0) }
   outcome

@@ -1,4 +1,7 @@
 // A crossing as the page plays it. Frames come at any rate, and this turns them into whole ticks.
+import ./aim { Aim }
+import ./cards { Cards }
+import ./happenings
 import ./cook { Steering }
 import ./crossing { Crossing }
 import ./reels { Reel }
@@ -12,7 +15,9 @@ pub type Showing {
   pub readonly crossing: Crossing,
   // The head waiter's steering, if it's he who has the pan.
   tape: List<Steering>? = none,
+  cards: Cards = Cards(),
   spare_seconds: F64 = 0.0,
+  last_steering: Steering = Steering {},
 }
 
 pub fn Showing.for_player(reel: Reel) -> Showing { Showing { crossing: Crossing(reel) } }
@@ -32,7 +37,14 @@ pub fn Showing.advance(edit self, seconds: F64, steering: Steering) {
 
 fn Showing.step(edit self, steering: Steering) {
   taped = @tape.map(tape => tape.get(@crossing.tick) else Steering {})
-  @crossing.step(taped else steering)
+  @last_steering = taped else steering
+  for happening in happenings.during_step(edit @crossing, @last_steering) {
+    @cards.react(happening, @crossing.tick)
+  }
 }
+
+pub fn Showing.card(self) -> Text? { @cards.words(@crossing.tick) }
+
+pub fn Showing.aim(self) -> Aim? { aim.forecast(@crossing, @last_steering) }
 
 pub fn Showing.is_taped(self) -> Bool { @tape is not none }

@@ -15,8 +15,8 @@ fn tape(reel: Reel) -> Str {
       L42 R28 W85 R32 W75 U163 W20 L18 R42 L28 W85 U156 W20
       """
     :three => """
-      U100 W20 R34 L28 W85 U137 W20 L42 R28 W85 L12 W60 U150 W20 L18 R42 L28 W85 W60 U138 W20 L34
-      R28 W85 R56 W60 U150 W20 L18 R42 L28 W85 U149 W20 L34 R28 W85 U150 W20 R34 L28 W85 U157 W20
+      U100 W20 R34 L28 W85 U137 W20 L42 R28 W85 W120 U150 W20 R34 L28 W85 U138 W20 L42 R28 W85
+      U150 W20 R34 L28 W85 R23 U150 W20 L42 R28 W85 R20 W105 U150 W20 R26 L28 W85 U156 W20
       """
     :four => """
       U100 W20 L34 R28 W85 U137 W20 R34 L28 W85 R19 W60 U150 W20 R18 L42 R28 W85 L23 W120 U138 W20

@@ -1,0 +1,28 @@
+import test_tabs { css, wait }
+
+import ./helpers { hold, serve_the_vicar, start, swerve }
+
+with test_tabs
+
+test "a title card apologises for a miss, and then goes" {
+  tab = start()
+  swerve(tab, "right", "left")
+  expect tab.texts(css(".title-card p")) == ["The management apologises to the deck."]
+  wait(3500ms)
+  expect tab.count(css(".title-card p")) == 0
+}
+
+test "a guest who's been fed has something to say" {
+  tab = start()
+  serve_the_vicar(tab)
+  expect tab.texts(css(".title-card p")) == ["“For what we have just received, at speed…”"]
+}
+
+test "the lessons follow the cook" {
+  (tab, prompter) = (start(), css(".prompter"))
+  expect tab.has_text(prompter, "stop on the chalk line")
+  hold(tab, "up", 2200ms)
+  expect tab.has_text(prompter, "Too far!")
+  hold(tab, "down", 600ms)
+  expect tab.texts(css(".prompter kbd")) == ["→", "←"]
+}

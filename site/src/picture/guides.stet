@@ -1,0 +1,80 @@
+// What's drawn to help the player: chalk marks on the deck, and a cutaway of the pan.
+import browser
+
+import ../rules/aim { Aim }
+import ../rules/crossing { Crossing }
+import ../rules/flight { reach }
+import ../rules/soup { panful }
+import ../rules/space { Point }
+import ./camera { Camera }
+import ./pen { Pen, Spot, black, white }
+import ./tint
+
+// A line leads across the deck to each empty bowl, and brightens when the cook is level with it.
+pub fn draw_chalk(pen: Pen, camera: Camera, crossing: Crossing) {
+  hungry = crossing.hungry_guests()
+  for body in crossing.bodies() {
+    if not hungry.has(body.role) or body.at.z < camera.nearest() { continue }
+    under_bowl = Point { ..body.bowl(), y: 0.0 }
+    side = under_bowl.x.sign()
+    ends =
+      [under_bowl.x - side * reach, -side * 2.5].map(x => camera.see(Point { ..under_bowl, x }))
+    is_level = flight.is_level(body, crossing.cook.at)
+    pen.faintly(if is_level { 1.0 } else { 0.6 }, () => {
+      width = ends[0].scale * if is_level { 0.06 } else { 0.035 }
+      pen.polyline(ring(camera, under_bowl, reach), width, 100)
+      if not is_level { pen.context.set_line_dash([width * 3.0, width * 4.0]) }
+      pen.polyline(ends, width, 100)
+    })
+  }
+}
+
+fn ring(camera: Camera, center: Point, radius: F64) -> List<Spot> {
+  List.filled_by(25, index => {
+    angle = (15.0 * F64(index)).to_radians()
+    camera.see(center + Point { x: angle.cos(), z: angle.sin() } * radius)
+  })
+}
+
+// A black ring shows where a swerve would send the soup. It's larger for more soup.
+pub fn draw_aim(pen: Pen, camera: Camera, aim: Aim) {
+  center = Point { ..aim.throw.target, y: 0.0 }
+  edge = ring(camera, center, 0.1 + 0.016 * F64(aim.throw.size))
+  if aim.feeds is not none { pen.polygon(edge, 100) }
+  pen.polyline(edge, edge[0].scale * 0.06, black)
+}
+
+pub fn draw_cue(pen: Pen, camera: Camera, cook: Point) {
+  spot = camera.place(Point { ..cook, y: 2.5 })
+  pen.at(Spot { ..spot, scale: max(spot.scale, 0.7) }, () => {
+    pen.shape("M0 0L-10-12H-70V-56H70V-12H10Z", black)
+    pen.write("Swerve!", 0.0, -24.0, 30, white)
+  })
+}
+
+// The pan seen from the side. The soup touches the rim here just when it's about to leave.
+pub fn draw_gauge(pen: Pen, camera: Camera, crossing: Crossing) {
+  scale = (camera.height / 950.0).clamp(0.5, 1.2)
+  pen.at(Spot { x: camera.width / 2.0, y: camera.height - 76.0 * scale, scale }, () => {
+    pen.wash("M-110-62H110V62H-110Z", black)
+    pen.at(Spot { y: 20.0, angle: crossing.roll() }, () => draw_cutaway(pen, crossing))
+    pen.write("step to calm", 0.0, 49.0, 15, 72)
+    for side in [-1.0, 1.0] {
+      tone = if crossing.cook.slosh.calming_side() == side { 100 } else { 24 }
+      pen.wash("M{side * 62.0} 33V55L{side * 88.0} 44Z", tone)
+    }
+  })
+}
+
+// The origin is the middle of the pan's floor.
+fn draw_cutaway(pen: Pen, crossing: Crossing) {
+  (half, wall) = (84.0, 66.0)
+  depth = 0.75 * wall * F64(crossing.soup.pan) / F64(panful)
+  rise = (wall - depth) * crossing.surge()
+  (left, right) = (min(0.0, rise - depth), min(0.0, -rise - depth))
+  if crossing.soup.pan > 0 {
+    tint.pool(pen, "M{-half} 0V{left}C-30 {-depth} 30 {-depth} {half} {right}V0Z")
+  }
+
+  pen.line("M{-half - 10.0} {-wall}h10V0H{half}V{-wall}h10", width: 4.0, tone: white)
+}

@@ -1,0 +1,56 @@
+// What one tick of a crossing gives the title cards and the band to react to.
+import ./cast { Role }
+import ./cook { Steering }
+import ./crossing { Crossing, Stage }
+import ./soup { Surface, serving }
+
+// Someone who's this near the couple is reminded of any guests that they've passed.
+const last_chance = 4.0
+
+pub type Happening =
+  | threw
+  | fed(Role)
+  | half_fed
+  | splashed(Surface)
+  | bumped(Role)
+  | pan_is_low
+  | pan_is_short
+  | left_guests_hungry
+  | ended(Stage)
+
+// Moves the crossing on by a tick, and reports on it.
+pub fn during_step(edit crossing: Crossing, steering: Steering) -> List<Happening> {
+  before = copy crossing
+  crossing.step(steering)
+  to_cook(before, crossing) + to_soup(before, crossing)
+}
+
+fn to_cook(before: Crossing, after: Crossing) -> List<Happening> {
+  var seen = List<Happening>()
+  if after.cook.tongue?.start == after.tick { seen.push(:threw) }
+  if before.cook.bump is none and after.cook.bump is some((role, _)) { seen.push(:bumped(role)) }
+  if before.cook.at.z < after.reel.length - last_chance <= after.cook.at.z
+      and not after.hungry_guests().is_empty() {
+    seen.push(:left_guests_hungry)
+  }
+
+  if after.stage != before.stage { seen.push(:ended(after.stage)) }
+  seen
+}
+
+fn to_soup(before: Crossing, after: Crossing) -> List<Happening> {
+  (was, now) = (before.soup, after.soup)
+  var seen: List<Happening> =
+    now.stains[was.stains.size..].map(stain => Happening.splashed(stain.surface))
+  for guest in before.hungry_guests() {
+    if now.has_fed(guest) {
+      seen.push(:fed(guest))
+    } else if now.bowl(guest) > was.bowl(guest) and now.flying.is_empty() {
+      seen.push(:half_fed)
+    }
+  }
+
+  if now.pan < 11 * serving <= was.pan { seen.push(:pan_is_low) }
+  if now.pan < 2 * serving <= was.pan and after.stage == :under_way { seen.push(:pan_is_short) }
+  seen
+}
