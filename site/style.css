@@ -166,3 +166,39 @@ h2 { font-size: 2rem; line-height: 1.15 }
 @media (orientation: landscape) {
   .prompter { left: 1rem; bottom: 1.5vh; max-width: calc(50% - 12vh - 2rem); translate: none }
 }
+
+/* The photograph. */
+
+.closing {
+  display: grid;
+  grid-template-columns: minmax(0, 130vh) 23rem;
+  align-items: center;
+  justify-content: center;
+  gap: 2.2rem;
+  height: 100%;
+  padding: 1.5rem 2rem;
+  overflow-y: auto;
+  background: radial-gradient(#3a3a3a, #111);
+}
+
+#photograph { width: 100%; box-shadow: 0 12px 40px #000 }
+
+.verdict { display: grid; gap: 1.1rem; padding-inline: 1.7rem }
+.verdict h2 { margin-top: 0.3rem; font-size: 1.8rem }
+.stars { margin: 0; padding: 0; color: #949494; font-size: 1.1rem; list-style: none; text-align: left }
+.stars .earned { color: var(--paper) }
+.hungry { font-style: italic }
+
+.account { display: grid; grid-template-columns: 1fr auto; gap: 0.2rem 0; margin: 0; font-size: 1rem; text-align: left }
+.account dt, .advice dt { font-size: inherit }
+.account dd { margin: 0; font-variant-numeric: lining-nums tabular-nums; text-align: right }
+.account > :nth-last-child(-n + 2) { padding-top: 0.2rem; border-top: 1px solid #777; color: var(--paper) }
+.choices > :last-child:nth-child(odd) { grid-column: 1 / -1 }
+
+@media (prefers-reduced-motion: no-preference) {
+  #photograph { animation: develop 1.4s ease-out }
+}
+
+@keyframes develop {
+  from { filter: contrast(0) brightness(2) }
+}

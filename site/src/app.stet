@@ -4,6 +4,7 @@ import widgets/shortcuts { Command }
 import widgets/tooltips
 
 import ./captions
+import ./closing { Closing }
 import ./controls
 import ./game
 import ./menus
@@ -30,10 +31,11 @@ fn press_key(event: KeyEvent) {
 
 view Page() {
   <main class="cinema dark" on.keydown={press_key(event)} on.keyup={controls.release_key(event)}>
-    <Projector/>
+    if game.screen != :photograph { <Projector/> }
     match game.screen {
       :titles => <menus.Titles/>
       :playing | :interval => <UnderWay/>
+      :photograph => <Closing/>
     }
     <Toolbar/>
     <tooltips.Tooltips/>

@@ -4,15 +4,16 @@ import ./rules/reels { Reel }
 import ./rules/showing { Showing }
 
 // Behind the opening titles, the head waiter plays the first reel over and over.
-pub type Screen = titles | playing | interval
+pub type Screen = titles | playing | interval | photograph
 
 pub var screen = Screen.titles
 pub var film = Showing.by_head_waiter(:one)
 
 pub fn advance(seconds: F64) {
-  if @screen == :interval { return }
+  if @screen is :interval | :photograph { return }
   @film.advance(seconds, controls.steering)
-  if @film.crossing.is_over() { show_titles() }
+  if not @film.has_ended() { return }
+  if @screen == :titles { show_titles() } else { cut_to(:photograph) }
 }
 
 fn cut_to(next: Screen) {

@@ -6,6 +6,8 @@ import ./rules/space { ticks_per_second }
 // This rounds down, so that "2.0" is always enough for the couple.
 pub fn servings(drops: Int) -> Text { "{drops / serving}.{drops % serving * 10 / serving}" }
 
+pub fn exact_servings(drops: Int) -> Text { (F64(drops) / F64(serving)).to_fixed(2) }
+
 pub fn countdown(ticks: Int) -> Text {
   seconds = max(ticks, 0).ceil_div(ticks_per_second)
   "{seconds / 60}:{(seconds % 60).zero_pad(2)}"

@@ -90,8 +90,8 @@ fn draw_bunting(pen: Pen, camera: Camera, z: F64, time: F64) {
   pen.polyline(string, string[0].scale * 2.0, black)
   for index in 1..18 {
     flutter = 0.16 * (time * 5.0 + F64(index) * 1.3 + z).sin()
-    pen.at(Spot { ..string[index], angle: flutter }, () => {
-      pen.shape("M-17 0H17L0 42Z", [white, 22, 60][index % 3])
-    })
+    pen.at(Spot { ..string[index], angle: flutter }, () => draw_flag(pen, index))
   }
 }
+
+pub fn draw_flag(pen: Pen, index: Int) { pen.shape("M-17 0H17L0 42Z", [white, 22, 60][index % 3]) }

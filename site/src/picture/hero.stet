@@ -27,7 +27,6 @@ pub fn draw(pen: Pen, crossing: Crossing) {
 
     figure.draw_body(pen, costume, mood(crossing), cook.velocity.x.clamp(-1.0, 1.0))
     if mood(crossing) is not none { figure.draw_marks(pen, [wardrobe.cooks_mustache]) }
-    tint.stains_on(pen, :cook, crossing.soup.stains)
   })
 
   surge = crossing.surge()

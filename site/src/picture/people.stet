@@ -44,22 +44,17 @@ pub fn mood(role: Role, soup: Soup) -> Mood {
   if role.part == :guest { :hungry } else { :calm }
 }
 
-// Both arms, and the bowl that they hold at (x, y).
-pub fn draw_bowl(pen: Pen, role: Role, x: F64, y: F64, drops: Int) {
+// Both arms, and the bowl that they hold.
+pub fn draw_bowl(pen: Pen, role: Role, held: Spot, drops: Int) {
   scale = figure.stature(role)
   pen.at(Spot { scale }, () => {
     for side in [-1.0, 1.0] {
-      figure.draw_arm(
-        pen,
-        wardrobe.costume(role),
-        side,
-        (x + side * 27.0) / scale,
-        (y + 18.0) / scale,
-      )
+      (x, y) = (held.x + side * 27.0 * held.scale, held.y + 18.0 * held.scale)
+      figure.draw_arm(pen, wardrobe.costume(role), side, x / scale, y / scale)
     }
   })
 
-  pen.at(Spot { x, y }, () => tint.bowl(pen, drops))
+  pen.at(held, () => tint.bowl(pen, drops))
 }
 
 fn draw_waltzers(pen: Pen, role: Role, pose: Pose) {

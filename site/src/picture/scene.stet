@@ -9,7 +9,7 @@ import ./ferry
 import ../rules/aim { Aim }
 import ./guides
 import ./hero
-import ./pen { Pen, black }
+import ./pen { Pen, Spot, black }
 import ./people { Pose }
 import ./sea
 import ./tint
@@ -40,8 +40,11 @@ pub fn draw(pen: Pen, camera: Camera, crossing: Crossing, aim: Aim?) {
 fn draw_body(pen: Pen, crossing: Crossing, body: Body) {
   width = 100.0 * (body.role.radius + body.role.length / 2.0)
   pen.faintly(0.22, () => pen.dot(0.0, 0.0, width + 10.0, 13.0, black))
-  if body.role == :cook { return hero.draw(pen, crossing) }
+  if body.role == :cook { hero.draw(pen, crossing) } else { draw_passenger(pen, crossing, body) }
+  tint.stains_on(pen, body.role, crossing.soup.stains)
+}
 
+fn draw_passenger(pen: Pen, crossing: Crossing, body: Body) {
   gaze = (crossing.cook.at.x - body.at.x).clamp(-1.0, 1.0)
   people.draw(pen, body.role, Pose {
     mood: people.mood(body.role, crossing.soup),
@@ -51,10 +54,13 @@ fn draw_body(pen: Pen, crossing: Crossing, body: Body) {
 
   if body.role.has_bowl() {
     held = (lunge(crossing, body) - body.at) * 100.0
-    people.draw_bowl(pen, body.role, held.x, -held.y - 0.4 * held.z, crossing.soup.bowl(body.role))
+    people.draw_bowl(
+      pen,
+      body.role,
+      Spot { x: held.x, y: -held.y - 0.4 * held.z },
+      crossing.soup.bowl(body.role),
+    )
   }
-
-  tint.stains_on(pen, body.role, crossing.soup.stains)
 }
 
 // Where a bowl is held, as its owner stretches for the soup that's coming down near it.

@@ -9,7 +9,7 @@ import ./pen { Pen, Spot }
 const waterline = -2.0
 const row_spacing = 4.0
 
-const cloud = "M-90 0Q-104-24-72-28Q-68-54-36-46Q-16-76 18-52Q52-62 58-32Q98-34 90 0Z"
+pub const cloud = "M-90 0Q-104-24-72-28Q-68-54-36-46Q-16-76 18-52Q52-62 58-32Q98-34 90 0Z"
 const hills = "M-620 0Q-480-46-340-26Q-220-70-80-34Q60-20 180-48Q330-66 440-22L560 0Z"
 
 const town = "M-330 0V-18L-315-30L-300-18V-26H-270V-14H-250V-40L-241-74L-232-40V-20H-200L-185-34"

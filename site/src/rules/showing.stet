@@ -11,12 +11,16 @@ import ./tapes
 // A longer gap between frames is a stall, and the film doesn't try to make it up.
 const longest_frame = 0.25
 
+// The film runs on for this long after a crossing is over, for the last card to be read.
+const lingering_ticks = 100
+
 pub type Showing {
   pub readonly crossing: Crossing,
   // The head waiter's steering, if it's he who has the pan.
   tape: List<Steering>? = none,
   cards: Cards = Cards(),
   spare_seconds: F64 = 0.0,
+  ticks_since_over: Int = 0,
   last_steering: Steering = Steering {},
 }
 
@@ -41,7 +45,11 @@ fn Showing.step(edit self, steering: Steering) {
   for happening in happenings.during_step(edit @crossing, @last_steering) {
     @cards.react(happening, @crossing.tick)
   }
+
+  if @crossing.is_over() { @ticks_since_over += 1 }
 }
+
+pub fn Showing.has_ended(self) -> Bool { @ticks_since_over >= lingering_ticks }
 
 pub fn Showing.card(self) -> Text? { @cards.words(@crossing.tick) }
 

@@ -1,0 +1,64 @@
+import test_tabs { BrowserTab, becomes_true, css, wait }
+
+import ./helpers { figures, hold, is_soup, serve_the_vicar, start, swerve }
+import ./rules/crossing { Crossing }
+import ./rules/portrait
+import ./rules/tapes
+
+with test_tabs
+
+// Throws one tongue to the vicar and one at the deck, and then walks straight to the bow.
+fn cross_badly() -> BrowserTab {
+  tab = start()
+  serve_the_vicar(tab)
+  swerve(tab, "left", "right")
+  tab.set_frame_rate(4)
+  tab.key_down("up")
+  expect becomes_true(30s, () => tab.count(css("#photograph")) == 1)
+  tab.key_up("up")
+  tab
+}
+
+// Whether there's soup at this place in the photograph, which is 1260 wide with a margin of 30.
+fn shows_soup(tab: BrowserTab, x: F64, y: F64) -> Bool {
+  scale = tab.bounding_box(css("#photograph")).width / 1260.0
+  is_soup(tab.color_at(css("#photograph"), (x + 30.0) * scale, (y + 30.0) * scale))
+}
+
+test "the closing card accounts for the soup, and the photograph shows every stain" {
+  set_time_limit(3m)
+  tab = cross_badly()
+  tab.resize(1280, 800)
+
+  // The vicar has 25 drops and the couple 40. One miss is 25 more, and the bench knocks out 5.
+  // The cook has walked on before the last of those comes down.
+  expect tab.texts(css(".account dd")) == ["3.25", "13.25", "0.20", "1.30", "0.00", "18.00"]
+  expect tab.texts(css(".earned")) == ["★ Two servings for the couple"]
+  expect tab.is_visible("Still hungry: Grandmother · Aunt Augusta · The captain")
+
+  // These are the vicar's bowl and Grandmother's, and the deck to port and to starboard.
+  expect shows_soup(tab, 226.0, 544.0) and not shows_soup(tab, 361.0, 565.0)
+  expect shows_soup(tab, 239.0, 675.0) and not shows_soup(tab, 239.0, 735.0)
+
+  var same = Crossing(:one)
+  for keys in tapes.unwind("U102 R30 L24 W90 L30 R24 W90 U1800") { same.step(keys) }
+  expect same.soup.stains.size == 30
+  for blot in portrait.blots(:one, same.soup.stains) { expect shows_soup(tab, blot.x, blot.y) }
+
+  tab.click("Save photograph")
+  expect becomes_true(10s, () => tab.downloads().size == 1)
+  expect tab.downloads()[0].body[1..].starts_with("PNG")
+  tab.click("Next reel")
+  expect figures(tab) == ["18.0", "0 of 6", "3:00"]
+  wait(2s)
+  expect figures(tab)[2] != "3:00"
+}
+
+test "the head waiter earns all three stars" {
+  set_time_limit(3m)
+  tab = start(reel: "Watch the head waiter")
+  tab.set_frame_rate(4)
+  wait(28s)
+  expect tab.is_visible("A Triumph of Catering") and tab.count(css(".earned")) == 3
+  expect tab.texts(css(".account dd")) == ["7.00", "11.00", "0.00", "0.00", "0.00", "18.00"]
+}
