@@ -31,8 +31,8 @@ test "the closing card accounts for the soup, and the photograph shows every sta
   tab.resize(1280, 800)
 
   // The vicar has 25 drops and the couple 40. One miss is 25 more, and the bench knocks out 5.
-  // The cook has walked on before the last of those comes down.
-  expect tab.texts(css(".account dd")) == ["3.25", "13.25", "0.20", "1.30", "0.00", "18.00"]
+  // Those come down on the cook, or splash up onto him.
+  expect tab.texts(css(".account dd")) == ["3.25", "13.25", "0.25", "1.25", "0.00", "18.00"]
   expect tab.texts(css(".earned")) == ["★ Two servings for the couple"]
   expect tab.is_visible("Still hungry: Grandmother · Aunt Augusta · The captain")
 

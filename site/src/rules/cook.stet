@@ -15,7 +15,7 @@ const jolting_speed = 1.2
 const dazed_ticks = 60
 
 // Soup keeps the cook's forward speed for about this many seconds of its flight.
-const forward_carry = 0.5
+const forward_carry = 0.85
 
 pub table Helm | sign: F64 {
   port         | -1.0

@@ -12,7 +12,10 @@ pub const reach = 0.85
 const brim = bowl_height + 0.01
 
 // How far a drop can skid from where it hits the deck.
-const spatter = 0.3
+const spatter = 0.4
+
+// Every other drop that hits the deck this near someone splashes up onto them.
+const splash_zone = 1.9
 
 pub fn fate(drop: Drop, bodies: [Body], reel: Reel, tick: Int) -> Fate {
   velocity = drop.velocity - Point { y: gravity * tick_seconds }
@@ -26,6 +29,10 @@ pub fn fate(drop: Drop, bodies: [Body], reel: Reel, tick: Int) -> Fate {
   }
 
   if at.y > 0.0 { return :flies(Drop { ..drop, at, velocity }) }
+  if tick % 2 == 0 and within_splash(bodies, at) is some(body) {
+    return :splashes(stain_on(body, at, tick))
+  }
+
   spot = Point { x: at.x + spatter * scatter(tick, 1), z: at.z + spatter * scatter(tick, 2) }
   :splashes(Stain {
     surface: if spot.x.abs() < reel.half_width(spot.z) { :deck } else { :sea },
@@ -55,10 +62,16 @@ fn is_hit(body: Body, at: Point) -> Bool {
     and not can_reach(body, at)
 }
 
+fn within_splash(bodies: [Body], at: Point) -> Body? {
+  bodies
+    .filter(body => body.role.part != :furniture and body.at.distance_to(at) < splash_zone)
+    .min_by(body => body.at.distance_to(at))
+}
+
 // Soup runs down whoever it hits, and stops somewhere between the forehead and the belt.
 fn stain_on(body: Body, at: Point, tick: Int) -> Stain {
   height = body.role.height
-  across = (at.x - body.at.x) / body.role.radius
+  across = ((at.x - body.at.x) / body.role.radius).clamp(-1.0, 1.0)
   spot = Point { x: 0.03 * across + 0.07 * scatter(tick, 3), y: 0.62 + 0.27 * scatter(tick, 4) }
   Stain { surface: :person(body.role), at: spot * height }
 }

@@ -8,15 +8,15 @@ const bodies: List<Body> = [
 ]
 
 // Throws a drop from the middle of the deck, to come down at `x`.
-fn landing(x: F64) -> Fate {
+fn landing(x: F64, tick: Int = 1) -> Fate {
   thrown = Tongue { start: 0, side: x.sign(), target: Point { x, y: 0.9, z: 10.0 }, size: 1 }
   var outcome = Fate.flies(thrown.next_drop(Point { z: 10.0 }))
-  while outcome is :flies(drop) { outcome = fate(drop, bodies, :one, 0) }
+  while outcome is :flies(drop) { outcome = fate(drop, bodies, :one, tick) }
   outcome
 }
 
-fn splashed(x: F64) -> Surface? {
-  :splashes(stain) = landing(x) else return none
+fn splashed(x: F64, tick: Int = 1) -> Surface? {
+  :splashes(stain) = landing(x, tick: tick) else return none
   stain.surface
 }
 
@@ -32,3 +32,8 @@ test "a miss stains whatever it comes down on" {
 }
 
 test "soup falls through a bench's slats" { expect splashed(-3.0) == :deck }
+
+test "every other drop of a near miss splashes up onto whoever is nearest" {
+  expect splashed(1.5, tick: 2) == :person(:accordionist)
+  expect splashed(-1.5, tick: 2) == :deck
+}

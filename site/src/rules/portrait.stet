@@ -9,6 +9,9 @@ pub const horizon = 190.0
 pub const roof = 330.0
 const front_row = 640.0
 
+// A cook who runs backward can throw soup almost this many meters astern of where the reel begins.
+const astern = 2.0
+
 // `x` and `y` are the sitter's feet, and `scale` is in pixels to the centimeter.
 pub data Sitter { role: Role, x: F64, y: F64, scale: F64 }
 
@@ -43,7 +46,7 @@ pub fn blots(reel: Reel, stains: [Stain]) -> List<Blot> {
 // The whole deck is laid out at the party's feet, with the stern on the left. Soup that went
 // overboard floats to one side of the deckhouse or the other.
 fn blot(stain: Stain, reel: Reel, everyone: [Sitter]) -> Blot {
-  along = stain.at.z / (reel.length + prow)
+  along = (stain.at.z + astern) / (astern + reel.length + prow)
   across = stain.at.x / half_beam
 
   // The drops of one spill are fanned out, or at this scale they would hide each other.

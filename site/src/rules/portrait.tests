@@ -30,3 +30,9 @@ test "however wild the crossing, every stain is inside the frame" {
     expect it.radius < it.x < width - it.radius and it.radius < it.y < height - it.radius
   }
 }
+
+test "soup that was thrown astern of the start is in the frame" {
+  stains =
+    List.filled_by(50, i => Stain { surface: :deck, at: Point { x: F64(i) / 10.0, z: -1.5 } })
+  expect blots(:one, stains).all(it => it.x > it.radius)
+}
