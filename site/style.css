@@ -27,6 +27,13 @@
   user-select: none;
 }
 
+.vignette {
+  position: absolute;
+  inset: 0;
+  background: radial-gradient(ellipse at 50% 55%, transparent 58%, #0009 105%);
+  pointer-events: none;
+}
+
 .cinema:focus-visible { outline: none }
 .soup { color: var(--tomato) }
 

@@ -4,6 +4,8 @@ import browser
 import ./controls
 import ./game
 import ./picture/camera { Camera }
+import ./rules/space { Point }
+import ./picture/celluloid
 import ./picture/guides
 import ./picture/pen { Pen, Spot }
 import ./picture/scene
@@ -22,6 +24,7 @@ pub view Projector() {
     on.pointercancel={controls.release_pointer(event)}
     on.mount={await run(element)}
   ></canvas>
+  <div class="vignette"></div>
 }
 
 fn run(canvas: HTMLCanvasElement) {
@@ -46,6 +49,15 @@ fn draw(canvas: HTMLCanvasElement, pen: Pen) {
   pen.at(Spot { scale }, () => {
     scene.draw(pen, camera, crossing, game.film.aim())
     if game.screen != :titles { guides.draw_gauge(pen, camera, crossing) }
+    if not Window.matches_media("(prefers-reduced-motion: reduce)") {
+      celluloid.draw_wear(pen, camera, crossing.tick)
+      celluloid.draw_iris(
+        pen,
+        camera,
+        camera.see(Point { ..crossing.cook.at, y: 1.4 }),
+        game.film.iris(),
+      )
+    }
   })
 }
 

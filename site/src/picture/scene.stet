@@ -34,6 +34,7 @@ pub fn draw(pen: Pen, camera: Camera, crossing: Crossing, aim: Aim?) {
     draw_pouring(pen, camera, crossing.cook.at, newlywed.bowl())
   }
 
+  if crossing.reel == :four { sea.draw_rain(pen, camera, crossing.tick) }
   if aim?.feeds is not none { guides.draw_cue(pen, camera, crossing.cook.at) }
 }
 

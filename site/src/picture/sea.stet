@@ -102,3 +102,14 @@ fn draw_waves(pen: Pen, camera: Camera, reel: Reel, tick: Int, row: Int) {
     pen.fill(24 + haze + 5 * row.floor_mod(2))
   })
 }
+
+pub fn draw_rain(pen: Pen, camera: Camera, tick: Int) {
+  pen.faintly(0.4, () => {
+    for index in 0..60 {
+      fallen = (scatter(index, 9) + seconds(tick) * 1.3).floor_mod(1.0)
+      x = camera.width * (scatter(index, 10) - 0.15 * fallen).floor_mod(1.0)
+      y = camera.height * fallen
+      pen.polyline([Spot { x, y }, Spot { x: x - 7.0, y: y + 28.0 }], 1.0, 100)
+    }
+  })
+}

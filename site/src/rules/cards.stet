@@ -9,17 +9,17 @@ const reading_ticks = 100
 
 data Card { about: Happening, words: Text, since: Int }
 
-pub type Cards { current: Card? = none, shown: Int = 0 }
+pub type Cards { current: Card? = none, apologies: Int = 0 }
 
 pub fn Cards.new() -> Cards { Cards {} }
 
 table importance(happening: Happening) -> Int {
-  :threw                              => 0
-  :splashed(:deck) or :splashed(:sea) => 1
+  :threw    => 0
+  :began(_) or :splashed(:deck) or :splashed(:sea) => 1
   :splashed(:person(_)) or :bumped(_) or :half_fed => 2
-  :fed(_)                             => 3
+  :fed(_)   => 3
   :pan_is_low or :pan_is_short or :left_guests_hungry => 4
-  :ended(_)                           => 5
+  :ended(_) => 5
 }
 
 pub fn Cards.words(self, tick: Int) -> Text? {
@@ -30,11 +30,13 @@ pub fn Cards.words(self, tick: Int) -> Text? {
 pub fn Cards.react(edit self, happening: Happening, tick: Int) {
   if importance(happening) == 0 { return }
   if @current is some(card) and card.outranks(happening, tick) { return }
-  @current = Card { about: happening, words: script.line(happening, @shown), since: tick }
-  @shown += 1
+  @current = Card { about: happening, words: script.line(happening, @apologies), since: tick }
+  if happening is :splashed(_) { @apologies += 1 }
 }
 
 fn Card.outranks(self, happening: Happening, tick: Int) -> Bool {
+  if @about is :began(_) { return false }
+
   // Advice stays for its whole time, since it takes longer to follow than a joke.
   patience = if @about is :pan_is_low | :ended(_) { showing_ticks } else { reading_ticks }
   tick - @since < patience and importance(@about) >= importance(happening)

@@ -2,12 +2,14 @@
 import ./cast { Role }
 import ./cook { Steering }
 import ./crossing { Crossing, Stage }
+import ./reels { Reel }
 import ./soup { Surface, serving }
 
 // Someone who's this near the couple is reminded of any guests that they've passed.
 const last_chance = 4.0
 
 pub type Happening =
+  | began(Reel)
   | threw
   | fed(Role)
   | half_fed
@@ -27,6 +29,7 @@ pub fn during_step(edit crossing: Crossing, steering: Steering) -> List<Happenin
 
 fn to_cook(before: Crossing, after: Crossing) -> List<Happening> {
   var seen = List<Happening>()
+  if after.tick == 1 { seen.push(:began(after.reel)) }
   if after.cook.tongue?.start == after.tick { seen.push(:threw) }
   if before.cook.bump is none and after.cook.bump is some((role, _)) { seen.push(:bumped(role)) }
   if before.cook.at.z < after.reel.length - last_chance <= after.cook.at.z

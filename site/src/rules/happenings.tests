@@ -8,8 +8,10 @@ fn watch(take crossing: Crossing, keys: [Steering]) -> List<Happening> {
 
 test "a clean crossing reports each guest once, and has nothing to apologise for" {
   seen = watch(Crossing(:one), tapes.performance(:one)).filter(happening => happening != :threw)
-  expect seen
-    == [:fed(:vicar), :fed(:grandmother), :fed(:aunt), :fed(:captain), :ended(:at_the_bow)]
+  expect seen == [
+    :began(:one), :fed(:vicar), :fed(:grandmother), :fed(:aunt), :fed(:captain),
+    :ended(:at_the_bow),
+  ]
 }
 
 test "walking past everyone brings a reminder" {

@@ -6,6 +6,10 @@ import ./happenings { Happening }
 pub fn line(happening: Happening, turn: Int) -> Text {
   match happening {
     :threw | :ended(:under_way) => ""
+    :began(:one) => "“Ladle overboard!”"
+    :began(:two) => "Somebody, unforgivably, has asked for a waltz."
+    :began(:three) => "Nobody had thought to bolt down the benches. Or the cake."
+    :began(:four) => "The captain describes it as a little fresh."
     :fed(role) => thanks(role)
     :half_fed => "That was a taste. A serving takes a harder swerve."
     :splashed(:deck) => to_the_deck[turn.floor_mod(to_the_deck.size)]

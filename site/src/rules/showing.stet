@@ -12,7 +12,8 @@ import ./tapes
 const longest_frame = 0.25
 
 // The film runs on for this long after a crossing is over, for the last card to be read.
-const lingering_ticks = 100
+const lingering_ticks = 120
+const iris_ticks = 50
 
 pub type Showing {
   pub readonly crossing: Crossing,
@@ -50,6 +51,12 @@ fn Showing.step(edit self, steering: Steering) {
 }
 
 pub fn Showing.has_ended(self) -> Bool { @ticks_since_over >= lingering_ticks }
+
+// How far the iris is open, from 0 to 1. A reel begins with it open just enough to show the cook.
+pub fn Showing.iris(self) -> F64 {
+  ticks = min(@crossing.tick + 22, lingering_ticks - @ticks_since_over)
+  F64(ticks.clamp(0, iris_ticks)) / F64(iris_ticks)
+}
 
 pub fn Showing.card(self) -> Text? { @cards.words(@crossing.tick) }
 
