@@ -9,13 +9,15 @@ import ./controls
 import ./game
 import ./menus
 import ./projector { Projector }
+import ./records
 import ./tally { Tally }
 
-type Shortcut = pause
+type Shortcut = pause | mute
 
 const commands = [
   Command { id: Shortcut.pause, label: "Pause", keys: "p" },
   Command { id: Shortcut.pause, label: "Pause", keys: "escape" },
+  Command { id: Shortcut.mute, label: "Mute", keys: "m" },
 ]
 
 var listener = shortcuts.Listener()
@@ -26,6 +28,7 @@ fn press_key(event: KeyEvent) {
   shortcut = @listener.press(event, commands) else return
   match shortcut {
     :pause => game.pause()
+    :mute => records.toggle_sound()
   }
 }
 
@@ -37,7 +40,7 @@ view Page() {
       :playing | :interval => <UnderWay/>
       :photograph => <Closing/>
     }
-    <Toolbar/>
+    if game.screen != :photograph { <Toolbar/> }
     <tooltips.Tooltips/>
   </main>
 }
@@ -57,6 +60,16 @@ view UnderWay() {
 
 view Toolbar() {
   <div class="toolbar">
+    <button
+      class="icon"
+      aria-label="Mute"
+      aria-pressed={records.is_muted}
+      data-tip="Mute"
+      data-tip-keys="M"
+      on.click={records.toggle_sound()}
+    >
+      <Icon name={if records.is_muted { icons.volume_x } else { icons.volume_2 }}/>
+    </button>
     if game.screen is :playing | :interval {
       <button
         class="icon"

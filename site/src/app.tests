@@ -84,3 +84,12 @@ test "the head waiter serves by himself, until you take the pan" {
   tab.click("Try it yourself")
   expect figures(tab) == ["18.0", "0 of 4", "3:00"] and not tab.is_visible("Try it yourself")
 }
+
+test "M mutes the band, and that's remembered" {
+  tab = start()
+  tab.press("m")
+  tab.reload()
+  expect tab.attribute("Mute", "aria-pressed") == "true"
+  tab.click("Mute")
+  expect tab.attribute("Mute", "aria-pressed") == "false"
+}

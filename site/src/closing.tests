@@ -8,15 +8,13 @@ import ./rules/tapes
 with test_tabs
 
 // Throws one tongue to the vicar and one at the deck, and then walks straight to the bow.
-fn cross_badly() -> BrowserTab {
-  tab = start()
+fn cross_badly(tab: BrowserTab) {
   serve_the_vicar(tab)
   swerve(tab, "left", "right")
   tab.set_frame_rate(4)
   tab.key_down("up")
   expect becomes_true(30s, () => tab.count(css("#photograph")) == 1)
   tab.key_up("up")
-  tab
 }
 
 // Whether there's soup at this place in the photograph, which is 1260 wide with a margin of 30.
@@ -27,7 +25,8 @@ fn shows_soup(tab: BrowserTab, x: F64, y: F64) -> Bool {
 
 test "the closing card accounts for the soup, and the photograph shows every stain" {
   set_time_limit(3m)
-  tab = cross_badly()
+  tab = start()
+  cross_badly(tab)
   tab.resize(1280, 800)
 
   // The vicar has 25 drops and the couple 40. One miss is 25 more, and the bench knocks out 5.
@@ -52,13 +51,26 @@ test "the closing card accounts for the soup, and the photograph shows every sta
   expect figures(tab) == ["18.0", "0 of 6", "3:00"]
   wait(2s)
   expect figures(tab)[2] != "3:00"
+  tab.reload()
+  expect tab.texts(css(".best")) == ["★☆☆", "☆☆☆", "☆☆☆", "☆☆☆"]
 }
 
-test "the head waiter earns all three stars" {
+test "the head waiter earns all three stars, but not for you" {
   set_time_limit(3m)
   tab = start(reel: "Watch the head waiter")
   tab.set_frame_rate(4)
   wait(28s)
   expect tab.is_visible("A Triumph of Catering") and tab.count(css(".earned")) == 3
   expect tab.texts(css(".account dd")) == ["7.00", "11.00", "0.00", "0.00", "0.00", "18.00"]
+  tab.click("All reels")
+  expect tab.texts(css(".best"))[0] == "☆☆☆"
+}
+
+test "a worse crossing doesn't replace your best" {
+  set_time_limit(3m)
+  tab = start()
+  tab.store(:local, "wedding-ferry", `{"best":{"one":3,"two":2}}`)
+  cross_badly(tab)
+  tab.click("All reels")
+  expect tab.texts(css(".best")) == ["★★★", "★★☆", "☆☆☆", "☆☆☆"]
 }

@@ -1,5 +1,8 @@
 // What's on the screen, and every way that it can change.
+import ./band
 import ./controls
+import ./records
+import ./rules/verdict
 import ./rules/reels { Reel }
 import ./rules/showing { Showing }
 
@@ -10,15 +13,33 @@ pub var screen = Screen.titles
 pub var film = Showing.by_head_waiter(:one)
 
 pub fn advance(seconds: F64) {
-  if @screen is :interval | :photograph { return }
-  @film.advance(seconds, controls.steering)
-  if not @film.has_ended() { return }
-  if @screen == :titles { show_titles() } else { cut_to(:photograph) }
+  match @screen {
+    :titles => {
+      _ = @film.advance(seconds, controls.steering)
+      if @film.has_ended() { show_titles() }
+    }
+    :playing => {
+      beats = @film.beats()
+      for happening in @film.advance(seconds, controls.steering) { band.react(happening) }
+      if @film.beats() > beats { band.play_beat(beats) }
+      if @film.has_ended() { take_photograph() }
+    }
+    :interval | :photograph => return
+  }
+}
+
+fn take_photograph() {
+  if not @film.is_taped() {
+    records.award(@film.crossing.reel, verdict.stars(@film.crossing))
+  }
+
+  cut_to(:photograph)
 }
 
 fn cut_to(next: Screen) {
   @screen = next
   controls.let_go()
+  if next == :playing { band.tune_up() }
 }
 
 pub fn show_titles() {

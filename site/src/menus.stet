@@ -2,6 +2,7 @@
 import widgets/dialog
 
 import ./game
+import ./records
 import ./rules/reels { Reel }
 import ./wording
 
@@ -21,11 +22,13 @@ pub view Titles() {
           <button
             class="plain"
             aria-label={wording.numbered(reel)}
+            aria-description="{reel.title}. Best: {records.best_stars(reel)} of 3 stars."
             autofocus={reel == :one}
             on.click={game.play(reel)}
           >
             <small>"{wording.numbered(reel)} · {reel.weather} · {reel.guests().size} guests"</small>
             <strong>{reel.title}</strong>
+            <span class="best">{wording.stars(records.best_stars(reel))}</span>
           </button>
         </li>
       }

@@ -13,6 +13,8 @@ pub fn countdown(ticks: Int) -> Text {
   "{seconds / 60}:{(seconds % 60).zero_pad(2)}"
 }
 
+pub fn stars(earned: Int) -> Text { "★".repeat(earned) + "☆".repeat(3 - earned) }
+
 pub fn numbered(reel: Reel) -> Text { "Reel {reel.name}" }
 
 expect [360, 40, 39, 0].map(servings) == ["18.0", "2.0", "1.9", "0.0"]

@@ -14,12 +14,12 @@ pub type Cards { current: Card? = none, apologies: Int = 0 }
 pub fn Cards.new() -> Cards { Cards {} }
 
 table importance(happening: Happening) -> Int {
-  :threw    => 0
+  :threw or :sloshed => 0
   :began(_) or :splashed(:deck) or :splashed(:sea) => 1
   :splashed(:person(_)) or :bumped(_) or :half_fed => 2
-  :fed(_)   => 3
+  :fed(_)            => 3
   :pan_is_low or :pan_is_short or :left_guests_hungry => 4
-  :ended(_) => 5
+  :ended(_)          => 5
 }
 
 pub fn Cards.words(self, tick: Int) -> Text? {

@@ -10,6 +10,7 @@ const last_chance = 4.0
 
 pub type Happening =
   | began(Reel)
+  | sloshed
   | threw
   | fed(Role)
   | half_fed
@@ -30,6 +31,10 @@ pub fn during_step(edit crossing: Crossing, steering: Steering) -> List<Happenin
 fn to_cook(before: Crossing, after: Crossing) -> List<Happening> {
   var seen = List<Happening>()
   if after.tick == 1 { seen.push(:began(after.reel)) }
+  if before.cook.slosh.calming_side() == 0.0 and after.cook.slosh.calming_side() != 0.0 {
+    seen.push(:sloshed)
+  }
+
   if after.cook.tongue?.start == after.tick { seen.push(:threw) }
   if before.cook.bump is none and after.cook.bump is some((role, _)) { seen.push(:bumped(role)) }
   if before.cook.at.z < after.reel.length - last_chance <= after.cook.at.z

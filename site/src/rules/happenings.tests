@@ -7,7 +7,7 @@ fn watch(take crossing: Crossing, keys: [Steering]) -> List<Happening> {
 }
 
 test "a clean crossing reports each guest once, and has nothing to apologise for" {
-  seen = watch(Crossing(:one), tapes.performance(:one)).filter(happening => happening != :threw)
+  seen = watch(Crossing(:one), tapes.performance(:one)).filter(it => not (it is :threw | :sloshed))
   expect seen == [
     :began(:one), :fed(:vicar), :fed(:grandmother), :fed(:aunt), :fed(:captain),
     :ended(:at_the_bow),

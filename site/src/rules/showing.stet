@@ -1,7 +1,8 @@
 // A crossing as the page plays it. Frames come at any rate, and this turns them into whole ticks.
 import ./aim { Aim }
 import ./cards { Cards }
-import ./happenings
+import ./happenings { Happening }
+import ./slosh { swing_ticks }
 import ./cook { Steering }
 import ./crossing { Crossing }
 import ./reels { Reel }
@@ -31,24 +32,31 @@ pub fn Showing.by_head_waiter(reel: Reel) -> Showing {
   Showing { crossing: Crossing(reel), tape: tapes.performance(reel) }
 }
 
-pub fn Showing.advance(edit self, seconds: F64, steering: Steering) {
+pub fn Showing.advance(edit self, seconds: F64, steering: Steering) -> List<Happening> {
+  var seen = List<Happening>()
+
   // Rounding to the nearest tick keeps a screen that runs at the tick rate from stuttering.
   @spare_seconds += seconds.clamp(0.0, longest_frame)
   while @spare_seconds > tick_seconds / 2.0 {
     @spare_seconds -= tick_seconds
-    @step(steering)
+    seen += @step(steering)
   }
+
+  seen
 }
 
-fn Showing.step(edit self, steering: Steering) {
+fn Showing.step(edit self, steering: Steering) -> List<Happening> {
   taped = @tape.map(tape => tape.get(@crossing.tick) else Steering {})
   @last_steering = taped else steering
-  for happening in happenings.during_step(edit @crossing, @last_steering) {
-    @cards.react(happening, @crossing.tick)
-  }
+  seen = happenings.during_step(edit @crossing, @last_steering)
+  for happening in seen { @cards.react(happening, @crossing.tick) }
 
   if @crossing.is_over() { @ticks_since_over += 1 }
+  seen
 }
+
+// How many beats of the waltz have begun.
+pub fn Showing.beats(self) -> Int { @crossing.tick.ceil_div(swing_ticks / 3) }
 
 pub fn Showing.has_ended(self) -> Bool { @ticks_since_over >= lingering_ticks }
 

@@ -7,7 +7,7 @@ fn swerve_at(frames_a_second: Int) -> Crossing {
     Steering {},
     Steering {},
   ] {
-    for _ in 0..frames_a_second / 2 { showing.advance(1.0 / F64(frames_a_second), steering) }
+    for _ in 0..frames_a_second / 2 { _ = showing.advance(1.0 / F64(frames_a_second), steering) }
   }
 
   showing.crossing
@@ -21,12 +21,12 @@ test "every drop lands in the same place at any frame rate" {
 
 test "a stall counts as a quarter of a second" {
   var showing = Showing.for_player(:one)
-  showing.advance(30.0, Steering {})
+  _ = showing.advance(30.0, Steering {})
   expect showing.crossing.tick == 15
 }
 
 test "the head waiter takes no notice of the player's keys" {
   var showing = Showing.by_head_waiter(:one)
-  for _ in 0..20 { showing.advance(0.25, Steering { helm: :port }) }
+  for _ in 0..20 { _ = showing.advance(0.25, Steering { helm: :port }) }
   expect showing.crossing.soup.has_fed(:vicar)
 }
