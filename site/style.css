@@ -209,3 +209,37 @@ h2 { font-size: 2rem; line-height: 1.15 }
 @keyframes develop {
   from { filter: contrast(0) brightness(2) }
 }
+
+/* Smaller screens. */
+
+@media (max-width: 1100px) {
+  .title-card { top: 6.2rem }
+  .title-card p { padding: 0.9rem 1.7rem; font-size: 1.1rem }
+}
+
+@media (max-width: 900px) {
+  .closing { grid-template-columns: minmax(0, 36rem); align-content: safe center; gap: 1.5rem; padding: 1rem }
+}
+
+@media (orientation: portrait) {
+  .cinema:has(.titles) .deck { width: 100%; height: max(26%, 100% - 36.5rem) }
+  .titles { inset: auto 8px 8px; width: auto; height: min(74% - 1rem, 35.5rem); translate: none }
+  .tally { top: 0.6rem; left: 0.6rem; gap: 0.7rem; padding-inline: 0.6rem }
+  .toolbar { top: 0.6rem; right: 0.6rem }
+  .take-over { right: 50%; bottom: 26%; translate: 50% 0 }
+}
+
+@media (orientation: portrait), (max-height: 760px) {
+  .titles { gap: 0.6rem; padding: 1.3rem 1.6rem }
+  .titles h1 { font-size: 2rem }
+  .titles h1 .soup { font-size: 1.8em }
+  .titles > p { font-size: 0.92rem }
+  .programme button { padding-block: 0.25rem }
+}
+
+@media (orientation: landscape) and (max-height: 500px) {
+  :root { font-size: 75% }
+  .title-card { top: 1rem; right: 8.5rem; left: auto; width: min(30rem, 100% - 29rem); translate: none }
+  .titles { gap: 0.3rem; padding-block: 0.8rem }
+  .titles h1 :is(.soup, small) { display: inline; font-size: 1em }
+}

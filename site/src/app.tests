@@ -93,3 +93,21 @@ test "M mutes the band, and that's remembered" {
   tab.click("Mute")
   expect tab.attribute("Mute", "aria-pressed") == "false"
 }
+
+test "on a phone, either way up, the card, the figures and the buttons keep clear of each other" {
+  tab = start()
+  (width, height) = each((360, 740), (740, 360))
+  tab.resize(width, height)
+  wait(200ms)
+  boxes = tab.bounding_boxes(css(".tally, .title-card p, .prompter, .toolbar"))
+  expect boxes.size == 4
+  for index, box in boxes {
+    expect box.x >= 0.0 and box.x + box.width <= F64(width) and box.y + box.height <= F64(height)
+    expect not boxes[..index].any(other => other.overlaps(box))
+  }
+}
+
+test "random clicks and keys break nothing" {
+  set_time_limit(3m)
+  start().run_random_steps(25)
+}
