@@ -60,3 +60,9 @@ test "no steering takes the cook off the deck" (reel: Reel, moves: List<(Steerin
     }
   }
 }
+
+test "down to the last spare serving, a wind-up leaves a third of a second in which to swerve" {
+  (pan, wind_up) = each((260, 20), (210, 20), (160, 26), (110, 32), (65, 32))
+  moves: List<(Helm, Int)> = [(:port, wind_up), (:starboard, each(36..=56)), (:port, 28)]
+  expect tongues(moves, pan: pan).map(it => (it.side, it.size >= 20)) == [(1.0, true)]
+}

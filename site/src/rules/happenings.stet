@@ -8,6 +8,9 @@ import ./soup { Surface, serving }
 // Someone who's this near the couple is reminded of any guests that they've passed.
 const last_chance = 4.0
 
+// Below this, a single swerve soon stops being enough to throw a serving.
+const low_pan = 13 * serving
+
 pub type Happening =
   | began(Reel)
   | sloshed
@@ -58,7 +61,8 @@ fn to_soup(before: Crossing, after: Crossing) -> List<Happening> {
     }
   }
 
-  if now.pan < 11 * serving <= was.pan { seen.push(:pan_is_low) }
-  if now.pan < 2 * serving <= was.pan and after.stage == :under_way { seen.push(:pan_is_short) }
+  if after.stage != :under_way { return seen }
+  if now.pan < low_pan <= was.pan { seen.push(:pan_is_low) }
+  if now.pan < 2 * serving <= was.pan { seen.push(:pan_is_short) }
   seen
 }

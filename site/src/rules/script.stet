@@ -11,7 +11,7 @@ pub fn line(happening: Happening, turn: Int) -> Text {
     :began(:three) => "Nobody had thought to bolt down the benches. Or the cake."
     :began(:four) => "The captain describes it as a little fresh."
     :fed(role) => thanks(role)
-    :half_fed => "That was a taste. A serving takes a harder swerve."
+    :half_fed => "Sorry, that was only a taste. A serving takes a harder swerve."
     :splashed(:deck) => to_the_deck[turn.floor_mod(to_the_deck.size)]
     :splashed(:sea) => to_the_sea[turn.floor_mod(to_the_sea.size)]
     :splashed(:person(role)) => apology(role)
