@@ -55,17 +55,25 @@ test "a finger can serve, and a second finger doesn't disturb it" {
 }
 
 test "the interval stops the clock, and forgets the keys that were held" {
-  tab = start()
+  set_time_limit(2m)
+  (tab, key) = (start(), each("p", "escape"))
   tab.key_down("up")
   wait(1700ms)
-  tab.press(each("p", "escape"))
+  tab.press(key)
   tab.key_up("up")
   wait(3s)
   expect tab.is_visible("Carry on")
-  tab.press("escape")
+  tab.press(key)
   wait(2s)
   swerve(tab, "right", "left")
   expect figures(tab) == ["16.7", "1 of 4", "2:54"]
+}
+
+test "leaving the tab calls an interval" {
+  tab = start()
+  tab.hide()
+  tab.show()
+  expect tab.is_visible("Carry on")
 }
 
 test "starting again refills the pan of the same reel" {

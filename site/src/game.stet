@@ -68,7 +68,7 @@ pub fn resume() {
 // A key that's let go in another window is never reported, and the ferry shouldn't dock unwatched.
 task pause_when_left {
   loop {
-    await Window.wait_for(["blur"])
+    await Window.wait_for(["blur", "visibilitychange"])
     pause()
   }
 }

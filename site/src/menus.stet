@@ -1,5 +1,6 @@
 // The opening titles, and the interval.
 import widgets/dialog
+import widgets/shortcuts
 
 import ./game
 import ./records
@@ -40,7 +41,7 @@ pub view Titles() {
 pub view Interval() {
   live reel = game.film.crossing.reel
 
-  <dialog.Dialog class="ornate" aria-label="Interval" on.close={game.resume()}>
+  <dialog.Dialog class="ornate" aria-label="Interval" on.close={game.resume()} on.keydown={if shortcuts.keys_of(event) == "p" and not event.repeat { game.resume() }}>
     <hgroup><p>"{wording.numbered(@reel)} · {@reel.title}"</p><h2>"Interval"</h2></hgroup>
     <dl class="advice">
       <dt>"Steer"</dt>
