@@ -41,7 +41,12 @@ pub view Titles() {
 pub view Interval() {
   live reel = game.film.crossing.reel
 
-  <dialog.Dialog class="ornate" aria-label="Interval" on.close={game.resume()} on.keydown={if shortcuts.keys_of(event) == "p" and not event.repeat { game.resume() }}>
+  <dialog.Dialog
+    class="ornate"
+    aria-label="Interval"
+    on.close={game.resume()}
+    on.keydown={if shortcuts.keys_of(event) == "p" and not event.repeat { game.resume() }}
+  >
     <hgroup><p>"{wording.numbered(@reel)} · {@reel.title}"</p><h2>"Interval"</h2></hgroup>
     <dl class="advice">
       <dt>"Steer"</dt>

@@ -47,11 +47,21 @@ pub fn Crossing.is_over(self) -> Bool {
     @soup.pan + @soup.in_bowls() + @soup.stains.size == soup.panful
   }
 
+  // A cook who reaches the couple never keeps soup back while one of them is short.
+  claim if result and @stage == :at_the_bow {
+    @soup.pan == 0 or (@soup.bowl(:bride) >= 20 and @soup.bowl(:groom) >= 20)
+  }
+
   @stage != :under_way and @soup.flying.is_empty() and @newlywed_being_served() is none
 }
 
+spec fn for_the_couple(drops: Soup) -> Int { drops.pan + drops.bowl(:bride) + drops.bowl(:groom) }
+
 pub fn Crossing.step(edit self, steering: Steering) {
   claim follows(@soup, old @soup)
+
+  // Once the steering is out of your hands, soup can only leave the pan for the couple's bowls.
+  claim if old @stage != :under_way { for_the_couple(@soup) >= for_the_couple(old @soup) }
 
   @tick += 1
   if @stage == :under_way { @steer(steering) }
@@ -71,11 +81,11 @@ fn Crossing.steer(edit self, steering: Steering) {
 }
 
 fn move_drops(edit account: Soup, bodies: [Body], reel: Reel, tick: Int) {
-  claim follows(account, old account)
+  claim follows(account, old account) and account.pan == old account.pan
 
   // Going backward, a drop that lands doesn't shift those that are still to be moved.
   for index in reverse 0..account.flying.size {
-    invariant follows(account, old account)
+    invariant follows(account, old account) and account.pan == old account.pan
 
     account.settle(index, flight.fate(account.flying[index], bodies, reel, tick))
   }
