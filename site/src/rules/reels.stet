@@ -49,7 +49,7 @@ fn place(role: Role, x: F64, z: F64, routine: Routine = :stands) -> Member {
 }
 
 fn couple(reel: Reel) -> List<Member> {
-  [place(:bride, -1.3, reel.length + 1.8), place(:groom, 1.3, reel.length + 1.8)]
+  [place(:bride, -2.2, reel.length + 1.8), place(:groom, 2.2, reel.length + 1.8)]
 }
 
 const parties: List<List<Member>> = Reel.all.map(reel => passengers(reel) + couple(reel))
