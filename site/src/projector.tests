@@ -57,3 +57,13 @@ test "the film flickers, except for someone who has asked for less motion" {
 
   expect (tones.size == 1) == is_reduced
 }
+
+test "a run at the vicar puts the ring under his bowl, and piles the soup up to port" {
+  tab = start()
+  hold(tab, "up", 1700ms)
+  expect pixel(tab, 533, 329).r < 210
+  hold(tab, "right", 300ms)
+  expect is_soup(pixel(tab, 284, 350)) and not is_soup(pixel(tab, 356, 350))
+  hold(tab, "right", 200ms)
+  expect pixel(tab, 533, 329).r > 230
+}
