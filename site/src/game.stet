@@ -2,9 +2,9 @@
 import ./band
 import ./controls
 import ./records
-import ./rules/verdict
 import ./rules/reels { Reel }
 import ./rules/showing { Showing }
+import ./rules/verdict
 
 // Behind the opening titles, the head waiter plays the first reel over and over.
 pub type Screen = titles | playing | interval | photograph

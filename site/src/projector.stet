@@ -4,11 +4,11 @@ import browser
 import ./controls
 import ./game
 import ./picture/camera { Camera }
-import ./rules/space { Point }
 import ./picture/celluloid
 import ./picture/guides
 import ./picture/pen { Pen, Spot }
 import ./picture/scene
+import ./rules/space { Point }
 
 // An old film needn't be sharp, and a larger canvas would slow a large screen down.
 const most_pixels = 2_600_000.0

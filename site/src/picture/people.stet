@@ -4,9 +4,9 @@ import math { tau }
 import ../rules/cast { Role }
 import ../rules/slosh { swing_ticks }
 import ../rules/soup { Soup }
-import ./tint
 import ./figure { Mood }
 import ./pen { Pen, Spot, white }
+import ./tint
 import ./wardrobe { Costume }
 
 pub data Pose { mood: Mood, gaze: F64 = 0.0, tick: Int = 0 }

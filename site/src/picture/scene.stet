@@ -1,4 +1,5 @@
 // One frame of the film, drawn from back to front.
+import ../rules/aim { Aim }
 import ../rules/crossing { Crossing }
 import ../rules/flight
 import ../rules/party { Body }
@@ -6,7 +7,6 @@ import ../rules/space { Point }
 import ../rules/tongue { pan_height }
 import ./camera { Camera }
 import ./ferry
-import ../rules/aim { Aim }
 import ./guides
 import ./hero
 import ./pen { Pen, Spot, black }

@@ -1,11 +1,11 @@
 // A crossing as the page plays it. Frames come at any rate, and this turns them into whole ticks.
 import ./aim { Aim }
 import ./cards { Cards }
-import ./happenings { Happening }
-import ./slosh { swing_ticks }
 import ./cook { Steering }
 import ./crossing { Crossing }
+import ./happenings { Happening }
 import ./reels { Reel }
+import ./slosh { swing_ticks }
 import ./space { tick_seconds }
 import ./tapes
 
