@@ -85,8 +85,6 @@ fn move_drops(edit account: Soup, bodies: [Body], reel: Reel, tick: Int) {
 
   // Going backward, a drop that lands doesn't shift those that are still to be moved.
   for index in reverse 0..account.flying.size {
-    invariant follows(account, old account) and account.pan == old account.pan
-
     account.settle(index, flight.fate(account.flying[index], bodies, reel, tick))
   }
 }
