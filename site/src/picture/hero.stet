@@ -15,7 +15,8 @@ const pan_mouth: List<Spot> = List.filled_by(24, index => {
 })
 
 pub fn draw(pen: Pen, crossing: Crossing) {
-  (cook, costume) = (crossing.cook, wardrobe.costume(:cook))
+  (cook, face) = (crossing.cook, mood(crossing))
+  costume = if face is none { wardrobe.cooks_back } else { wardrobe.costume(:cook) }
   hurry = min(1.0, cook.velocity.x.hypot(cook.velocity.z))
   figure.draw_legs(pen, costume, hurry * (F64(crossing.tick) * 0.36).sin())
 
@@ -25,8 +26,8 @@ pub fn draw(pen: Pen, crossing: Crossing) {
       figure.draw_arm(pen, costume, side, side * 69.0 - 5.0 * cook.velocity.x, -194.0)
     }
 
-    figure.draw_body(pen, costume, mood(crossing), cook.velocity.x.clamp(-1.0, 1.0))
-    if mood(crossing) is not none { figure.draw_marks(pen, [wardrobe.cooks_mustache]) }
+    figure.draw_body(pen, costume, face, cook.velocity.x.clamp(-1.0, 1.0))
+    if face is not none { figure.draw_marks(pen, [wardrobe.cooks_mustache]) }
   })
 
   surge = crossing.surge()

@@ -93,6 +93,14 @@ const cook = Costume {
   trimmings: [:shape("M-22-155V-163Q-44-166-34-178H34Q44-166 22-163V-155Q0-160-22-155Z", white)],
 }
 
+pub const cooks_back = Costume {
+  ..cook,
+  clothes: [
+    :shape(paunch, white),
+    :line("M-32-74H32M0-74Q-20-90-17-74Q-16-62 0-74Q20-90 17-74Q16-62 0-74L-7-52M0-74L8-54", 7),
+  ],
+}
+
 pub const cooks_mustache = Mark.shape(mustache, 10)
 
 const bride = Costume {
