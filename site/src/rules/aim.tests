@@ -1,23 +1,74 @@
+import ./helpers { after, wild_steering }
 import ./reels { Reel }
 import ./tapes
 
-test "at each moment of each tape, a swerve does what the ring on the deck promised" {
-  reel = Reel.all[each(0..4)]
+// A player holds a swerve for a while after the soup starts to leave, and then lets go.
+fn swerve(take crossing: Crossing, running: Steering, aim: Aim, held_ticks: Int) -> Crossing {
+  back = Steering { ..running, helm: if running.helm == :port { Helm.starboard } else { :port } }
+  while crossing.tick < aim.throw.start + held_ticks { crossing.step(back) }
+  while not crossing.soup.flying.is_empty() { crossing.step(Steering {}) }
+  crossing
+}
+
+// Swerves at each cue that these keys bring, on a copy, and returns the guests that it was for.
+fn take_every_cue(reel: Reel, keys: [Steering]) -> Set<Role> {
   var crossing = Crossing(reel), promised = Set<Role>()
+  for steering in keys {
+    crossing.step(steering)
+    aim = forecast(crossing, steering) else continue
+    guest = aim.feeds else continue
+    expect crossing.soup.bowl(guest) < 20
+    for held_ticks in [0, 6, 12, 18, 24, 60] {
+      expect swerve(crossing, steering, aim, held_ticks).soup.bowl(guest) >= 20
+    }
+
+    promised.add(guest)
+  }
+
+  promised
+}
+
+test "along each tape, every guest gets a cue, and a swerve on any cue feeds them" {
+  reel = Reel.all[each(0..4)]
+  expect take_every_cue(reel, tapes.performance(reel)).size == reel.guests().size
+}
+
+test "however wild the steering, a swerve on the cue feeds the guest" {
+  reel = Reel.all[each(0..4)]
+  var promises = 0
+  for seed in 0..12 {
+    promises += take_every_cue(reel, wild_steering(seed, 1500)).size
+  }
+
+  expect promises >= 4
+}
+
+test "at each moment of each tape, a swerve throws the tongue that was forecast" {
+  reel = Reel.all[each(0..4)]
+  var crossing = Crossing(reel)
   for steering in tapes.performance(reel) {
     crossing.step(steering)
     aim = forecast(crossing, steering) else continue
     var trial = copy crossing
     while trial.tick < aim.throw.start { trial.step(swerved(steering)) }
     expect trial.cook.tongue == aim.throw
-
-    guest = aim.feeds else continue
-    for _ in 0..120 { trial.step(Steering {}) }
-    expect trial.soup.has_fed(guest)
-    promised.add(guest)
   }
+}
 
-  expect promised.size == reel.guests().size
+test "there's no cue if holding the swerve would drag the tongue across the accordionist" {
+  (crossing, running) = (after(:one, "U245 L22"), Steering { helm: :port })
+  aim = forecast(crossing, running) else panic("expected a ring")
+  expect swerve(crossing, running, aim, 0).soup.bowl(:grandmother) >= 20
+  expect swerve(crossing, running, aim, 28).soup.bowl(:grandmother) == 16
+  expect aim.feeds is none
+}
+
+test "there's no second cue for a cook who has just swerved, and would run under his own soup" {
+  (crossing, running) = (after(:one, "U100 W20 R34 L12"), Steering { helm: :port })
+  aim = forecast(crossing, running) else panic("expected a ring")
+  expect swerve(crossing, running, aim, 0).soup.bowl(:vicar) == aim.throw.size
+  expect swerve(crossing, running, aim, 60).soup.bowl(:vicar) == 3
+  expect aim.feeds is none
 }
 
 test "there's nothing to aim while the cook isn't running across the deck" {

@@ -80,6 +80,17 @@ fn Crossing.steer(edit self, steering: Steering) {
   if @stage != :under_way { @cook = Cook { at: @cook.at } }
 }
 
+// Where the soup would end up if no more of it left the pan.
+pub fn Crossing.soup_once_landed(self) -> Soup {
+  var trial = copy self
+  while not trial.soup.flying.is_empty() {
+    trial.tick += 1
+    move_drops(edit trial.soup, trial.bodies(), trial.reel, trial.tick)
+  }
+
+  trial.soup
+}
+
 fn move_drops(edit account: Soup, bodies: [Body], reel: Reel, tick: Int) {
   claim follows(account, old account) and account.pan == old account.pan
 
