@@ -36,10 +36,9 @@ fn ring(camera: Camera, center: Point, radius: F64) -> List<Spot> {
   })
 }
 
-// A black ring shows where a swerve would send the soup. It's larger for more soup.
+// A black ring shows where a swerve would send the soup.
 pub fn draw_aim(pen: Pen, camera: Camera, aim: Aim) {
-  center = Point { ..aim.throw.target, y: 0.0 }
-  edge = ring(camera, center, 0.1 + 0.016 * F64(aim.throw.size))
+  edge = ring(camera, aim.landing, aim.radius())
   if aim.feeds is not none { pen.polygon(edge, 100) }
   pen.polyline(edge, edge[0].scale * 0.06, black)
 }

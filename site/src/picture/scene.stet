@@ -2,7 +2,7 @@
 import ../rules/aim { Aim }
 import ../rules/crossing { Crossing }
 import ../rules/flight
-import ../rules/party { Body }
+import ../rules/party { Body, bowl_height }
 import ../rules/space { Point }
 import ../rules/tongue { pan_height }
 import ./camera { Camera }
@@ -68,7 +68,7 @@ fn draw_passenger(pen: Pen, crossing: Crossing, body: Body) {
 fn lunge(crossing: Crossing, body: Body) -> Point {
   coming = crossing.soup.flying
     .filter(drop => drop.velocity.y < -2.0)
-    .map(flight.touchdown)
+    .map(drop => flight.touchdown(drop, bowl_height))
     .filter(point => flight.can_reach(body, point))
   nearest = coming.first() else return body.bowl()
   body.bowl().toward(nearest, min(1.0, F64(coming.size) / 5.0))

@@ -3,12 +3,18 @@ import ./cast { Role }
 import ./cook { Helm, Steering, Surroundings }
 import ./crossing { Crossing }
 import ./flight
+import ./party { bowl_height }
 import ./slosh { swing_ticks }
-import ./soup { Soup }
+import ./soup { Drop, Soup }
+import ./space { Point }
 import ./tongue { Tongue }
 
-// `feeds` is the hungry guest who'd get a serving, whether the swerve is held or let go.
-pub data Aim { throw: Tongue, feeds: Role? }
+// `landing` is the point of the deck under the middle of where the drops come down. `feeds` is the
+// hungry guest who'd get a serving, whether the swerve is held or let go.
+pub data Aim { throw: Tongue, landing: Point, feeds: Role? }
+
+// The ring that's drawn around `landing` is larger for more soup.
+pub fn Aim.radius(self) -> F64 { 0.1 + 0.016 * F64(@throw.size) }
 
 fn swerved(steering: Steering) -> Steering {
   Steering { ..steering, helm: if steering.helm == :port { Helm.starboard } else { :port } }
@@ -20,28 +26,45 @@ pub fn forecast(crossing: Crossing, steering: Steering) -> Aim? {
   for _ in 0..swing_ticks / 3 {
     trial.step(swerved(steering))
     throw = trial.cook.tongue else continue
-    return Aim { throw, feeds: surely_fed(trial, swerved(steering)) }
+    return follow(throw, trial, swerved(steering))
   }
 
   none
 }
 
-fn surely_fed(begun: Crossing, swerve: Steering) -> Role? {
-  // A cook who swerves after his own soup runs under it.
-  if begun.cook.tongue?.side == swerve.helm.sign { return none }
+fn follow(throw: Tongue, begun: Crossing, swerve: Steering) -> Aim {
+  thrown = once_thrown(begun, swerve)
+  (drops, landed) = (thrown.soup.flying, thrown.soup_once_landed())
 
-  // A held swerve drags the tongue's tail along a flatter path, which may have someone in its way.
-  held = after_tongue(begun, swerve)
-  guest = try begun.hungry_guests().first_where(one => held.has_fed(one))
-  if after_tongue(begun, Steering {}).has_fed(guest) { guest } else { none }
+  // A drop that no bowl catches flies on, and meets the deck a little farther out.
+  share_caught = F64(landed.in_bowls() - thrown.soup.in_bowls()) / F64(drops.size)
+  landing = middle_at(drops, 0.0).toward(middle_at(drops, bowl_height), share_caught)
+  Aim { throw, landing: Point { ..landing, y: 0.0 }, feeds: surely_fed(begun, swerve, landed) }
 }
 
-// The soup once the tongue that has just begun is down. A later one isn't counted on, since the
-// player may not throw it.
-fn after_tongue(take trial: Crossing, steering: Steering) -> Soup {
+// Stops as the tongue's last drop leaves. A later tongue isn't counted on, since the player may not
+// throw it.
+fn once_thrown(take trial: Crossing, steering: Steering) -> Crossing {
   while trial.cook.tongue is some(leaving) and leaving.thrown < leaving.size - 1 {
     trial.step(steering)
   }
 
-  trial.soup_once_landed()
+  trial
+}
+
+fn middle_at(drops: [Drop], height: F64) -> Point {
+  var sum = Point {}
+  for drop in drops { sum += flight.touchdown(drop, height) }
+  sum / F64(drops.size)
+}
+
+fn surely_fed(begun: Crossing, swerve: Steering, if_held: Soup) -> Role? {
+  // A cook who swerves after his own soup runs under it.
+  if begun.cook.tongue?.side == swerve.helm.sign { return none }
+
+  // Holding the swerve drags the tongue's tail along a flatter path, and either path may have
+  // someone in its way.
+  guest = try begun.hungry_guests().first_where(one => if_held.has_fed(one))
+  if_let_go = once_thrown(begun, Steering {}).soup_once_landed()
+  if if_let_go.has_fed(guest) { guest } else { none }
 }

@@ -2,12 +2,30 @@ import ./helpers { after, wild_steering }
 import ./reels { Reel }
 import ./tapes
 
+// `landings` has the place where each drop of the swerve's tongue was last seen in the air.
+data Outcome { soup: Soup, landings: List<Point> }
+
 // A player holds a swerve for a while after the soup starts to leave, and then lets go.
-fn swerve(take crossing: Crossing, running: Steering, aim: Aim, held_ticks: Int) -> Crossing {
+fn swerve(take crossing: Crossing, running: Steering, aim: Aim, held_ticks: Int) -> Outcome {
   back = Steering { ..running, helm: if running.helm == :port { Helm.starboard } else { :port } }
-  while crossing.tick < aim.throw.start + held_ticks { crossing.step(back) }
-  while not crossing.soup.flying.is_empty() { crossing.step(Steering {}) }
-  crossing
+  while crossing.tick < aim.throw.start { crossing.step(back) }
+
+  var landings = List<Point>()
+  loop {
+    flying = crossing.soup.flying.filter(drop => drop.tongue == aim.throw.start)
+    if flying.is_empty() { return Outcome { soup: crossing.soup, landings } }
+    crossing.step(if crossing.tick < aim.throw.start + held_ticks { back } else { Steering {} })
+
+    // A drop is known by its speed across the deck, which never changes.
+    for drop in flying {
+      is_up = crossing.soup.flying.any(other => other.velocity.x == drop.velocity.x)
+      if not is_up { landings.push(drop.at) }
+    }
+  }
+}
+
+fn middle(points: [Point]) -> Point {
+  Point { x: points.sum(it => it.x), z: points.sum(it => it.z) } / F64(points.size)
 }
 
 // Swerves at each cue that these keys bring, on a copy, and returns the guests that it was for.
@@ -41,6 +59,39 @@ test "however wild the steering, a swerve on the cue feeds the guest" {
   }
 
   expect promises >= 4
+}
+
+test "however wild the steering, a held swerve that nobody blocks comes down in the ring" {
+  var crossing = Crossing(Reel.all[each(0..4)]), misses = 0
+  for steering in wild_steering(each(0..3), 1200) {
+    crossing.step(steering)
+    if crossing.tick % 3 != 0 { continue }
+    aim = forecast(crossing, steering) else continue
+    landings = swerve(crossing, steering, aim, 28).landings
+    if landings.any(point => point.y > 0.15) { continue }
+    misses += 1
+    expect middle(landings).distance_to(aim.landing) < 0.1
+    for point in landings { expect point.distance_to(aim.landing) < aim.radius() <= 0.5 }
+  }
+
+  expect misses >= 20
+}
+
+test "the stains of a miss surround the ring, on deck or at sea, however soon you let go" {
+  (run, surface) = each(("R30", soup.Surface.deck), ("R100", soup.Surface.sea))
+  (crossing, running) = (after(:one, run), Steering { helm: :starboard })
+  aim = forecast(crossing, running) else panic("expected a ring")
+  stains = swerve(crossing, running, aim, each(0, 12, 28, 60)).soup.stains
+  expect stains.size >= 10 and stains.all(stain => stain.surface == surface)
+  expect middle(stains.map(stain => stain.at)).distance_to(aim.landing) < 0.15
+}
+
+test "a serving is caught over the ring" {
+  (crossing, running) = (after(:one, "U100 W20 R{each(26, 34)}"), Steering { helm: :starboard })
+  aim = forecast(crossing, running) else panic("expected a ring")
+  outcome = swerve(crossing, running, aim, each(0, 28))
+  expect outcome.soup.bowl(:vicar) == 25
+  expect middle(outcome.landings).distance_to(aim.landing) < 0.1
 }
 
 test "at each moment of each tape, a swerve throws the tongue that was forecast" {

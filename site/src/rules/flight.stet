@@ -40,11 +40,11 @@ pub fn fate(drop: Drop, bodies: [Body], reel: Reel, tick: Int) -> Fate {
   })
 }
 
-// Where a drop comes down to the height of a bowl, if nothing is in its way.
-pub fn touchdown(drop: Drop) -> Point {
-  (rise, fall) = (drop.velocity.y, max(0.0, drop.at.y - bowl_height))
+// Where a drop comes down to this height, if nothing is in its way.
+pub fn touchdown(drop: Drop, height: F64) -> Point {
+  (rise, fall) = (drop.velocity.y, max(0.0, drop.at.y - height))
   time = (rise + (rise * rise + 2.0 * gravity * fall).sqrt()) / gravity
-  Point { ..drop.at + drop.velocity * time, y: bowl_height }
+  Point { ..drop.at + drop.velocity * time, y: height }
 }
 
 pub fn can_reach(body: Body, at: Point) -> Bool {
