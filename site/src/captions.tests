@@ -12,6 +12,14 @@ test "a title card apologises for a miss, and then goes" {
   expect tab.count(css(".title-card p")) == 0
 }
 
+test "a title card apologises to whoever is splashed" {
+  tab = start()
+  hold(tab, "up", 1700ms)
+  hold(tab, "right", 600ms)
+  swerve(tab, "right", "left")
+  expect tab.has_text(css(".title-card p"), "We beg the vicar’s forgiveness.")
+}
+
 test "a guest who's been fed has something to say" {
   tab = start()
   serve_the_vicar(tab)

@@ -28,6 +28,15 @@ pub fn Cards.words(self, tick: Int) -> Text? {
 }
 
 pub fn Cards.react(edit self, happening: Happening, tick: Int) {
+  // A miss brings up its own card, unless another is still showing.
+  spec showing = old @words(tick)
+  claim if happening is :splashed(_) | :bumped(_) | :half_fed {
+    @words(tick) == script.line(happening, old @apologies)
+      or (showing is not none and @words(tick) == showing)
+  }
+
+  claim if showing is not none { @words(tick) is not none }
+
   if importance(happening) == 0 { return }
   if @current is some(card) and card.outranks(happening, tick) { return }
   @current = Card { about: happening, words: script.line(happening, @apologies), since: tick }

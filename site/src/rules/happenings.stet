@@ -26,6 +26,11 @@ pub type Happening =
 
 // Moves the crossing on by a tick, and reports on it.
 pub fn during_step(edit crossing: Crossing, steering: Steering) -> List<Happening> {
+  // No stain goes unreported.
+  claim every index in old crossing.soup.stains.size..crossing.soup.stains.size {
+    result.has(:splashed(crossing.soup.stains[index].surface))
+  }
+
   before = copy crossing
   crossing.step(steering)
   to_cook(before, crossing) + to_soup(before, crossing)

@@ -23,3 +23,8 @@ pub fn wild_steering(seed: Int, ticks: Int) -> List<Steering> {
 
   keys
 }
+
+pub fn is_an_apology(card: Text?) -> Bool {
+  words = (card else "").lower_ascii()
+  ["apolog", "sorry", "regret", "pardon", "forgive", "excuse"].any(word => words.contains(word))
+}

@@ -46,10 +46,17 @@ pub fn Showing.advance(edit self, seconds: F64, steering: Steering) -> List<Happ
 }
 
 fn Showing.step(edit self, steering: Steering) -> List<Happening> {
+  // No drop ever splashes without a title card on the screen.
+  claim if @crossing.soup.stains.size > old @crossing.soup.stains.size { @card() is not none }
+
   taped = @tape.map(tape => tape.get(@crossing.tick) else Steering {})
   @last_steering = taped else steering
   seen = happenings.during_step(edit @crossing, @last_steering)
-  for happening in seen { @cards.react(happening, @crossing.tick) }
+  for index, happening in seen {
+    invariant if seen[..index].any(it => it is :splashed(_)) { @card() is not none }
+
+    @cards.react(happening, @crossing.tick)
+  }
 
   if @crossing.is_over() { @ticks_since_over += 1 }
   seen

@@ -30,3 +30,21 @@ test "the head waiter takes no notice of the player's keys" {
   for _ in 0..20 { _ = showing.advance(0.25, Steering { helm: :port }) }
   expect showing.crossing.soup.has_fed(:vicar)
 }
+
+// The cards that go up during the first reel, after the opening one.
+fn cards_during(words: Str) -> List<Text> {
+  var showing = Showing.for_player(:one), shown = List<Text>()
+  for steering in tapes.unwind(words) {
+    _ = showing.advance(1.0 / 60.0, steering)
+    if showing.card() is some(card) and shown.last() != card { shown.push(card) }
+  }
+
+  shown[1..]
+}
+
+test cards_during {
+  "R100 L30 W120"    => ["We apologise to the herring."]
+  "U102 R66 L24 W90" => ["We beg the vicar’s forgiveness. He is obliged to give it."]
+  "U420"             => ["“Excuse me!” It was not that kind of waltz."]
+  "W10900"           => ["We regret that the ferry has arrived before the soup."]
+}
