@@ -1,7 +1,8 @@
 import test_tabs { BrowserTab, becomes_true, css, wait }
 
-import ./helpers { figures, hold, is_soup, serve_the_vicar, start, swerve }
+import ./helpers { figures, hold, is_soup, play, serve_the_vicar, start, swerve }
 import ./rules/crossing { Crossing }
+import ./rules/helpers as crossings
 import ./rules/portrait
 import ./rules/tapes
 
@@ -53,6 +54,29 @@ test "the closing card accounts for the soup, and the photograph shows every sta
   expect figures(tab)[2] != "3:00"
   tab.reload()
   expect tab.texts(css(".best")) == ["★☆☆", "☆☆☆", "☆☆☆", "☆☆☆"]
+}
+
+test "the photograph shows soup on the sea, the deck and the party, and none on the innocent" {
+  set_time_limit(3m)
+  keys = "R105 L210 R105 W60 U105 R75 L45 R45 L45 W60 U135 L45 R45 L45 R45 U900"
+  tab = start(frames_a_second: 4)
+  play(tab, keys)
+  tab.resize(1280, 800)
+  expect tab.texts(css(".account dd")) == ["2.00", "6.75", "4.00", "2.75", "2.50", "18.00"]
+  expect tab.name_of(css("#photograph")) == "The wedding photograph, with 185 stains"
+
+  // Each blot is at least a few pixels across.
+  stains = crossings.after(:one, keys).soup.stains
+  expect stains.size == 185
+  for blot in portrait.blots(:one, stains) {
+    expect shows_soup(tab, blot.x - 2.0, blot.y) and shows_soup(tab, blot.x + 2.0, blot.y)
+  }
+
+  // These places don't come from the layout: the water on each side, the vicar, the accordionist
+  // and the bride.
+  expect shows_soup(tab, 80.0, 300.0) and shows_soup(tab, 1120.0, 300.0)
+  expect shows_soup(tab, 195.0, 490.0) and shows_soup(tab, 538.0, 225.0)
+  expect not shows_soup(tab, 465.0, 500.0)
 }
 
 test "the head waiter earns all three stars, but not for you" {

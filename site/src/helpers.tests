@@ -2,11 +2,11 @@
 import test_tabs { BrowserTab, TestColor, css, open_tab, wait }
 
 // A small window is quick to draw. At ten frames a second, each 100 ms of a test is six ticks.
-pub fn start(reel: Str = "Reel one") -> BrowserTab {
+pub fn start(reel: Str = "Reel one", frames_a_second: Int = 10) -> BrowserTab {
   tab = open_tab("/")
   tab.resize(640, 400)
-  tab.set_frame_rate(10)
-  wait(200ms)
+  tab.set_frame_rate(frames_a_second)
+  wait(2s / frames_a_second)
   tab.click(reel)
   tab
 }
@@ -21,6 +21,22 @@ pub fn swerve(tab: BrowserTab, toward: Str, away: Str) {
   hold(tab, toward, 500ms)
   hold(tab, away, 400ms)
   wait(1500ms)
+}
+
+table key_for(letter: u8) -> Str? {
+  'U'  => "up"
+  'D'  => "down"
+  'L'  => "left"
+  'R'  => "right"
+  else => none
+}
+
+// Plays the words of a tape on the keyboard. Each has to last a whole number of frames.
+pub fn play(tab: BrowserTab, words: Str) {
+  for word in words.words() {
+    time = 1s * (word[1..].to_int() else panic("expected a count of ticks")) / 60
+    if key_for(word[0]) is some(key) { hold(tab, key, time) } else { wait(time) }
+  }
 }
 
 pub fn serve_the_vicar(tab: BrowserTab) {

@@ -39,6 +39,9 @@ fn row(roles: [Role], y: F64, spacing: F64, scale: F64) -> List<Sitter> {
 pub fn blots(reel: Reel, stains: [Stain]) -> List<Blot> {
   claim result.size == stains.size
 
+  // Each is large enough to see.
+  claim every one in result { one.radius >= 5.0 and one.squash >= 0.4 }
+
   everyone = sitters(reel)
   stains.map(stain => blot(stain, reel, everyone))
 }

@@ -2,6 +2,7 @@ import random
 
 import ./cook { Helm, Pace, Steering }
 import ./crossing { Crossing }
+import ./helpers { wild_steering }
 import ./space { Point }
 
 test "everyone who can be splashed is in the photograph, once" {
@@ -35,4 +36,32 @@ test "soup that was thrown astern of the start is in the frame" {
   stains =
     List.filled_by(50, i => Stain { surface: :deck, at: Point { x: F64(i) / 10.0, z: -1.5 } })
   expect blots(:one, stains).all(it => it.x > it.radius)
+}
+
+test "each blot is on what its drop hit: the planks, the open water on that side, or the person" {
+  reel = Reel.all[each(0..4)]
+  var stains = List<Stain>()
+  for seed in 0..8 {
+    var crossing = Crossing(reel)
+    for steering in wild_steering(seed, 4000) { crossing.step(steering) }
+    stains += crossing.soup.stains
+  }
+
+  expect stains.any(it => it.surface == :deck) and stains.any(it => it.surface == :sea)
+  expect stains.any(it => it.surface is :person(_))
+  for index, it in blots(reel, stains) {
+    stain = stains[index]
+    expect match stain.surface {
+      // The front row stands at 640, and the deckhouse is between 206 and 994.
+      :deck => 640.0 < it.y < 760.0
+      :sea => 190.0 < it.y < 368.0 and if stain.at.x > 0.0 { it.x > 994.0 } else { it.x < 206.0 }
+      :person(role) => sitters(reel).any(sitter => sitter.role == role and covers(sitter, it))
+    }
+  }
+}
+
+fn covers(sitter: Sitter, mark: Blot) -> Bool {
+  meter = 100.0 * sitter.scale
+  (across, up) = ((mark.x - sitter.x) / meter, (sitter.y - mark.y) / meter)
+  across.abs() < 0.2 and sitter.role.height / 3.0 < up < sitter.role.height
 }
