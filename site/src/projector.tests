@@ -1,12 +1,33 @@
 import test_tabs { BrowserTab, TestColor, css, wait }
 
-import ./helpers { hold, is_soup, serve_the_vicar, start, swerve }
+import ./helpers { hold, is_soup, play, serve_the_vicar, start, swerve }
+import ./picture/camera { Camera }
+import ./rules/aim
+import ./rules/cast { Role }
+import ./rules/cook { Steering }
+import ./rules/crossing { Crossing }
+import ./rules/helpers as crossings
+import ./rules/soup { Surface }
+import ./rules/space { Point }
 
 with test_tabs
 
 // The window is 640 by 400, so at the cook's feet, which are at (320, 320), a meter is 54 pixels.
 fn pixel(tab: BrowserTab, x: Int, y: Int) -> TestColor {
   tab.color_at(css(".deck"), F64(x), F64(y))
+}
+
+// Plays the first reel on a print with no scratches, and returns the same crossing by the rules.
+fn film(keys: Str, frames_a_second: Int = 10) -> (BrowserTab, Crossing) {
+  tab = start(frames_a_second: frames_a_second)
+  tab.set_reduced_motion(true)
+  play(tab, keys)
+  (tab, crossings.after(:one, keys))
+}
+
+fn color_of(tab: BrowserTab, crossing: Crossing, point: Point) -> TestColor {
+  spot = Camera(640.0, 400.0, crossing.cook.at.z, crossing.roll()).see(point)
+  tab.color_at(css(".deck"), spot.x, spot.y)
 }
 
 test "only the soup is tinted" {
@@ -66,4 +87,97 @@ test "a run at the vicar puts the ring under his bowl, and piles the soup up to 
   expect is_soup(pixel(tab, 284, 350)) and not is_soup(pixel(tab, 356, 350))
   hold(tab, "right", 200ms)
   expect pixel(tab, 533, 329).r > 230
+}
+
+test "every drop in the air is drawn where it is, and is gone from there once it lands" {
+  set_time_limit(2m)
+  (tab, same) = film("R30 L42 R42")
+  drops = same.soup.flying
+  expect Set.of(drops.map(drop => drop.tongue)).size == 2
+  for drop in drops { expect is_soup(color_of(tab, same, drop.at)) }
+  play(tab, "W90")
+  expect not is_soup(color_of(tab, same, drops[0].at))
+}
+
+test "every stain on a person is drawn on them, and on nobody else" {
+  set_time_limit(2m)
+  (keys, victim) = each(("U102 R66 L24 W90", Role.vicar), ("U78 R120 U18 W90", Role.cook))
+  (tab, same) = film(keys)
+  stains = same.soup.stains.filter(stain => stain.surface == :person(victim))
+  expect stains.size >= 3
+  for body in same.bodies().filter(it => it.role == victim or it.role == :grandmother) {
+    for stain in stains {
+      expect is_soup(color_of(tab, same, body.at + stain.at)) == (body.role == victim)
+    }
+  }
+}
+
+test "every stain on the deck or the sea is drawn where it landed" {
+  set_time_limit(2m)
+  (keys, surface) = each(("R30 L24 W102", Surface.deck), ("U48 L108 R30 D72 W42", Surface.sea))
+  (tab, same) = film(keys)
+  expect same.soup.stains.count(stain => stain.surface == surface) >= 20
+
+  // A post of the rail may stand in front of a stain's middle.
+  for stain in same.soup.stains {
+    expect [-0.08, 0.0, 0.08].any(x => is_soup(color_of(tab, same, stain.at + Point { x })))
+  }
+}
+
+test "a black ring is drawn where a miss then stains the deck" {
+  set_time_limit(2m)
+  (tab, same) = film("R30")
+  ring = aim.forecast(same, Steering { helm: :starboard }) else panic("expected a ring")
+  expect color_of(tab, same, ring.landing).r > 150
+  for x in [-0.5, 0.5] {
+    expect color_of(tab, same, ring.landing + Point { x }).r < 40
+  }
+
+  play(tab, "L24 W90")
+  expect is_soup(color_of(tab, crossings.after(:one, "R30 L24 W90"), ring.landing))
+}
+
+test "soup is seen on its way to the bride's bowl, and then fills the groom's" {
+  set_time_limit(2m)
+  (tab, same) = film("U840", frames_a_second: 4)
+  expect same.newlywed_being_served() == :bride
+  expect is_soup(pixel(tab, 274, 212)) and is_soup(pixel(tab, 260, 245))
+  expect not is_soup(pixel(tab, 380, 245))
+  play(tab, "W45")
+  expect is_soup(pixel(tab, 380, 245)) and not is_soup(pixel(tab, 274, 212))
+}
+
+// The rows of waves darken toward the viewer. This finds the crest of the one that's 14 m ahead.
+fn height_of_sea(tab: BrowserTab, x: Int) -> Int {
+  for y in 200..300 by 2 {
+    if pixel(tab, x, y).r < 79 { return 400 - y }
+  }
+
+  panic("expected a dark row of waves")
+}
+
+// This finds the black edge of the deck.
+fn height_of_deck(tab: BrowserTab, x: Int) -> Int {
+  for up in 21..120 by 2 {
+    if pixel(tab, x, 400 - up).r < 40 { return up }
+  }
+
+  panic("expected the edge of the deck")
+}
+
+test "the sea and the deck are drawn low on the same side, which is the side that the soup feels" {
+  set_time_limit(3m)
+  tab = start(reel: "Reel three")
+  tab.set_reduced_motion(true)
+  var ticks = 0
+  for (later, low_side) in [(96, 1), (90, 0), (96, -1), (96, 0)] {
+    play(tab, "W{later}")
+    ticks += later
+    expect crossings.after(:three, "W{ticks}").surge().is_near(0.3 * F64(low_side), 0.05)
+
+    // From one side of the window to the other, a roll of 0.1 is 64 pixels of deck and 34 of that
+    // row of waves, whose scallops are 7 deep.
+    expect (height_of_deck(tab, 4) - height_of_deck(tab, 635) - 64 * low_side).abs() <= 4
+    expect (height_of_sea(tab, 4) - height_of_sea(tab, 635) - 34 * low_side).abs() <= 8
+  }
 }
