@@ -3,6 +3,7 @@ import ./cast { Role }
 import ./party { Body }
 import ./reels { Reel }
 import ./slosh { Slosh, rim }
+import ./soup { panful }
 import ./space { Point, tick_seconds }
 import ./tongue { Tongue }
 
@@ -48,12 +49,32 @@ pub fn Surroundings.new(reel: Reel, tick: Int) -> Surroundings {
   Surroundings { reel, tick, bodies: reel.bodies(tick) }
 }
 
+spec fn Cook.has_just_collided(self, tick: Int) -> Bool {
+  @bump is some((_, recovery)) and recovery == tick + dazed_ticks
+}
+
 pub fn Cook.step(edit self, steering: Steering, around: Surroundings, drops_in_pan: Int) {
+  proved require 0 <= drops_in_pan <= panful
+
+  // A tongue only starts with a collision, or with a wave at this pan's rim on the side it leaves.
+  claim if old @tongue is none and @tongue is some(leaving) {
+    @has_just_collided(around.tick)
+      or (leaving.side == 1.0 and @slosh.height == rim(drops_in_pan))
+      or (leaving.side == -1.0 and @slosh.height == -rim(drops_in_pan))
+  }
+
+  claim if drops_in_pan == 0 { @tongue is none }
+
   speed_before = @velocity.x
   if @bump is some((_, recovery)) and around.tick >= recovery { @bump = none }
   @pay_out_tongue()
   @walk(steering)
-  for body in around.bodies { @collide(body, around.tick) }
+  for body in around.bodies {
+    invariant if old @tongue is none and @tongue is not none { @has_just_collided(around.tick) }
+
+    @collide(body, around.tick)
+  }
+
   @stay_aboard(around.reel)
   @rock_pan((@velocity.x - speed_before) / top_speed, around, drops_in_pan)
 }

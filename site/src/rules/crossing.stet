@@ -63,6 +63,21 @@ pub fn Crossing.step(edit self, steering: Steering) {
   // Once the steering is out of your hands, soup can only leave the pan for the couple's bowls.
   claim if old @stage != :under_way { for_the_couple(@soup) >= for_the_couple(old @soup) }
 
+  // While you steer, soup only leaves the pan in a tongue, and a drop at a time.
+  claim if @stage == :under_way {
+    @soup.pan == old @soup.pan - if @cook.tongue is none { 0 } else { 1 }
+  }
+
+  // You steer until you reach the couple or the time is up, and never again.
+  claim @tick == old @tick + 1
+  claim if old @stage != :under_way {
+    @stage == old @stage
+  } else if @cook.at.z >= @reel.length {
+    @stage == :at_the_bow
+  } else {
+    @stage == if @tick < @reel.minutes * 3600 { Stage.under_way } else { :docked }
+  }
+
   @tick += 1
   if @stage == :under_way { @steer(steering) }
   if @newlywed_being_served() is some(newlywed) { @soup.pour(newlywed) }

@@ -18,6 +18,15 @@ const spatter = 0.4
 const splash_zone = 1.9
 
 pub fn fate(drop: Drop, bodies: [Body], reel: Reel, tick: Int) -> Fate {
+  // Only a guest or a newlywed who's there can catch a drop, and only someone there is splashed.
+  claim if result is :caught(role) {
+    role.part is :guest | :newlywed and bodies.any(body => body.role == role)
+  }
+
+  claim if result is :splashes(stain) and stain.surface is :person(role) {
+    role.part != :furniture and bodies.any(body => body.role == role)
+  }
+
   velocity = drop.velocity - Point { y: gravity * tick_seconds }
   at = drop.at + (drop.velocity + velocity) * (tick_seconds / 2.0)
   if at.y <= brim < drop.at.y and bodies.first_where(body => can_reach(body, at)) is some(body) {

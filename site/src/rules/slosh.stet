@@ -26,7 +26,11 @@ const worth_chasing = 0.6
 pub data Slosh { height: F64 = 0.0, speed: F64 = 0.0 }
 
 // How high a wave has to be to leave a pan that holds this many drops.
-pub fn rim(drops: Int) -> F64 { 1.35 + F64(panful - drops) * 0.0045 }
+pub fn rim(drops: Int) -> F64 {
+  claim if 0 <= drops <= panful { 1.0 < result < 3.0 }
+
+  1.35 + F64(panful - drops) * 0.0045
+}
 
 pub proof fn an_emptier_pan_needs_a_higher_wave(fewer: Int, more: Int) {
   require 0 <= fewer < more <= panful
@@ -44,6 +48,9 @@ pub fn Slosh.swing(edit self, push: F64, roll: F64, is_pouring: Bool) {
 pub fn Slosh.break_over(edit self, rim_height: F64) -> F64? {
   claim if result is not none { (old @height).abs() > rim_height }
   claim if result is none { identical(self, old self) }
+  claim if result is some(speed) and rim_height > 0.0 {
+    (speed > 0.0 and @height == rim_height) or (speed < 0.0 and @height == -rim_height)
+  }
 
   if not (@height.abs() > rim_height and @speed * @height.sign() > breaking_speed) { return none }
   @height = rim_height.copysign(@height)

@@ -82,6 +82,11 @@ pub fn Soup.settle(edit self, index: Int, fate: Fate) {
   claim if fate is :caught(role) { @bowl(role) == min((old self).bowl(role) + 1, bowlful) }
   claim if fate is :splashes(stain) { identical(@stains, old @stains + [stain]) }
 
+  // A drop only goes into the bowl that caught it.
+  claim every role: Role {
+    fate == :caught(role) or @bowl(role) == (old self).bowl(role)
+  }
+
   match fate {
     :flies(drop) => {
       @flying[index] = drop
