@@ -66,3 +66,20 @@ test "down to the last spare serving, a wind-up leaves a third of a second in wh
   moves: List<(Helm, Int)> = [(:port, wind_up), (:starboard, each(36..=56)), (:port, 28)]
   expect tongues(moves, pan: pan).map(it => (it.side, it.size >= 20)) == [(1.0, true)]
 }
+
+test "a cook who steps on the beat calms the slosh, and one who steps against it stirs it up" {
+  // A wave that starts high to starboard is running to port on the beat.
+  (height, along, against) =
+    each((1.0, Helm.port, Helm.starboard), (-1.0, Helm.starboard, Helm.port))
+  sizes = [along, :steady, against].map(helm => {
+    var cook = Cook { slosh: Slosh { height } }
+    for tick in 0..26 {
+      steering = Steering { helm: if tick < 18 { Helm.steady } else { helm } }
+      cook.step(steering, Surroundings { reel: :one, tick, bodies: [] }, 360)
+    }
+
+    cook.slosh.height.hypot(cook.slosh.speed)
+  })
+
+  expect sizes[0] < sizes[1] / 3.0 and sizes[2] > 1.5 * sizes[1]
+}

@@ -68,6 +68,8 @@ pub fn Crossing.step(edit self, steering: Steering) {
     @soup.pan == old @soup.pan - if @cook.tongue is none { 0 } else { 1 }
   }
 
+  claim if old @is_over() { @is_over() }
+
   // You steer until you reach the couple or the time is up, and never again.
   claim @tick == old @tick + 1
   claim if old @stage != :under_way {

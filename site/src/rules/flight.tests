@@ -37,3 +37,9 @@ test "every other drop of a near miss splashes up onto whoever is nearest" {
   expect splashed(1.5, tick: 2) == :person(:accordionist)
   expect splashed(-1.5, tick: 2) == :deck
 }
+
+test "the deck narrows at the bow, so the same throw goes overboard there" {
+  (z, surface) = each((20.0, Surface.deck), (34.0, Surface.sea))
+  drop = Drop { at: Point { x: 4.5, y: 0.01, z }, velocity: Point { y: -5.0 }, tongue: 0 }
+  expect fate(drop, [], :one, 1) is :splashes(stain) and stain.surface == surface
+}

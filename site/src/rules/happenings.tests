@@ -1,3 +1,4 @@
+import ./helpers { after }
 import ./tapes
 
 fn watch(take crossing: Crossing, keys: [Steering]) -> List<Happening> {
@@ -21,4 +22,21 @@ test "walking past everyone brings a reminder" {
 test "emptying the pan brings one warning when it's low, and one when the couple's share goes" {
   seen = watch(Crossing(:one), tapes.unwind("L40 R40 ".repeat(40)))
   expect seen.filter(it => it is :pan_is_low | :pan_is_short) == [:pan_is_low, :pan_is_short]
+}
+
+test "the couple's share is mourned just as the pan drops under two servings" {
+  var crossing = Crossing(:one), pans = List<Int>()
+  for steering in tapes.unwind("L40 R40 ".repeat(40)) {
+    if during_step(edit crossing, steering).has(:pan_is_short) { pans.push(crossing.soup.pan) }
+  }
+
+  expect pans == [39]
+}
+
+test "a taste that spills nothing is still reported, and leaves the guest hungry" {
+  keys = "U100 R20 W20 R30 L30 W120"
+  crossing = after(:one, keys)
+  expect 0 < crossing.soup.bowl(:vicar) < 20 and crossing.soup.stains.is_empty()
+  expect crossing.hungry_guests().has(:vicar)
+  expect watch(Crossing(:one), tapes.unwind(keys)).count(it => it == :half_fed) == 1
 }

@@ -16,3 +16,14 @@ test "nobody goes over the rail, or through anybody else" (reel: Reel, tick: u16
     }
   }
 }
+
+test "dancers, furniture and restless guests each cover two meters, even late in a crossing" {
+  reel = Reel.all[each(0..4)]
+  moments = List.filled_by(20, index => reel.bodies(10000 + 30 * index))
+  for index, body in moments[0] {
+    if body.role is :cousins | :neighbors | :in_laws | :bench | :cake | :page_boy | :dog {
+      places = moments.map(bodies => bodies[index].at)
+      expect places.any(one => places.any(other => one.distance_to(other) > 1.9))
+    }
+  }
+}

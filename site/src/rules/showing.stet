@@ -25,6 +25,7 @@ pub type Showing {
   ticks_since_over: Int = 0,
   last_steering: Steering = Steering {},
 }
+  claim if @ticks_since_over > 0 { @crossing.is_over() }
 
 pub fn Showing.for_player(reel: Reel) -> Showing { Showing { crossing: Crossing(reel) } }
 
@@ -65,7 +66,12 @@ fn Showing.step(edit self, steering: Steering) -> List<Happening> {
 // How many beats of the waltz have begun.
 pub fn Showing.beats(self) -> Int { @crossing.tick.ceil_div(swing_ticks / 3) }
 
-pub fn Showing.has_ended(self) -> Bool { @ticks_since_over >= lingering_ticks }
+pub fn Showing.has_ended(self) -> Bool {
+  // The photograph waits for the last drop.
+  claim if result { @crossing.is_over() }
+
+  @ticks_since_over >= lingering_ticks
+}
 
 // How far the iris is open, from 0 to 1. A reel begins with it open just enough to show the cook.
 pub fn Showing.iris(self) -> F64 {

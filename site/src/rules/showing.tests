@@ -1,3 +1,5 @@
+import ./verdict
+
 fn swerve_at(frames_a_second: Int) -> Crossing {
   var showing = Showing.for_player(:four)
   for steering in [
@@ -47,4 +49,18 @@ test cards_during {
   "U102 R66 L24 W90" => ["We beg the vicar’s forgiveness. He is obliged to give it."]
   "U420"             => ["“Excuse me!” It was not that kind of waltz."]
   "W10900"           => ["We regret that the ferry has arrived before the soup."]
+}
+
+test "the head waiter's showing of each reel ends with three stars" {
+  var showing = Showing.by_head_waiter(Reel.all[each(0..4)])
+  for _ in 0..400 { _ = showing.advance(0.25, Steering {}) }
+  expect showing.has_ended() and verdict.stars(showing.crossing) == 3
+}
+
+test "the film ends two seconds after the ferry docks" {
+  var showing = Showing.for_player(:one)
+  for quarter in 1..=182 * 4 {
+    _ = showing.advance(0.25, Steering {})
+    expect showing.has_ended() == (quarter == 182 * 4)
+  }
 }
