@@ -181,3 +181,47 @@ test "the sea and the deck are drawn low on the same side, which is the side tha
     expect (height_of_sea(tab, 4) - height_of_sea(tab, 635) - 34 * low_side).abs() <= 8
   }
 }
+
+// Whether a black outline stands over this place on the deck.
+fn is_occupied(tab: BrowserTab, crossing: Crossing, place: Point) -> Bool {
+  column = List.filled_by(35, index => Point { ..place, y: 0.2 + 0.02 * F64(index) })
+  column.any(point => color_of(tab, crossing, point).r < 80)
+}
+
+test "the dancers and the bench are drawn where they are, and not where they were" {
+  set_time_limit(2m)
+  (role, walk, pause) = each((Role.cousins, "U255", "W255"), (Role.bench, "U420", "W210"))
+  (tab, first) = film(walk, frames_a_second: 4)
+  later = crossings.after(:one, "{walk} {pause}")
+  places = [first, later].flat_map(it => it.bodies().filter(body => body.role == role))
+  expect places.map(body => is_occupied(tab, first, body.at)) == [true, false]
+  play(tab, pause)
+  expect places.map(body => is_occupied(tab, later, body.at)) == [false, true]
+}
+
+test "a chalk line leads to the vicar until he's fed" {
+  set_time_limit(2m)
+  ((tab, same), on_line) = (film("U102"), Point { x: -2.0, z: 6.0 })
+  expect color_of(tab, same, on_line).r > 240
+  play(tab, "R30 L24 W90")
+  expect color_of(tab, crossings.after(:one, "U102 R30 L24 W90"), on_line).r < 210
+}
+
+test "a run to port rears the wave up on the starboard side of the pan" {
+  set_time_limit(2m)
+  (tab, same) = film("L24")
+  expect same.surge() > 0.6 and same.soup.flying.is_empty()
+  rims = [-0.53, 0.53].map(x => same.cook.at + Point { x, y: 2.2 })
+  expect rims.map(point => is_soup(color_of(tab, same, point))) == [false, true]
+}
+
+test "the soup sinks in the pan and in the gauge as it's thrown away" {
+  set_time_limit(2m)
+  throws = each(0, 6)
+  (tab, same) = film("L45 R45 ".repeat(throws) + "W300", frames_a_second: 4)
+  is_full = throws == 0
+  expect if is_full { same.soup.pan == 360 } else { 60 < same.soup.pan < 150 }
+  expect is_soup(color_of(tab, same, same.cook.at + Point { y: 2.18 })) == is_full
+  expect is_soup(color_of(tab, same, same.cook.at + Point { y: 1.97 }))
+  expect is_soup(pixel(tab, 320, 352)) == is_full and is_soup(pixel(tab, 320, 369))
+}
