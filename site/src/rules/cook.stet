@@ -53,16 +53,20 @@ spec fn Cook.has_just_collided(self, tick: Int) -> Bool {
   @bump is some((_, recovery)) and recovery == tick + dazed_ticks
 }
 
+pub spec fn Cook.has_new_tongue(self, earlier: Cook) -> Bool {
+  @tongue is some(leaving) and earlier.tongue?.start != leaving.start
+}
+
+// There's been a collision, or the wave is at this pan's rim on the side that the tongue leaves.
+pub spec fn Cook.has_cause_to_spill(self, tick: Int, drops_in_pan: Int) -> Bool {
+  @has_just_collided(tick)
+    or (@tongue?.side == 1.0 and @slosh.height == rim(drops_in_pan))
+    or (@tongue?.side == -1.0 and @slosh.height == -rim(drops_in_pan))
+}
+
 pub fn Cook.step(edit self, steering: Steering, around: Surroundings, drops_in_pan: Int) {
   proved require 0 <= drops_in_pan <= panful
-
-  // A tongue only starts with a collision, or with a wave at this pan's rim on the side it leaves.
-  claim if old @tongue is none and @tongue is some(leaving) {
-    @has_just_collided(around.tick)
-      or (leaving.side == 1.0 and @slosh.height == rim(drops_in_pan))
-      or (leaving.side == -1.0 and @slosh.height == -rim(drops_in_pan))
-  }
-
+  claim if @has_new_tongue(old self) { @has_cause_to_spill(around.tick, drops_in_pan) }
   claim if drops_in_pan == 0 { @tongue is none }
 
   speed_before = @velocity.x
@@ -70,7 +74,7 @@ pub fn Cook.step(edit self, steering: Steering, around: Surroundings, drops_in_p
   @pay_out_tongue()
   @walk(steering)
   for body in around.bodies {
-    invariant if old @tongue is none and @tongue is not none { @has_just_collided(around.tick) }
+    invariant if @has_new_tongue(old self) { @has_just_collided(around.tick) }
 
     @collide(body, around.tick)
   }

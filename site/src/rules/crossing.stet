@@ -68,6 +68,7 @@ pub fn Crossing.step(edit self, steering: Steering) {
     @soup.pan == old @soup.pan - if @cook.tongue is none { 0 } else { 1 }
   }
 
+  claim if @cook.has_new_tongue(old @cook) { @cook.has_cause_to_spill(@tick, old @soup.pan) }
   claim if old @is_over() { @is_over() }
 
   // You steer until you reach the couple or the time is up, and never again.

@@ -1,3 +1,4 @@
+import ./helpers { wild_steering }
 import ./verdict
 
 fn swerve_at(frames_a_second: Int) -> Crossing {
@@ -19,6 +20,18 @@ test "every drop lands in the same place at any frame rate" {
   expected = swerve_at(60)
   expect expected.tick == 150 and expected.soup.stains.size >= 25
   expect swerve_at(each(4, 24, 30, 90, 120, 144)) == expected
+}
+
+test "at any frame rate, a minute of wild steering gives just what the rules give tick by tick" {
+  (reel, frames_a_second) = (Reel.all[each(0..4)], each(4, 24, 60, 144))
+  var showing = Showing.for_player(reel), expected = Crossing(reel)
+  keys = wild_steering(1, 3600)
+  for tick in 0..3600 by 30 {
+    for _ in 0..30 { expected.step(keys[tick]) }
+    for _ in 0..frames_a_second / 2 { _ = showing.advance(1.0 / F64(frames_a_second), keys[tick]) }
+  }
+
+  expect expected.soup.stains.size > 100 and showing.crossing == expected
 }
 
 test "a stall counts as a quarter of a second" {
