@@ -15,27 +15,36 @@ It's written in Stet, whose pages are experimental, and has only been tried in C
 - **Wind up** as the pan empties: step away from the bowl first. Soup flies farther downhill.
 - **Calm** the slosh by stepping the way that the lit arrow points. It swings once to each bar of the waltz.
 
+Title cards apologise for misses, one card at a time. A miss goes without its own if it lands just after a card that matters as much, or during the advice about a low pan or the reel's last card.
+
 A reel gives a star for feeding the guests, one for the couple, and a third for doing both with under three servings spilled. "Watch the head waiter" shows how. You can save the photograph, and the browser remembers your best stars. Asking your device for reduced motion turns off the flicker.
 
 ## The rules that it keeps
 
 The pan starts with 360 drops, and 20 make a serving.
 
-**Proved,** for any steering:
+**Proved,** for any steering. The proofs are about rules/, and none covers what's drawn.
 
-- Every drop is in the pan, in the air, in a bowl or a stain. When a crossing is over none is in the air, and the five counts behind the closing card add up to 360.
+- Every drop is in the pan, in the air, in a bowl or a stain. The film doesn't end while any is in the air. Each of the five counts behind the closing card is right, and they add up to 360.
 - No soup returns to the pan, no bowl loses any or holds over two servings, and no stain is changed or removed.
-- A wave only breaks when it's above the rim that it's given, and an emptier pan has a higher rim. That the cook's swerves make that wave, against that rim, is only tested.
-- Once you reach the couple, the soup in the pan and their two bowls never gets less, and the crossing isn't over until each has a serving or the pan is empty.
-- The first star is earned just when every guest has a serving, and the second when both of the couple do.
-- The photograph's layout has as many blots as there are stains. Where they go, and that they're drawn, is only tested.
+- While you steer, soup only leaves the pan in a tongue. A tongue only starts with a collision, or with a wave at the rim on that side, and an emptier pan has a higher rim. That a swerve makes such a wave is only tested.
+- Only a guest or a newlywed catches a drop, and it goes into no other bowl. How near it has to come is only tested.
+- You steer until you reach the couple or the time is up. Once you reach them, the soup in the pan and their two bowls never gets less, and the crossing isn't over until each has a serving or the pan is empty.
+- The first star is earned just when every guest has a serving, the second when both of the couple do, and the third when you have both and fewer than 60 stains. Who the guests are is only tested.
+- A title card is up whenever a drop splashes. A splash, a bump or a short serving that's reported to the cards brings up its own, unless another is still showing. Reporting bumps and short servings, which card wins, and that the words apologise are only tested.
+- The photograph's layout has as many blots as there are stains, each at least 10 pixels wide and 4 high. Where they go is only tested.
 
 **Only tested:**
 
 - Each of the four crossings can be won. A recording of keys feeds everyone and the couple without a stain, with four servings and half of the time to spare.
-- The soup answers consistently. The rules use no clock or random numbers, the same steering puts every drop in the same place from 4 to 144 frames a second, and the deck's roll is the slope of the wave that's drawn.
-- Along those recordings, a swerve lands where the ring said, and feeds the guest whenever "Swerve!" showed.
-- Where drops land, collisions, title cards, the third star, the controls, and the figures and sampled pixels that the page shows.
+- The soup answers consistently. The rules use no clock or random numbers, and the same steering puts every drop in the same place from 4 to 144 frames a second. A step on the beat calms it.
+- The sea and the deck are drawn low on the side that the soup leans to. That's read from the canvas at four moments of one swell.
+- A swerve lands where the ring said. Under random steering with the swerve held, every drop of a miss comes down inside the ring, unless someone is in its way. Its stain can then skid outside, or splash onto someone near. One serving is checked to be caught over the ring, and a tongue that's only partly caught isn't checked.
+- A swerve feeds the guest whenever "Swerve!" shows, whether it's let go as the soup starts to leave or held for up to a second more. That's tried along the recordings and under random steering. Other keys pressed meanwhile can still spoil it.
+- In a few scenes of the first reel, the canvas shows each drop in the air, and each stain on a person, the deck or the sea. The photograph shows every stain of two crossings. The bowls, the pan, the guides, the dancers and a bench are sampled, and so is the rule that only soup is tinted.
+- Collisions, the dancers' and benches' movement, the lessons, the controls, and the figures that the page shows.
+
+**Checked as it runs:** the photograph panics if a stain is on someone who isn't in it. A test shows that everyone aboard is.
 
 The sound runs in the tests, but nothing checks it and nobody has listened to it.
 
@@ -46,5 +55,7 @@ In site/src, rules/ is the game, with no vars or views: start at soup.stet and c
 After changing the physics or a reel, record the head waiter again, and paste the result into rules/tapes.stet:
 
     stet eval site/src/rules/rehearsal.tests 'record(Reel.all[each(0..4)])'
+
+Some tests play keys of their own in the same notation, and those may need choosing again too.
 
 The page uses Stet's look, icons, dialog, shortcuts and tooltips. It leaves out toasts, because title cards replace one another and follow the film's clock, and extra/gestures, which pans and zooms, where this needs a stick that's held.
