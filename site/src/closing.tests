@@ -98,3 +98,11 @@ test "a worse crossing doesn't replace your best" {
   tab.click("All reels")
   expect tab.texts(css(".best")) == ["★★★", "★★☆", "☆☆☆", "☆☆☆"]
 }
+
+test "on a phone, the closing screen opens at the photograph" {
+  set_time_limit(3m)
+  tab = start(frames_a_second: 4)
+  tab.resize(360, 640)
+  play(tab, "U900 W240")
+  expect tab.bounding_box(css("#photograph")).y >= 0.0
+}
