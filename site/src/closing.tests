@@ -106,3 +106,19 @@ test "on a phone, the closing screen opens at the photograph" {
   play(tab, "U900 W240")
   expect tab.bounding_box(css("#photograph")).y >= 0.0
 }
+
+test "in any window, the whole photograph is in sight, and Enter goes on to the next reel" {
+  set_time_limit(3m)
+  (width, height) = each((320, 568), (640, 280), (800, 600), (932, 330), (1280, 720))
+  tab = start(frames_a_second: 4)
+  play(tab, "U900")
+  tab.resize(width, height)
+  expect becomes_true(10s, () => tab.count(css("#photograph")) == 1)
+  wait(500ms)
+
+  box = tab.bounding_box(css("#photograph"))
+  expect box.x >= 0.0 and box.x + box.width <= F64(width) and box.width >= 280.0
+  expect box.y >= 0.0 and box.y + box.height <= F64(height)
+  tab.press("enter")
+  expect figures(tab)[1] == "0 of 6"
+}
