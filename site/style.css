@@ -178,7 +178,7 @@ h2 { font-size: 2rem; line-height: 1.15 }
 
 .closing {
   display: grid;
-  grid-template-columns: minmax(0, 130vh) 23rem;
+  grid-template-columns: minmax(0, 125vh) 23rem;
   align-items: center;
   justify-content: center;
   gap: 2.2rem;
@@ -188,7 +188,7 @@ h2 { font-size: 2rem; line-height: 1.15 }
   background: radial-gradient(#3a3a3a, #111);
 }
 
-#photograph { width: 100%; box-shadow: 0 12px 40px #000 }
+#photograph { justify-self: center; width: min(100%, 125vh); box-shadow: 0 12px 40px #000 }
 
 .verdict { display: grid; gap: 1.1rem; padding-inline: 1.7rem }
 .verdict h2 { margin-top: 0.3rem; font-size: 1.8rem }
@@ -240,6 +240,7 @@ h2 { font-size: 2rem; line-height: 1.15 }
 @media (orientation: landscape) and (max-height: 500px) {
   :root { font-size: 75% }
   .title-card { top: 1rem; right: 8.5rem; left: auto; width: min(30rem, 100% - 29rem); translate: none }
+  #photograph { align-self: start }
   .titles { gap: 0.3rem; padding-block: 0.8rem }
   .titles h1 :is(.soup, small) { display: inline; font-size: 1em }
 }

@@ -26,7 +26,13 @@ fn save_print() {
 pub view Closing() {
   live stains = game.film.crossing.soup.stains.size.with_noun("stain", "stains")
 
-  <section class="closing">
+  // Focusing a button scrolls a small window down to it, and away from the photograph.
+  task start_at_the_top {
+    await next_draw()
+    Window.scroll("closing", 0, 0)
+  }
+
+  <section id="closing" class="closing">
     <canvas
       id="photograph"
       role="img"
