@@ -2,7 +2,7 @@ import random
 
 import ./cook { Helm, Pace, Steering }
 import ./crossing { Crossing }
-import ./helpers { wild_steering }
+import ./helpers { after, wild_steering }
 import ./space { Point }
 
 test "everyone who can be splashed is in the photograph, once" {
@@ -64,4 +64,10 @@ fn covers(sitter: Sitter, mark: Blot) -> Bool {
   meter = 100.0 * sitter.scale
   (across, up) = ((mark.x - sitter.x) / meter, (sitter.y - mark.y) / meter)
   across.abs() < 0.2 and sitter.role.height / 3.0 < up < sitter.role.height
+}
+
+test "ten drops that run over the vicar's bowl are ten blots on him" {
+  stains = after(:one, "U100 W20 R34 L28 W200 R30 L28 W200").soup.stains
+  expect stains.size == 10 and stains.all(stain => stain.surface == :person(:vicar))
+  expect Set.of(blots(:one, stains).map(it => "{it.x.round()} {it.y.round()}")).size == 10
 }
