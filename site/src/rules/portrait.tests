@@ -3,6 +3,7 @@ import random
 import ./cook { Helm, Pace, Steering }
 import ./crossing { Crossing }
 import ./helpers { after, wild_steering }
+import ./soup { Drop, Soup }
 import ./space { Point }
 
 test "everyone who can be splashed is in the photograph, once" {
@@ -70,4 +71,32 @@ test "ten drops that run over the vicar's bowl are ten blots on him" {
   stains = after(:one, "U100 W20 R34 L28 W200 R30 L28 W200").soup.stains
   expect stains.size == 10 and stains.all(stain => stain.surface == :person(:vicar))
   expect Set.of(blots(:one, stains).map(it => "{it.x.round()} {it.y.round()}")).size == 10
+}
+
+fn none_is_hidden(marks: [Blot]) -> Bool {
+  Set.of(marks.map(it => "{it.x} {it.y}")).size == marks.size
+}
+
+test "however wild the crossing, every stain has a place of its own" {
+  reel = Reel.all[each(0..4)]
+  for seed in 0..60 {
+    var crossing = Crossing(reel)
+    for steering in wild_steering(seed, 3000) { crossing.step(steering) }
+    expect none_is_hidden(blots(reel, crossing.soup.stains))
+  }
+}
+
+test "whoever's bowl runs over, more drops stain more of them" {
+  holders = Reel.four.roles().filter(role => role.has_bowl())
+  (role, spilled) = (holders[each(0..holders.size)], each(2, 10, 30))
+  var drops = Soup()
+  for _ in 0..40 + spilled {
+    drops.throw(Drop { at: Point {}, velocity: Point {}, tongue: 0 })
+    drops.settle(0, :caught(role))
+  }
+
+  // These squares are about as wide as half a blot.
+  marks = blots(:four, drops.stains)
+  squares = Set.of(marks.map(it => "{(it.x / 6.0).floor()} {(it.y / 6.0).floor()}"))
+  expect none_is_hidden(marks) and squares.size > spilled / 2
 }
