@@ -114,6 +114,7 @@ fn move_drops(edit account: Soup, bodies: [Body], reel: Reel, tick: Int) {
 
   // Going backward, a drop that lands doesn't shift those that are still to be moved.
   for index in reverse 0..account.flying.size {
-    account.settle(index, flight.fate(account.flying[index], bodies, reel, tick))
+    fate = flight.fate(account.flying[index], bodies, reel, tick, account.stains.size)
+    account.settle(index, fate)
   }
 }

@@ -17,7 +17,7 @@ const spatter = 0.4
 // Every other drop that hits the deck this near someone splashes up onto them.
 const splash_zone = 1.9
 
-pub fn fate(drop: Drop, bodies: [Body], reel: Reel, tick: Int) -> Fate {
+pub fn fate(drop: Drop, bodies: [Body], reel: Reel, tick: Int, stains_so_far: Int) -> Fate {
   // Only a guest or a newlywed who's there can catch a drop, and only someone there is splashed.
   claim if result is :caught(role) {
     role.part is :guest | :newlywed and bodies.any(body => body.role == role)
@@ -34,12 +34,12 @@ pub fn fate(drop: Drop, bodies: [Body], reel: Reel, tick: Int) -> Fate {
   }
 
   if velocity.y < 0.0 and bodies.first_where(body => is_hit(body, at)) is some(body) {
-    return :splashes(stain_on(body, at, tick))
+    return :splashes(stain_on(body, at, stains_so_far))
   }
 
   if at.y > 0.0 { return :flies(Drop { ..drop, at, velocity }) }
   if tick % 2 == 0 and within_splash(bodies, at) is some(body) {
-    return :splashes(stain_on(body, at, tick))
+    return :splashes(stain_on(body, at, stains_so_far))
   }
 
   spot = Point { x: at.x + spatter * scatter(tick, 1), z: at.z + spatter * scatter(tick, 2) }
@@ -77,10 +77,6 @@ fn within_splash(bodies: [Body], at: Point) -> Body? {
     .min_by(body => body.at.distance_to(at))
 }
 
-// Soup runs down whoever it hits, and stops somewhere between the forehead and the belt.
-fn stain_on(body: Body, at: Point, tick: Int) -> Stain {
-  height = body.role.height
-  across = ((at.x - body.at.x) / body.role.radius).clamp(-1.0, 1.0)
-  spot = Point { x: 0.03 * across + 0.07 * scatter(tick, 3), y: 0.62 + 0.27 * scatter(tick, 4) }
-  Stain { surface: :person(body.role), at: spot * height }
+fn stain_on(body: Body, at: Point, number: Int) -> Stain {
+  Stain.on_person(body.role, ((at.x - body.at.x) / body.role.radius).clamp(-1.0, 1.0), number)
 }

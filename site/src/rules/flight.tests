@@ -11,7 +11,7 @@ const bodies: List<Body> = [
 fn landing(x: F64, tick: Int = 1) -> Fate {
   thrown = Tongue { start: 0, side: x.sign(), target: Point { x, y: 0.9, z: 10.0 }, size: 1 }
   var outcome = Fate.flies(thrown.next_drop(Point { z: 10.0 }))
-  while outcome is :flies(drop) { outcome = fate(drop, bodies, :one, tick) }
+  while outcome is :flies(drop) { outcome = fate(drop, bodies, :one, tick, 0) }
   outcome
 }
 
@@ -41,5 +41,5 @@ test "every other drop of a near miss splashes up onto whoever is nearest" {
 test "the deck narrows at the bow, so the same throw goes overboard there" {
   (z, surface) = each((20.0, Surface.deck), (34.0, Surface.sea))
   drop = Drop { at: Point { x: 4.5, y: 0.01, z }, velocity: Point { y: -5.0 }, tongue: 0 }
-  expect fate(drop, [], :one, 1) is :splashes(stain) and stain.surface == surface
+  expect fate(drop, [], :one, 1, 0) is :splashes(stain) and stain.surface == surface
 }
