@@ -1,4 +1,4 @@
-import ./helpers { wild_steering }
+import ./helpers { is_an_apology, wild_steering }
 import ./verdict
 
 fn swerve_at(frames_a_second: Int) -> Crossing {
@@ -62,6 +62,19 @@ test cards_during {
   "U102 R66 L24 W90" => ["We beg the vicar’s forgiveness. He is obliged to give it."]
   "U420"             => ["“Excuse me!” It was not that kind of waltz."]
   "W10900"           => ["We regret that the ferry has arrived before the soup."]
+}
+
+test "a miss that lands during the advice about a low pan gets its apology afterward" {
+  [.., advice, apology] =
+    cards_during("R30 L30 W300 ".repeat(5) + "W60") else panic("expected cards")
+  expect advice.starts_with("The pan runs low!") and is_an_apology(apology)
+}
+
+test "a miss that lands as the ferry docks gets its apology" {
+  expect cards_during("W10740 R30 L30 W190") == [
+    "We regret that the ferry has arrived before the soup.",
+    "The management apologises to the deck.",
+  ]
 }
 
 test "the head waiter's showing of each reel ends with three stars" {
