@@ -77,6 +77,29 @@ test "a miss that lands as the ferry docks gets its apology" {
   ]
 }
 
+// Two cards have regrets about something other than a miss.
+fn apologises_for_a_miss(card: Text?) -> Bool {
+  is_an_apology(card) and not ["on love", "has arrived"].any(words => card?.contains(words) == true)
+}
+
+test "however wild the crossing, each stain soon gets an apology that there's time to read" {
+  var showing = Showing.for_player(Reel.all[each(0..4)])
+  var apologised_for = 0
+  var reading = 0
+  var waiting = 0
+  for steering in wild_steering(each(0..8), 15000) {
+    _ = showing.advance(1.0 / 60.0, steering)
+    stains = showing.crossing.soup.stains.size
+    reading = if apologises_for_a_miss(showing.card()) { reading + 1 } else { 0 }
+    if reading >= 90 { apologised_for = stains }
+    waiting = if apologised_for < stains { waiting + 1 } else { 0 }
+    expect waiting < 600
+    if showing.has_ended() { break }
+  }
+
+  expect showing.has_ended() and apologised_for == showing.crossing.soup.stains.size > 100
+}
+
 test "the head waiter's showing of each reel ends with three stars" {
   var showing = Showing.by_head_waiter(Reel.all[each(0..4)])
   for _ in 0..400 { _ = showing.advance(0.25, Steering {}) }
