@@ -46,7 +46,14 @@ test "the closing card accounts for the soup, and the photograph shows every sta
   for blot in portrait.blots(:one, same.soup.stains) { expect shows_soup(tab, blot.x, blot.y) }
 
   tab.click("Save photograph")
-  expect becomes_true(10s, () => tab.downloads().size == 1)
+
+  // The browser encodes it in real time, and one long wait would skip past that.
+  for _ in 0..10000 {
+    if not tab.downloads().is_empty() { break }
+    wait(1ms)
+  }
+
+  expect tab.downloads().size == 1
   expect tab.downloads()[0].body[1..].starts_with("PNG")
   tab.click("Next reel")
   expect figures(tab) == ["18.0", "0 of 6", "3:00"]
