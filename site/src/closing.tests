@@ -110,7 +110,8 @@ test "on a phone, the closing screen opens at the photograph" {
   set_time_limit(3m)
   tab = start(frames_a_second: 4)
   tab.resize(360, 640)
-  play(tab, "U900 W240")
+  play(tab, "U900")
+  expect becomes_true(10s, () => tab.count(css("#photograph")) == 1)
   expect tab.bounding_box(css("#photograph")).y >= 0.0
 }
 

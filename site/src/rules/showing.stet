@@ -12,7 +12,7 @@ import ./tapes
 // A longer gap between frames is a stall, and the film doesn't try to make it up.
 const longest_frame = 0.25
 
-// The film runs on for this long after a crossing is over, for the last card to be read.
+// The film runs on for this long once a crossing is over and its apologies are made.
 const lingering_ticks = 120
 const iris_ticks = 50
 
@@ -25,7 +25,7 @@ pub type Showing {
   ticks_since_over: Int = 0,
   last_steering: Steering = Steering {},
 }
-  claim if @ticks_since_over > 0 { @crossing.is_over() }
+  claim if @ticks_since_over > 0 { @crossing.is_over() and not @cards.owes_an_apology() }
 
 pub fn Showing.for_player(reel: Reel) -> Showing { Showing { crossing: Crossing(reel) } }
 
@@ -47,19 +47,17 @@ pub fn Showing.advance(edit self, seconds: F64, steering: Steering) -> List<Happ
 }
 
 fn Showing.step(edit self, steering: Steering) -> List<Happening> {
-  // No drop ever splashes without a title card on the screen.
-  claim if @crossing.soup.stains.size > old @crossing.soup.stains.size { @card() is not none }
+  // No drop ever splashes without a title card on the screen, and an apology being owed.
+  claim if @crossing.soup.stains.size > old @crossing.soup.stains.size {
+    @card() is not none and @cards.owes_an_apology()
+  }
 
   taped = @tape.map(tape => tape.get(@crossing.tick) else Steering {})
   @last_steering = taped else steering
   seen = happenings.during_step(edit @crossing, @last_steering)
-  for index, happening in seen {
-    invariant if seen[..index].any(it => it is :splashed(_)) { @card() is not none }
-
-    @cards.react(happening, @crossing.tick)
-  }
-
-  if @crossing.is_over() { @ticks_since_over += 1 }
+  @cards.step(seen, @crossing.tick)
+  is_over = @crossing.is_over() and not @cards.owes_an_apology()
+  @ticks_since_over = if is_over { @ticks_since_over + 1 } else { 0 }
   seen
 }
 
@@ -67,8 +65,8 @@ fn Showing.step(edit self, steering: Steering) -> List<Happening> {
 pub fn Showing.beats(self) -> Int { @crossing.tick.ceil_div(swing_ticks / 3) }
 
 pub fn Showing.has_ended(self) -> Bool {
-  // The photograph waits for the last drop.
-  claim if result { @crossing.is_over() }
+  // The photograph waits for the last drop, and the last apology.
+  claim if result { @crossing.is_over() and not @cards.owes_an_apology() }
 
   @ticks_since_over >= lingering_ticks
 }
