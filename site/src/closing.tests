@@ -130,3 +130,12 @@ test "in any window, the whole photograph is in sight, and Enter goes on to the 
   tab.press("enter")
   expect figures(tab)[1] == "0 of 6"
 }
+
+test "a star is kept if you go back to the reels just before the photograph" {
+  set_time_limit(3m)
+  tab = start(frames_a_second: 4)
+  play(tab, "U900")
+  tab.press("p")
+  tab.click("All reels")
+  expect tab.texts(css(".best"))[0] == "★☆☆"
+}
