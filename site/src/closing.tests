@@ -139,3 +139,19 @@ test "a star is kept if you go back to the reels just before the photograph" {
   tab.click("All reels")
   expect tab.texts(css(".best"))[0] == "★☆☆"
 }
+
+test "however you leave, a reel's stars are yours from the moment that you reach the couple" {
+  set_time_limit(3m)
+  (ticks, way_out) = each((810, "reload"), (840, "reload"), (840, "Start again"))
+  tab = start(frames_a_second: 4)
+  play(tab, "U{ticks}")
+  has_arrived = tab.is_visible("The happy couple! Hold still for the photograph.")
+  expect has_arrived == (ticks == 840)
+  if way_out != "reload" {
+    tab.press("p")
+    tab.click(way_out)
+  }
+
+  tab.reload()
+  expect tab.texts(css(".best"))[0] == if has_arrived { "★☆☆" } else { "☆☆☆" }
+}
