@@ -20,20 +20,22 @@ pub fn advance(seconds: F64) {
     }
     :playing => {
       beats = @film.beats()
-      for happening in @film.advance(seconds, controls.steering) { band.react(happening) }
+      for happening in @film.advance(seconds, controls.steering) {
+        if happening is :ended(_) { award_stars() }
+        band.react(happening)
+      }
+
       if @film.beats() > beats { band.play_beat(beats) }
-      if @film.has_ended() { take_photograph() }
+      if @film.has_ended() { cut_to(:photograph) }
     }
     :interval | :photograph => return
   }
 }
 
-fn take_photograph() {
-  if not @film.is_taped() {
-    records.award(@film.crossing.reel, verdict.stars(@film.crossing))
-  }
-
-  cut_to(:photograph)
+// The stars are settled once the steering ends, and the player may not stay for the photograph.
+fn award_stars() {
+  if @film.is_taped() { return }
+  records.award(@film.crossing.reel, verdict.stars(@film.crossing.played_out()))
 }
 
 fn cut_to(next: Screen) {

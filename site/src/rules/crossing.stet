@@ -98,6 +98,15 @@ fn Crossing.steer(edit self, steering: Steering) {
   if @stage != :under_way { @cook = Cook { at: @cook.at } }
 }
 
+// How the crossing ends if nobody steers again.
+pub fn Crossing.played_out(self) -> Crossing {
+  claim result.is_over()
+
+  var trial = copy self
+  while not trial.is_over() { trial.step(Steering {}) }
+  trial
+}
+
 // Where the soup would end up if no more of it left the pan.
 pub fn Crossing.soup_once_landed(self) -> Soup {
   var trial = copy self
