@@ -1,4 +1,5 @@
 import ./cook { Helm, Pace }
+import ./helpers { after }
 
 fn hold(edit crossing: Crossing, ticks: Int, helm: Helm = :steady, pace: Pace = :halt) {
   for _ in 0..ticks { crossing.step(Steering { helm, pace }) }
@@ -39,4 +40,13 @@ test "the same steering gives the same crossing" (reel: Reel, moves: List<(Steer
   }
 
   expect first == second
+}
+
+test "the cook doesn't pour into a bowl that his last throw is about to fill" {
+  var crossing = after(:one, "W100 U730 R60 W300 L34")
+  hold(edit crossing, 16, helm: :starboard, pace: :ahead)
+  hold(edit crossing, 25)
+  hold(edit crossing, 200, pace: :ahead)
+  expect crossing.soup.stains.size == 0
+  expect crossing.soup.bowl(:bride) == 25 and crossing.soup.bowl(:groom) == 20
 }
