@@ -50,3 +50,22 @@ test "the cook doesn't pour into a bowl that his last throw is about to fill" {
   expect crossing.soup.stains.size == 0
   expect crossing.soup.bowl(:bride) == 25 and crossing.soup.bowl(:groom) == 20
 }
+
+test "whatever is in the air at the bow, the cook pours just what the couple still need" {
+  var lobs = 0
+  for (run, swerve) in [("R60 W300 L34", Helm.starboard), ("L60 W300 R34", Helm.port)] {
+    for walk in 700..745 {
+      var crossing = after(:one, "W100 U{walk} {run}")
+      while crossing.stage == :under_way { hold(edit crossing, 1, helm: swerve, pace: :ahead) }
+      (thrown, served) = (crossing.soup_once_landed(), crossing.played_out().soup)
+      for role in [Role.bride, Role.groom] {
+        expect served.bowl(role) == max(20, thrown.bowl(role))
+      }
+
+      expect served.stains == thrown.stains
+      if thrown.in_bowls() > 10 { lobs += 1 }
+    }
+  }
+
+  expect lobs >= 20
+}
