@@ -32,6 +32,9 @@ pub fn Crossing.hungry_guests(self) -> List<Role> {
 
 pub fn Crossing.newlywed_being_served(self) -> Role? {
   if @stage != :at_the_bow or @soup.pan == 0 { return none }
+
+  // Soup that's still in the air may be on its way to one of them.
+  if not @soup.flying.is_empty() { return none }
   if not @soup.has_fed(:bride) { return :bride }
   if not @soup.has_fed(:groom) { return :groom }
   none
