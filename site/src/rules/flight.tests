@@ -38,6 +38,10 @@ test "every other drop of a near miss splashes up onto whoever is nearest" {
   expect splashed(-1.5, tick: 2) == :deck
 }
 
+test "soup that goes over the rail behind Grandmother doesn't splash her" {
+  expect splashed(5.8, tick: each(1, 2)) == :sea
+}
+
 test "the deck narrows at the bow, so the same throw goes overboard there" {
   (z, surface) = each((20.0, Surface.deck), (34.0, Surface.sea))
   drop = Drop { at: Point { x: 4.5, y: 0.01, z }, velocity: Point { y: -5.0 }, tongue: 0 }
