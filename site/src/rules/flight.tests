@@ -42,6 +42,20 @@ test "soup that goes over the rail behind Grandmother doesn't splash her" {
   expect splashed(5.8, tick: each(1, 2)) == :sea
 }
 
+test "whatever comes down beyond the rail is lost at sea" (
+  reel: Reel,
+  tick: u16,
+  along: u8,
+  out: u8,
+) {
+  z = (reel.length + 3.0) * F64(along) / 255.0
+  x = each(-1.0, 1.0) * (reel.half_width(z) + 0.01 * F64(out))
+  drop = Drop { at: Point { x, y: 0.01, z }, velocity: Point { y: -5.0 }, tongue: 0 }
+  :splashes(stain) = fate(drop, reel.bodies(tick), reel, tick, 0) else panic("expected a splash")
+  expect stain.surface == :sea and stain.at.x.abs() >= reel.half_width(stain.at.z)
+  expect stain.at.distance_to(drop.at) < 0.6
+}
+
 test "the deck narrows at the bow, so the same throw goes overboard there" {
   (z, surface) = each((20.0, Surface.deck), (34.0, Surface.sea))
   drop = Drop { at: Point { x: 4.5, y: 0.01, z }, velocity: Point { y: -5.0 }, tongue: 0 }
