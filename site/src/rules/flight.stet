@@ -38,15 +38,17 @@ pub fn fate(drop: Drop, bodies: [Body], reel: Reel, tick: Int, stains_so_far: In
   }
 
   if at.y > 0.0 { return :flies(Drop { ..drop, at, velocity }) }
+  spot = Point { x: at.x + spatter * scatter(tick, 1), z: at.z + spatter * scatter(tick, 2) }
+  if not reel.has_deck_under(at) {
+    afloat = if reel.has_deck_under(spot) { Point { ..at, y: 0.0 } } else { spot }
+    return :splashes(Stain { surface: :sea, at: afloat })
+  }
+
   if tick % 2 == 0 and within_splash(bodies, at) is some(body) {
     return :splashes(stain_on(body, at, stains_so_far))
   }
 
-  spot = Point { x: at.x + spatter * scatter(tick, 1), z: at.z + spatter * scatter(tick, 2) }
-  :splashes(Stain {
-    surface: if spot.x.abs() < reel.half_width(spot.z) { :deck } else { :sea },
-    at: spot,
-  })
+  :splashes(Stain { surface: if reel.has_deck_under(spot) { :deck } else { :sea }, at: spot })
 }
 
 // Where a drop comes down to this height, if nothing is in its way.

@@ -23,6 +23,8 @@ pub fn Reel.half_width(self, z: F64) -> F64 {
   half_beam * (1.0 - narrowing * narrowing)
 }
 
+pub fn Reel.has_deck_under(self, point: Point) -> Bool { point.x.abs() < @half_width(point.z) }
+
 pub fn Reel.docking_tick(self) -> Int { @minutes * 60 * ticks_per_second }
 
 pub fn Reel.next(self) -> Reel? { Reel.all.get(Int(self) + 1) }
