@@ -40,3 +40,11 @@ test "a taste that spills nothing is still reported, and leaves the guest hungry
   expect crossing.hungry_guests().has(:vicar)
   expect watch(Crossing(:one), tapes.unwind(keys)).count(it => it == :half_fed) == 1
 }
+
+// This feeds three guests, and stops on the captain's line.
+const to_the_captain = "U100 W20 R34 L28 W85 U149 W20 L42 R28 W100 U201 W20 R34 L28 W85 U150 W20"
+
+test "a cook who serves the captain and hurries on isn't told to go back" {
+  seen = watch(Crossing(:one), tapes.unwind("{to_the_captain} L34 R28 U200"))
+  expect seen.has(:fed(:captain)) and not seen.has(:left_guests_hungry)
+}
