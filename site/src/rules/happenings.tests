@@ -48,3 +48,38 @@ test "a cook who serves the captain and hurries on isn't told to go back" {
   seen = watch(Crossing(:one), tapes.unwind("{to_the_captain} L34 R28 U200"))
   expect seen.has(:fed(:captain)) and not seen.has(:left_guests_hungry)
 }
+
+test "whatever the last throw, the reminder comes just when somebody ends up hungry" {
+  var outcomes = Set<Bool>()
+  on_his_line = after(:one, to_the_captain)
+  for run in 0..60 by 3 {
+    for pause in 0..100 by 20 {
+      var crossing = copy on_his_line, seen = List<Happening>()
+      for steering in tapes.unwind("L{run} R28 W{pause} U300") {
+        seen += during_step(edit crossing, steering)
+      }
+
+      expect seen.has(:left_guests_hungry) == (crossing.soup.bowl(:captain) < 20)
+      outcomes.add(seen.has(:left_guests_hungry))
+    }
+  }
+
+  expect outcomes.size == 2
+}
+
+test "whatever the bride has caught, the couple are mourned just when the pan can't serve both" {
+  var catches = Set<Int>()
+  for walk in 690..=725 by 5 {
+    var crossing = after(:one, "W100 U{walk} R60 W300 L34"), pans = List<Int>()
+    for _ in 0..16 { crossing.step(Steering { helm: :starboard, pace: :ahead }) }
+    for steering in tapes.unwind("W100 D60 " + "L40 R40 ".repeat(40)) {
+      if during_step(edit crossing, steering).has(:pan_is_short) { pans.push(crossing.soup.pan) }
+    }
+
+    caught = min(crossing.soup.bowl(:bride), 20)
+    expect pans == [39 - caught]
+    catches.add(caught)
+  }
+
+  expect catches.has(0) and catches.has(20)
+}
