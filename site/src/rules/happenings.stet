@@ -46,7 +46,7 @@ fn to_cook(before: Crossing, after: Crossing) -> List<Happening> {
   if after.cook.tongue?.start == after.tick { seen.push(:threw) }
   if before.cook.bump is none and after.cook.bump is some((role, _)) { seen.push(:bumped(role)) }
   if before.cook.at.z < after.reel.length - last_chance <= after.cook.at.z
-      and not after.hungry_guests().is_empty() {
+      and leaves_a_guest_hungry(after) {
     seen.push(:left_guests_hungry)
   }
 
@@ -68,6 +68,23 @@ fn to_soup(before: Crossing, after: Crossing) -> List<Happening> {
 
   if after.stage != :under_way { return seen }
   if now.pan < low_pan <= was.pan { seen.push(:pan_is_low) }
-  if now.pan < 2 * serving <= was.pan { seen.push(:pan_is_short) }
+  if now.pan < was.pan
+      and not has_enough_for_the_couple(after)
+      and has_enough_for_the_couple(before) {
+    seen.push(:pan_is_short)
+  }
+
   seen
+}
+
+// A warning has to allow for the soup that's on its way to a bowl.
+fn leaves_a_guest_hungry(crossing: Crossing) -> Bool {
+  landed = crossing.soup_once_landed()
+  crossing.reel.guests().any(guest => not landed.has_fed(guest))
+}
+
+fn has_enough_for_the_couple(crossing: Crossing) -> Bool {
+  if crossing.soup.pan >= 2 * serving { return true }
+  landed = crossing.soup_once_landed()
+  landed.pan + min(landed.bowl(:bride), serving) + min(landed.bowl(:groom), serving) >= 2 * serving
 }

@@ -18,7 +18,7 @@ pub fn line(happening: Happening, turn: Int) -> Text {
     :bumped(role) => excuse(role)
     :pan_is_low => "The pan runs low! Wind up: step away from the bowl, run at it, then swerve."
     :pan_is_short => "We regret that the couple must now live on love."
-    :left_guests_hungry => "A stomach rumbles astern. There is still time to go back."
+    :left_guests_hungry => "A stomach rumbles astern. Will the cook go back?"
     :ended(:at_the_bow) => "The happy couple! Hold still for the photograph."
     :ended(:docked) => "We regret that the ferry has arrived before the soup."
   }
