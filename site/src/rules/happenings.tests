@@ -83,3 +83,7 @@ test "whatever the bride has caught, the couple are mourned just when the pan ca
 
   expect catches.has(0) and catches.has(20)
 }
+
+test "a cook who stands in the cousins' way is bumped twice, and both are reported" {
+  expect watch(Crossing(:one), tapes.unwind("U320 W300")).count(it => it == :bumped(:cousins)) == 2
+}
