@@ -1,4 +1,4 @@
-import ./helpers { after }
+import ./helpers { after, wild_steering }
 import ./tapes
 
 fn watch(take crossing: Crossing, keys: [Steering]) -> List<Happening> {
@@ -86,4 +86,20 @@ test "whatever the bride has caught, the couple are mourned just when the pan ca
 
 test "a cook who stands in the cousins' way is bumped twice, and both are reported" {
   expect watch(Crossing(:one), tapes.unwind("U320 W300")).count(it => it == :bumped(:cousins)) == 2
+}
+
+test "however wild the steering, soup is only knocked out by a bump that's reported" {
+  var crossing = Crossing(Reel.all[each(0..4)]), jolts = 0
+  for seed in 0..30 {
+    crossing = Crossing(crossing.reel)
+    for steering in wild_steering(seed, 1500) {
+      seen = during_step(edit crossing, steering)
+      if seen.has(:threw) and crossing.cook.tongue?.side == 0.0 {
+        expect seen.any(it => it is :bumped(_))
+        jolts += 1
+      }
+    }
+  }
+
+  expect jolts >= 20
 }
