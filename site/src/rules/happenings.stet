@@ -44,7 +44,10 @@ fn to_cook(before: Crossing, after: Crossing) -> List<Happening> {
   }
 
   if after.cook.tongue?.start == after.tick { seen.push(:threw) }
-  if before.cook.bump is none and after.cook.bump is some((role, _)) { seen.push(:bumped(role)) }
+  if after.cook.bump != before.cook.bump and after.cook.bump is some((role, _)) {
+    seen.push(:bumped(role))
+  }
+
   if before.cook.at.z < after.reel.length - last_chance <= after.cook.at.z
       and leaves_a_guest_hungry(after) {
     seen.push(:left_guests_hungry)
