@@ -83,3 +83,28 @@ test "a cook who steps on the beat calms the slosh, and one who steps against it
 
   expect sizes[0] < sizes[1] / 3.0 and sizes[2] > 1.5 * sizes[1]
 }
+
+// A cook on an empty deck, with a pan that has served one guest.
+data Drill { reel: Reel = :one, tick: Int = 0, cook: Cook = Cook {}, has_spilled: Bool = false }
+
+fn Drill.then(take self, helm: Helm, ticks: Int) -> Drill {
+  for _ in 0..ticks {
+    @tick += 1
+    @cook.step(Steering { helm }, Surroundings { reel: @reel, tick: @tick, bodies: [] }, 335)
+    if @cook.tongue is not none { @has_spilled = true }
+  }
+
+  self
+}
+
+fn Drill.lit_arrow(self) -> Helm {
+  side = @cook.slosh.calming_side()
+  Helm.all.first_where(helm => helm.sign == side) else panic("expected a side")
+}
+
+test "a quick step as the arrow lights doesn't spill a wave that would have died away" {
+  var drill = Drill { cook: Cook { slosh: Slosh { height: -1.4 } } }
+  while drill.lit_arrow() == :steady { drill = drill.then(:steady, 1) }
+  expect not drill.then(:steady, 200).has_spilled
+  expect not drill.then(drill.lit_arrow(), 12).then(:steady, 200).has_spilled
+}
