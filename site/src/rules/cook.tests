@@ -108,3 +108,37 @@ test "a quick step as the arrow lights doesn't spill a wave that would have died
   expect not drill.then(:steady, 200).has_spilled
   expect not drill.then(drill.lit_arrow(), 12).then(:steady, 200).has_spilled
 }
+
+// How far the soup is from that of a cook who has only ridden the swell.
+fn Drill.wave(self, calm: Drill) -> F64 {
+  (own, settled) = (@cook.slosh, calm.then(:steady, @tick - calm.tick).cook.slosh)
+  (own.height - settled.height).hypot(own.speed - settled.speed)
+}
+
+test "in any swell, a whole step within a third of a second of the arrow lighting calms the wave" {
+  var steps = 0
+  reel = Reel.all[each(0..4)]
+  for start in 600..1020 by 20 {
+    for height in [-1.2, -1.0, -0.85, 0.85, 1.0, 1.2] {
+      calm = Drill { reel }.then(:steady, start)
+      var drill = copy calm
+      drill.cook.slosh.height += height
+      while drill.lit_arrow() == :steady and drill.tick < start + 42 {
+        drill = drill.then(:steady, 1)
+      }
+
+      if drill.lit_arrow() == :steady or drill.then(:steady, 50).has_spilled { continue }
+
+      for delay in 0..=20 by 2 {
+        for held in [4, 6, 8] {
+          stepped = drill.then(:steady, delay).then(drill.lit_arrow(), held).then(:steady, 20)
+          left_alone = drill.then(:steady, stepped.tick - drill.tick)
+          expect stepped.wave(calm) < left_alone.wave(calm) and not stepped.has_spilled
+          steps += 1
+        }
+      }
+    }
+  }
+
+  expect steps > 3000
+}
