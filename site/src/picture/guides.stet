@@ -59,7 +59,7 @@ pub fn draw_gauge(pen: Pen, camera: Camera, crossing: Crossing) {
     pen.at(Spot { y: 20.0, angle: crossing.roll() }, () => draw_cutaway(pen, crossing))
     pen.write("step to calm", 0.0, 49.0, 15, 72)
     for side in [-1.0, 1.0] {
-      tone = if crossing.cook.slosh.calming_side() == side { 100 } else { 24 }
+      tone = if crossing.calming_side() == side { 100 } else { 24 }
       pen.wash("M{side * 62.0} 33V55L{side * 88.0} 44Z", tone)
     }
   })

@@ -98,7 +98,7 @@ fn Drill.then(take self, helm: Helm, ticks: Int) -> Drill {
 }
 
 fn Drill.lit_arrow(self) -> Helm {
-  side = @cook.slosh.calming_side()
+  side = @cook.slosh.calming_side(@reel.swell().roll(@tick))
   Helm.all.first_where(helm => helm.sign == side) else panic("expected a side")
 }
 

@@ -26,6 +26,8 @@ pub fn Crossing.roll(self) -> F64 { @reel.swell().roll(@tick) }
 // How near the wave is to leaving the pan, from -1 at the port rim to 1 at the starboard rim.
 pub fn Crossing.surge(self) -> F64 { (@cook.slosh.height / rim(@soup.pan)).clamp(-1.0, 1.0) }
 
+pub fn Crossing.calming_side(self) -> F64 { @cook.slosh.calming_side(@roll()) }
+
 pub fn Crossing.hungry_guests(self) -> List<Role> {
   @reel.guests().filter(guest => not @soup.has_fed(guest))
 }

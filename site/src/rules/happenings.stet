@@ -39,9 +39,7 @@ pub fn during_step(edit crossing: Crossing, steering: Steering) -> List<Happenin
 fn to_cook(before: Crossing, after: Crossing) -> List<Happening> {
   var seen = List<Happening>()
   if after.tick == 1 { seen.push(:began(after.reel)) }
-  if before.cook.slosh.calming_side() == 0.0 and after.cook.slosh.calming_side() != 0.0 {
-    seen.push(:sloshed)
-  }
+  if before.calming_side() == 0.0 and after.calming_side() != 0.0 { seen.push(:sloshed) }
 
   if after.cook.tongue?.start == after.tick { seen.push(:threw) }
   if after.cook.bump != before.cook.bump and after.cook.bump is some((role, _)) {

@@ -58,6 +58,8 @@ pub fn Slosh.break_over(edit self, rim_height: F64) -> F64? {
 }
 
 // Which way a step would calm the wave just now: -1 for port, 1 for starboard, or 0 for neither.
-pub fn Slosh.calming_side(self) -> F64 {
-  if @speed.abs() > worth_chasing { @speed.sign() } else { 0.0 }
+// A step ends in a stop, which undoes its good unless the wave has crossed the middle of its swing.
+pub fn Slosh.calming_side(self, roll: F64) -> F64 {
+  is_climbing = (@height - roll * lean_per_radian) * @speed >= 0.0
+  if is_climbing and @speed.abs() > worth_chasing { @speed.sign() } else { 0.0 }
 }

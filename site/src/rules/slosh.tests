@@ -17,7 +17,7 @@ test "soup settles against the low side" {
 
 test "a step on the beat calms a wave, and a step against it makes it worse" {
   var slosh = swung(Slosh { height: 1.3 }, each(0..84))
-  side = slosh.calming_side()
+  side = slosh.calming_side(0.0)
   if side == 0.0 { return }
   var calmed = copy slosh, stirred = copy slosh
   calmed.swing(side, 0.0, false)
@@ -26,9 +26,10 @@ test "a step on the beat calms a wave, and a step against it makes it worse" {
 }
 
 test "the beat to calm a wave comes as it crosses the middle" {
-  expect swung(Slosh { height: 1.3 }, 21).calming_side() == -1.0
-  expect swung(Slosh { height: 1.3 }, 42).calming_side() == 0.0
-  expect swung(Slosh { height: 1.3 }, 63).calming_side() == 1.0
+  expect swung(Slosh { height: 1.3 }, 21).calming_side(0.0) == 0.0
+  expect swung(Slosh { height: 1.3 }, 22).calming_side(0.0) == -1.0
+  expect swung(Slosh { height: 1.3 }, 42).calming_side(0.0) == 0.0
+  expect swung(Slosh { height: 1.3 }, 65).calming_side(0.0) == 1.0
 }
 
 test "the same wave leaves a full pan, and stays in one that's half empty" {
