@@ -115,6 +115,13 @@ test "on a phone, either way up, the card, the figures and the buttons keep clea
   }
 }
 
+test "on a phone, the button to take the pan doesn't cover the lesson" {
+  tab = start(reel: "Watch the head waiter")
+  tab.resize(390, 664)
+  wait(200ms)
+  expect not tab.bounding_box("Try it yourself").overlaps(tab.bounding_box(css(".prompter")))
+}
+
 test "random clicks and keys break nothing" {
   set_time_limit(3m)
   start().run_random_steps(25)
