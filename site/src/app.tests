@@ -122,6 +122,27 @@ test "on a phone, the button to take the pan doesn't cover the lesson" {
   expect not tab.bounding_box("Try it yourself").overlaps(tab.bounding_box(css(".prompter")))
 }
 
+test "on any phone, each screen's buttons can be pressed, and nothing covers anything else" {
+  set_time_limit(3m)
+  (width, height) = each((320, 568), (375, 553), (360, 800), (568, 320))
+  tab = open_tab("/")
+  tab.resize(width, height)
+  tab.set_frame_rate(4)
+  wait(500ms)
+  tab.click("Watch the head waiter")
+  wait(2s)
+
+  boxes = tab.bounding_boxes(css(".tally, .title-card p, .prompter, .toolbar, .take-over"))
+  expect boxes.size == 5
+  for index, box in boxes {
+    expect box.x >= 0.0 and box.x + box.width <= F64(width) and box.y + box.height <= F64(height)
+    expect not boxes[..index].any(other => other.overlaps(box))
+  }
+
+  tab.click("Pause")
+  expect not tab.overflows_horizontally(css(".choices, .take-over"))
+}
+
 test "random clicks and keys break nothing" {
   set_time_limit(3m)
   start().run_random_steps(25)
