@@ -64,6 +64,7 @@ h1, h2 { font-weight: normal; font-style: italic }
 h2 { font-size: 2rem; line-height: 1.15 }
 
 .choices { display: grid; grid-template-columns: 1fr 1fr; gap: 0.5rem }
+.choices button { white-space: normal }
 
 /* The opening titles. */
 
@@ -73,6 +74,7 @@ h2 { font-size: 2rem; line-height: 1.15 }
   left: 1.5rem;
   translate: 0 -50%;
   display: grid;
+  grid-auto-rows: minmax(max-content, auto);
   gap: 1.1rem;
   width: 27rem;
   max-height: calc(100% - 2rem);
@@ -226,7 +228,13 @@ h2 { font-size: 2rem; line-height: 1.15 }
   .titles { inset: auto 8px 8px; width: auto; height: min(74% - 1rem, 35.5rem); translate: none }
   .tally { top: 0.6rem; left: 0.6rem; gap: 0.7rem; padding-inline: 0.6rem }
   .toolbar { top: 0.6rem; right: 0.6rem }
-  .take-over { right: 50%; bottom: 26%; translate: 50% 0 }
+
+  /* This fits beside the gauge, which is 23vh wide. */
+  .take-over { right: 0.6rem; bottom: 0.6rem; max-width: calc(50% - 12vh - 0.8rem); padding: 0.4rem; white-space: normal }
+}
+
+@media (max-width: 350px) {
+  .toolbar { flex-direction: column }
 }
 
 @media (orientation: portrait), (max-height: 760px) {
