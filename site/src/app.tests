@@ -102,6 +102,14 @@ test "M mutes the band, and that's remembered" {
   expect tab.attribute("Mute", "aria-pressed") == "false"
 }
 
+test "M mutes the band during the interval" {
+  tab = start()
+  tab.press("p")
+  tab.press("m")
+  tab.press("p")
+  expect tab.attribute("Mute", "aria-pressed") == "true"
+}
+
 test "on a phone, either way up, the card, the figures and the buttons keep clear of each other" {
   tab = start()
   (width, height) = each((360, 740), (740, 360))
