@@ -110,6 +110,25 @@ test "M mutes the band during the interval" {
   expect tab.attribute("Mute", "aria-pressed") == "true"
 }
 
+test "each press of M mutes or unmutes, on every screen" {
+  set_time_limit(3m)
+  (tab, screen) = (start(frames_a_second: 4), game.Screen.all[each(0..game.Screen.all.size)])
+  match screen {
+    :titles => tab.reload()
+    :playing => wait(250ms)
+    :interval => tab.press("p")
+    :photograph => {
+      hold(tab, "up", 20s)
+      expect tab.is_visible("Save photograph")
+    }
+  }
+
+  for is_muted in [true, false] {
+    tab.press("m")
+    expect tab.stored(:local, "wedding-ferry")?.contains(`"is_muted":true`) == is_muted
+  }
+}
+
 test "on a phone, either way up, the card, the figures and the buttons keep clear of each other" {
   tab = start()
   (width, height) = each((360, 740), (740, 360))
