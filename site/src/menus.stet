@@ -38,6 +38,16 @@ pub view Titles() {
   </section>
 }
 
+// A key never leaves a dialog, so the page's shortcuts don't hear it.
+fn press_key(event: KeyEvent) {
+  if event.repeat { return }
+  match shortcuts.keys_of(event) {
+    "p" => game.resume()
+    "m" => records.toggle_sound()
+    else => return
+  }
+}
+
 pub view Interval() {
   live reel = game.film.crossing.reel
 
@@ -45,7 +55,7 @@ pub view Interval() {
     class="ornate"
     aria-label="Interval"
     on.close={game.resume()}
-    on.keydown={if shortcuts.keys_of(event) == "p" and not event.repeat { game.resume() }}
+    on.keydown={press_key(event)}
   >
     <hgroup><p>"{wording.numbered(@reel)} · {@reel.title}"</p><h2>"Interval"</h2></hgroup>
     <dl class="advice">
