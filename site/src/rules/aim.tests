@@ -77,6 +77,31 @@ test "however wild the steering, a held swerve that nobody blocks comes down in 
   expect misses >= 20
 }
 
+test "a held swerve that's only partly caught comes down around the ring" {
+  reel = Reel.all[each(0..4)]
+  var tastes = 0
+  for seed in 0..12 {
+    var crossing = Crossing(reel)
+    for steering in wild_steering(seed, 1500) {
+      crossing.step(steering)
+      aim = forecast(crossing, steering) else continue
+      outcome = swerve(crossing, steering, aim, 28)
+
+      // If more drops stopped at a height than were caught, someone was in the way.
+      caught = outcome.soup.in_bowls() - crossing.soup.in_bowls()
+      if outcome.landings.count(point => point.y > 0.15) != caught { continue }
+      if caught == 0 or caught == outcome.landings.size { continue }
+      tastes += 1
+      expect middle(outcome.landings).distance_to(aim.landing) < 0.1
+
+      // The drops that the bowl misses fly on, so the two parts straddle the ring.
+      for point in outcome.landings { expect point.distance_to(aim.landing) < aim.radius() + 0.25 }
+    }
+  }
+
+  expect tastes >= 10
+}
+
 test "the stains of a miss surround the ring, on deck or at sea, however soon you let go" {
   (run, surface) = each(("R30", soup.Surface.deck), ("R100", soup.Surface.sea))
   (crossing, running) = (after(:one, run), Steering { helm: :starboard })
