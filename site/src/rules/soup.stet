@@ -90,6 +90,11 @@ pub fn Soup.settle(edit self, index: Int, fate: Fate) {
   claim if fate is :caught(role) { @bowl(role) == min((old self).bowl(role) + 1, bowlful) }
   claim if fate is :splashes(stain) { identical(@stains, old @stains + [stain]) }
 
+  // What runs over stains whoever holds the bowl.
+  claim if fate is :caught(role) and (old self).bowl(role) == 40 {
+    @stains.size == old @stains.size + 1 and @stains.last()?.surface == :person(role)
+  }
+
   // A drop only goes into the bowl that caught it.
   claim every role: Role {
     fate == :caught(role) or @bowl(role) == (old self).bowl(role)
