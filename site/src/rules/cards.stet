@@ -39,6 +39,13 @@ pub fn Cards.owes_an_apology(self) -> Bool { @owed is not none }
 pub fn Cards.step(edit self, seen: [Happening], tick: Int) {
   claim if seen.any(it => it is :splashed(_)) { @words(tick) is not none and @owes_an_apology() }
 
+  // An apology is owed until one has been up for a second and a half.
+  claim if old @owes_an_apology() and not @owes_an_apology() {
+    (old @current) is some(card)
+      and card.about is :splashed(_) | :bumped(_) | :half_fed
+      and tick - card.since >= 90
+  }
+
   @make_amends(tick)
   for index, happening in seen {
     invariant if seen[..index].any(it => it is :splashed(_)) {
@@ -69,13 +76,6 @@ fn Cards.react(edit self, happening: Happening, tick: Int) {
 
 // An apology that had to wait, or was cut short, goes up as soon as it can.
 fn Cards.make_amends(edit self, tick: Int) {
-  // An apology is owed until one has been up for a second and a half.
-  claim if old @owes_an_apology() and not @owes_an_apology() {
-    @current is some(card)
-      and card.about is :splashed(_) | :bumped(_) | :half_fed
-      and tick - card.since >= 90
-  }
-
   surface = @owed else return
   if @current is some(card) and card.is_an_apology() and tick - card.since >= reading_ticks {
     @owed = none
