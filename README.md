@@ -8,6 +8,13 @@ It's written in Stet, whose pages are experimental, and has only been tried in C
     stet test           # needs Chromium
     stet prove
 
+## Questions for the owner
+
+- **Should bumping into a guest be a way to serve them?** A bump knocks five drops straight up, and the guest catches them if the cook backs off. So four bumps are a serving, however low the pan is. The alternative is that nobody catches those drops.
+- **Should "Swerve!" allow for a player's reaction time?** It shows while a swerve would work just then. Along the head waiter's routes, a swerve a quarter of a second after it first shows feeds 18 of the 26 guests. It could show early, and be wrong for a player who's quick.
+- **Should each victim get their own card?** One apology speaks for every miss that lands while it's up or waiting. Any other card is dropped if a weightier one is up, so a clean crossing loses the fifth guest's thanks to the advice about a low pan. A queue would show them all, but late.
+- **Should soup that falls back onto the pan stay in it?** It now stains the cook.
+
 ## How to play
 
 - **Steer** with the arrow keys or WASD, or drag anywhere. P pauses, and M mutes.
@@ -15,9 +22,9 @@ It's written in Stet, whose pages are experimental, and has only been tried in C
 - **Wind up** as the pan empties: step away from the bowl first. Soup flies farther downhill.
 - **Calm** the slosh by stepping the way that the lit arrow points. It swings once to each bar of the waltz.
 
-Title cards apologise for misses, one card at a time. A miss goes without its own if it lands just after a card that matters as much, or during the advice about a low pan or the reel's last card.
+Title cards apologise for misses, one card at a time. If a guest's thanks, a warning or the reel's last card is up, the apology for a stain comes next.
 
-A reel gives a star for feeding the guests, one for the couple, and a third for doing both with under three servings spilled. "Watch the head waiter" shows how. You can save the photograph, and the browser remembers your best stars. Asking your device for reduced motion turns off the flicker.
+A reel gives a star for feeding the guests, one for the couple, and a third for doing both with under three servings spilled. "Watch the head waiter" shows how. You can save the photograph, and the browser remembers your best stars, from the moment that you reach the couple or the ferry docks. Asking your device for reduced motion turns off the flicker.
 
 ## The rules that it keeps
 
@@ -26,27 +33,29 @@ The pan starts with 360 drops, and 20 make a serving.
 **Proved,** for any steering. The proofs are about rules/, and none covers what's drawn.
 
 - Every drop is in the pan, in the air, in a bowl or a stain. The film doesn't end while any is in the air. Each of the five counts behind the closing card is right, and they add up to 360.
-- No soup returns to the pan, no bowl loses any or holds over two servings, and no stain is changed or removed.
+- No soup returns to the pan, no bowl loses any or holds over two servings, and no stain is changed or removed. What runs over stains whoever holds the bowl.
 - While you steer, soup only leaves the pan in a tongue. A tongue only starts with a collision, or with a wave at the rim on that side, and an emptier pan has a higher rim. That a swerve makes such a wave is only tested.
 - Only a guest or a newlywed catches a drop, and it goes into no other bowl. How near it has to come is only tested.
-- You steer until you reach the couple or the time is up. Once you reach them, the soup in the pan and their two bowls never gets less, and the crossing isn't over until each has a serving or the pan is empty.
+- You steer until you reach the couple or the time is up. Once you reach them, the soup in the pan and their two bowls never gets less, and the crossing is over just when nothing is in the air, and each has a serving or the pan is empty.
 - The first star is earned just when every guest has a serving, the second when both of the couple do, and the third when you have both and fewer than 60 stains. Who the guests are is only tested.
 - A title card is up whenever a drop splashes. A splash, a bump or a short serving that's reported to the cards brings up its own, unless another is still showing. Reporting bumps and short servings, which card wins, and that the words apologise are only tested.
-- The photograph's layout has as many blots as there are stains, each at least 10 pixels wide and 4 high. Where they go is only tested.
+- Each splash leaves an apology owed, until a card about a miss has been up for a second and a half, and the film doesn't end while one is owed. That it comes within ten seconds is only tested.
+- The photograph's layout has as many blots as there are stains, each at least 10 pixels wide and 4 high. Where they go, and that no two have the same place, is only tested. Neighbors do overlap.
 
 **Only tested:**
 
 - Each of the four crossings can be won. A recording of keys feeds everyone and the couple without a stain, with four servings and half of the time to spare.
-- The soup answers consistently. The rules use no clock or random numbers, and the same steering puts every drop in the same place from 4 to 144 frames a second. A step on the beat calms it.
+- The soup answers consistently. The rules use no clock or random numbers, and the same steering puts every drop in the same place from 4 to 144 frames a second. A short step, within a third of a second of the arrow lighting, calms it in each reel's swell. A long one can stir it up.
 - The sea and the deck are drawn low on the side that the soup leans to. That's read from the canvas at four moments of one swell.
-- A swerve lands where the ring said. Under random steering with the swerve held, every drop of a miss comes down inside the ring, unless someone is in its way. Its stain can then skid outside, or splash onto someone near. One serving is checked to be caught over the ring, and a tongue that's only partly caught isn't checked.
+- A swerve lands where the ring said. Under random steering with the swerve held, every drop of a miss comes down inside the ring, unless someone is in its way. On deck, its stain can then skid outside, or splash onto someone near, but soup that goes overboard stays there. One serving is checked to be caught over the ring. A tongue that's only partly caught is centered on it, with no drop over 25 cm outside.
 - A swerve feeds the guest whenever "Swerve!" shows, whether it's let go as the soup starts to leave or held for up to a second more. That's tried along the recordings and under random steering. Other keys pressed meanwhile can still spoil it.
-- In a few scenes of the first reel, the canvas shows each drop in the air, and each stain on a person, the deck or the sea. The photograph shows every stain of two crossings. The bowls, the pan, the guides, the dancers and a bench are sampled, and so is the rule that only soup is tinted.
-- Collisions, the dancers' and benches' movement, the lessons, the controls, and the figures that the page shows.
+- In a few scenes of the first reel, the canvas shows each drop in the air, and each stain on a person, the deck or the sea. The photograph shows every stain of two crossings, and opens in full view in five sizes of window. The bowls, the pan, the guides, the dancers and a bench are sampled, and so is the rule that only soup is tinted.
+- At the bow the cook pours just what the couple still need once the last throw has landed.
+- Collisions, the dancers' and benches' movement, the lessons, the warnings, saving the stars, the controls, and the figures that the page shows.
 
 **Checked as it runs:** the photograph panics if a stain is on someone who isn't in it. A test shows that everyone aboard is.
 
-The sound runs in the tests, but nothing checks it and nobody has listened to it.
+The sound runs in the tests, but no test checks it and nobody has listened to it.
 
 ## The code
 
