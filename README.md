@@ -8,13 +8,6 @@ It's written in Stet, whose pages are experimental, and has only been tried in C
     stet test           # needs Chromium
     stet prove
 
-## Questions for the owner
-
-- **Should bumping into a guest be a way to serve them?** A bump knocks five drops straight up, and the guest catches them if the cook backs off. So four bumps are a serving, however low the pan is. The alternative is that nobody catches those drops.
-- **Should "Swerve!" allow for a player's reaction time?** It shows while a swerve would work just then. Along the head waiter's routes, a swerve a quarter of a second after it first shows feeds 18 of the 26 guests. It could show early, and be wrong for a player who's quick.
-- **Should each victim get their own card?** One apology speaks for every miss that lands while it's up or waiting. Any other card is dropped if a weightier one is up, so a clean crossing loses the fifth guest's thanks to the advice about a low pan. A queue would show them all, but late.
-- **Should soup that falls back onto the pan stay in it?** It now stains the cook.
-
 ## How to play
 
 - **Steer** with the arrow keys or WASD, or drag anywhere. P pauses, and M mutes.
@@ -22,7 +15,13 @@ It's written in Stet, whose pages are experimental, and has only been tried in C
 - **Wind up** as the pan empties: step away from the bowl first. Soup flies farther downhill.
 - **Calm** the slosh by stepping the way that the lit arrow points. It swings once to each bar of the waltz.
 
-Title cards apologise for misses, one card at a time. If a guest's thanks, a warning or the reel's last card is up, the apology for a stain comes next.
+"Swerve!" shows while a swerve would feed a guest. "Ready…" counts down to it, whenever keeping your steering would bring it up within 0.3 seconds. Neither sign hides what's ahead of the cook.
+
+Only a wave serves anyone. Nobody catches the drops that a collision knocks out, and each becomes a stain. Soup that falls back onto the pan stains the cook.
+
+Title cards come one at a time. Each guest who is fed gets one card of thanks, for at least a second and a half, in the order of serving. One apology may speak for several misses, and comes within ten seconds. The photograph waits for both.
+
+In the photograph, nothing covers the couple's faces or headwear, and no neighbor covers a guest's face. Stains on a person are spread over their clothes and hat.
 
 A reel gives a star for feeding the guests, one for the couple, and a third for doing both with under three servings spilled. "Watch the head waiter" shows how. You can save the photograph, and the browser remembers your best stars, from the moment that you reach the couple or the ferry docks. Asking your device for reduced motion turns off the flicker.
 
