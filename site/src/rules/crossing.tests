@@ -69,3 +69,13 @@ test "whatever is in the air at the bow, the cook pours just what the couple sti
 
   expect lobs >= 20
 }
+
+test "four bumps into the vicar serve him nothing, and leave twenty stains" {
+  drops = after(:one, "U100 W20 R104 L8 W98 R10 L8 W98 R10 L8 W98 R10 L8 W120").soup
+  expect (drops.pan, drops.bowl(:vicar), drops.stains.size) == (340, 0, 20)
+}
+
+test "a bump adds nothing to the throw that follows it" {
+  drops = after(:one, "U100 W20 R104 L8 W120 L80 W200 R34 L28 W85").soup
+  expect (drops.pan, drops.bowl(:vicar), drops.stains.size) == (330, 25, 5)
+}
