@@ -57,9 +57,10 @@ pub spec fn Cook.has_new_tongue(self, earlier: Cook) -> Bool {
   @tongue is some(leaving) and earlier.tongue?.start != leaving.start
 }
 
-// There's been a collision, or the wave is at this pan's rim on the side that the tongue leaves.
+// The tongue is a collision's jolt, or else the wave is at this pan's rim on the side that it
+// leaves.
 pub spec fn Cook.has_cause_to_spill(self, tick: Int, drops_in_pan: Int) -> Bool {
-  @has_just_collided(tick)
+  (@tongue?.is_jolt() == true and @has_just_collided(tick))
     or (@tongue?.side == 1.0 and @slosh.height == rim(drops_in_pan))
     or (@tongue?.side == -1.0 and @slosh.height == -rim(drops_in_pan))
 }
@@ -74,7 +75,9 @@ pub fn Cook.step(edit self, steering: Steering, around: Surroundings, drops_in_p
   @pay_out_tongue()
   @walk(steering)
   for body in around.bodies {
-    invariant if @has_new_tongue(old self) { @has_just_collided(around.tick) }
+    invariant if @has_new_tongue(old self) {
+      @tongue?.is_jolt() == true and @has_just_collided(around.tick)
+    }
 
     @collide(body, around.tick)
   }

@@ -102,6 +102,9 @@ pub fn Crossing.step(edit self, steering: Steering) {
 fn Crossing.steer(edit self, steering: Steering) {
   claim follows(@soup, old @soup)
 
+  // Each drop of a jolt is marked as jolted, and no drop of a wave is.
+  claim if @cook.tongue is some(leaving) { @soup.flying.last()?.is_jolted == leaving.is_jolt() }
+
   @cook.step(steering, Surroundings(@reel, @tick), @soup.pan)
   if @cook.tongue is some(leaving) { @soup.throw(leaving.next_drop(@cook.at)) }
   if @tick >= @reel.docking_tick() { @stage = :docked }

@@ -6,8 +6,8 @@ pub const serving = 20
 pub const bowlful = 2 * serving
 pub const panful = 18 * serving
 
-// Drops with the same `tongue` left the pan together.
-pub data Drop { at: Point, velocity: Point, tongue: Int }
+// Drops with the same `tongue` left the pan together. One that a collision knocked out is jolted.
+pub data Drop { at: Point, velocity: Point, tongue: Int, is_jolted: Bool = false }
 
 pub type Surface = deck | sea | person(Role)
 
@@ -65,6 +65,7 @@ pub fn Soup.throw(edit self, drop: Drop) {
   claim follows(self, old self)
   claim @pan == max(old @pan - 1, 0)
   claim @pan + @flying.size == old (@pan + @flying.size)
+  claim if old @pan > 0 { identical(@flying, old @flying + [drop]) }
 
   if @pan == 0 { return }
   @pan -= 1
@@ -85,6 +86,11 @@ pub fn Soup.pour(edit self, role: Role) {
 // Gives a flying drop its fate. A full bowl runs over, onto whoever holds it.
 pub fn Soup.settle(edit self, index: Int, fate: Fate) {
   require 0 <= index < @flying.size
+
+  // No jolted drop reaches a bowl: it stays jolted for as long as it flies, and is never caught.
+  proved require if fate is :flies(drop) { drop.is_jolted == @flying[index].is_jolted }
+  proved require if fate is :caught(_) { not @flying[index].is_jolted }
+
   claim follows(self, old self)
   claim @pan == old @pan
   claim if fate is :caught(role) { @bowl(role) == min((old self).bowl(role) + 1, bowlful) }

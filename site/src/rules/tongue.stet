@@ -29,6 +29,8 @@ pub fn Tongue.of_jolt(start: Int, at: Point) -> Tongue {
   Tongue { start, side: 0.0, target: Point { ..at, y: bowl_height }, size: 5 }
 }
 
+pub fn Tongue.is_jolt(self) -> Bool { @side == 0.0 }
+
 // Where one of its drops comes down. The tongue wavers, and its tail falls a little short.
 fn Tongue.landing(self, drop: Int) -> Point {
   along = F64(drop)
@@ -44,5 +46,6 @@ pub fn Tongue.next_drop(self, cook: Point) -> Drop {
   lip = cook + Point { x: @side * pan_radius, y: pan_height }
   time = seconds(flight_ticks(@thrown))
   lift = Point { y: gravity * time / 2.0 }
-  Drop { at: lip, velocity: (@landing(@thrown) - lip) / time + lift, tongue: @start }
+  velocity = (@landing(@thrown) - lip) / time + lift
+  Drop { at: lip, velocity, tongue: @start, is_jolted: @is_jolt() }
 }
