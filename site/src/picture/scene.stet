@@ -3,6 +3,7 @@ import ../rules/aim { Aim }
 import ../rules/crossing { Crossing }
 import ../rules/flight
 import ../rules/party { Body, bowl_height }
+import ../rules/soup { Drop }
 import ../rules/space { Point }
 import ../rules/tongue { pan_height }
 import ./camera { Camera }
@@ -68,10 +69,10 @@ fn draw_passenger(pen: Pen, crossing: Crossing, body: Body) {
 fn lunge(crossing: Crossing, body: Body) -> Point {
   coming = crossing.soup.flying
     .filter(drop => drop.velocity.y < -2.0)
-    .map(drop => flight.touchdown(drop, bowl_height))
-    .filter(point => flight.can_reach(body, point))
+    .map(drop => Drop { ..drop, at: flight.touchdown(drop, bowl_height) })
+    .filter(drop => flight.can_catch(body, drop))
   nearest = coming.first() else return body.bowl()
-  body.bowl().toward(nearest, min(1.0, F64(coming.size) / 5.0))
+  body.bowl().toward(nearest.at, min(1.0, F64(coming.size) / 5.0))
 }
 
 fn draw_pouring(pen: Pen, camera: Camera, cook: Point, bowl: Point) {

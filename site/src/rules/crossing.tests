@@ -79,3 +79,10 @@ test "a bump adds nothing to the throw that follows it" {
   drops = after(:one, "U100 W20 R104 L8 W120 L80 W200 R34 L28 W85").soup
   expect (drops.pan, drops.bowl(:vicar), drops.stains.size) == (330, 25, 5)
 }
+
+test "a wave is caught whole, though the cook bumps the accordionist while it's leaving" {
+  bumped = after(:one, "U245 W20 L40 R12 L20").cook
+  expect bumped.bump is some((:accordionist, _)) and bumped.tongue?.side == -1.0
+  drops = after(:one, "U245 W20 L40 R12 L28 W120").soup
+  expect drops.bowl(:grandmother) == 25 and drops.pan == 335
+}

@@ -29,15 +29,16 @@ pub fn fate(drop: Drop, bodies: [Body], reel: Reel, tick: Int, stains_so_far: In
 
   velocity = drop.velocity - Point { y: gravity * tick_seconds }
   at = drop.at + (drop.velocity + velocity) * (tick_seconds / 2.0)
-  if at.y <= brim < drop.at.y and bodies.first_where(body => can_reach(body, at)) is some(body) {
+  moved = Drop { ..drop, at, velocity }
+  if at.y <= brim < drop.at.y and bodies.first_where(body => can_catch(body, moved)) is some(body) {
     return :caught(body.role)
   }
 
-  if velocity.y < 0.0 and bodies.first_where(body => is_hit(body, at)) is some(body) {
+  if velocity.y < 0.0 and bodies.first_where(body => is_hit(body, moved)) is some(body) {
     return :splashes(stain_on(body, at, stains_so_far))
   }
 
-  if at.y > 0.0 { return :flies(Drop { ..drop, at, velocity }) }
+  if at.y > 0.0 { return :flies(moved) }
   spot = Point { x: at.x + spatter * scatter(tick, 1), z: at.z + spatter * scatter(tick, 2) }
   if not reel.has_deck_under(at) {
     afloat = if reel.has_deck_under(spot) { Point { ..at, y: 0.0 } } else { spot }
@@ -58,19 +59,19 @@ pub fn touchdown(drop: Drop, height: F64) -> Point {
   Point { ..drop.at + drop.velocity * time, y: height }
 }
 
-pub fn can_reach(body: Body, at: Point) -> Bool {
-  body.role.has_bowl() and body.bowl().distance_to(at) <= reach
+pub fn can_catch(body: Body, drop: Drop) -> Bool {
+  not drop.is_jolted and body.role.has_bowl() and body.bowl().distance_to(drop.at) <= reach
 }
 
 // Whether the cook is comfortably in line with a bowl, for a throw straight across the deck.
 pub fn is_level(body: Body, cook: Point) -> Bool { (cook.z - body.at.z).abs() < 0.6 * reach }
 
 // People lean out of the way of soup that they can catch.
-fn is_hit(body: Body, at: Point) -> Bool {
+fn is_hit(body: Body, drop: Drop) -> Bool {
   body.role.part != :furniture
-    and at.y <= body.role.height
-    and body.at.distance_to(at) <= body.role.radius
-    and not can_reach(body, at)
+    and drop.at.y <= body.role.height
+    and body.at.distance_to(drop.at) <= body.role.radius
+    and not can_catch(body, drop)
 }
 
 fn within_splash(bodies: [Body], at: Point) -> Body? {

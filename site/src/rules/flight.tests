@@ -1,3 +1,4 @@
+import ./cast { Role }
 import ./soup { Surface }
 import ./tongue { Tongue }
 
@@ -60,4 +61,14 @@ test "the deck narrows at the bow, so the same throw goes overboard there" {
   (z, surface) = each((20.0, Surface.deck), (34.0, Surface.sea))
   drop = Drop { at: Point { x: 4.5, y: 0.01, z }, velocity: Point { y: -5.0 }, tongue: 0 }
   expect fate(drop, [], :one, 1, 0) is :splashes(stain) and stain.surface == surface
+}
+
+test "a jolted drop that falls on anyone's bowl is a stain, where a wave's is caught" {
+  holders = Role.all.filter(role => role.has_bowl())
+  body = Body { role: holders[each(0..holders.size)], at: Point { x: 4.0, z: 10.0 } }
+  is_jolted = each(true, false)
+  at = Point { ..body.bowl(), y: 2.0 }
+  var outcome = Fate.flies(Drop { at, velocity: Point {}, tongue: 0, is_jolted })
+  while outcome is :flies(drop) { outcome = fate(drop, [body], :one, 1, 0) }
+  expect if is_jolted { outcome is :splashes(_) } else { outcome == :caught(body.role) }
 }

@@ -64,6 +64,10 @@ test cards_during {
   "W10900"           => ["We regret that the ferry has arrived before the soup."]
 }
 
+test "the stains of a bump into a guest get their apology" {
+  expect cards_during("U100 W20 R104 L8 W300") == ["Beg pardon. Service is best from a distance."]
+}
+
 test "a miss that lands during the advice about a low pan gets its apology afterward" {
   [.., advice, apology] =
     cards_during("R30 L30 W300 ".repeat(5) + "W60") else panic("expected cards")
