@@ -1,9 +1,11 @@
 // Crossings that the rules' tests share.
 import random
 
+import ./cast { Role }
 import ./cook { Helm, Pace, Steering }
 import ./crossing { Crossing }
 import ./reels { Reel }
+import ./script
 import ./tapes
 
 // The crossing that these words of a tape lead to.
@@ -27,4 +29,27 @@ pub fn wild_steering(seed: Int, ticks: Int) -> List<Steering> {
 pub fn is_an_apology(card: Text?) -> Bool {
   words = (card else "").lower_ascii()
   ["apolog", "sorry", "regret", "pardon", "forgive", "excuse"].any(word => words.contains(word))
+}
+
+// A title card, and the ticks for which it stayed up.
+pub data Run { words: Text, ticks: Int }
+
+// Groups what was on the screen at each tick into the cards that a viewer saw.
+pub fn runs(screens: [Text?]) -> List<Run> {
+  var seen = List<Run>()
+  for tick, screen in screens {
+    words = screen else continue
+    if tick == 0 or screens[tick - 1] != screen { seen.push(Run { words, ticks: 0 }) }
+    seen[seen.size - 1].ticks += 1
+  }
+
+  seen
+}
+
+// Each of these guests has to be thanked once, in this order, for a second and a half.
+pub fn expect_thanks(seen: [Run], guests: [Role]) {
+  all_thanks = Role.all.map(role => script.line(:fed(role), 0))
+  thanks = seen.filter(run => all_thanks.has(run.words))
+  expect thanks.map(run => run.words) == guests.map(guest => script.line(:fed(guest), 0))
+  expect thanks.all(run => run.ticks >= 90)
 }

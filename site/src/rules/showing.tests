@@ -1,4 +1,5 @@
-import ./helpers { is_an_apology, wild_steering }
+import ./cast { Role }
+import ./helpers { Run, expect_thanks, is_an_apology, runs, wild_steering }
 import ./verdict
 
 fn swerve_at(frames_a_second: Int) -> Crossing {
@@ -116,4 +117,30 @@ test "the film ends two seconds after the ferry docks" {
     _ = showing.advance(0.25, Steering {})
     expect showing.has_ended() == (quarter == 182 * 4)
   }
+}
+
+// Plays until the photograph, and returns the cards that were seen and the guests who were fed.
+fn watch_to_the_end(edit showing: Showing, keys: [Steering]) -> (List<Run>, List<Role>) {
+  var screens = List<Text?>(), fed = List<Role>()
+  while not showing.has_ended() {
+    hungry = showing.crossing.hungry_guests()
+    _ = showing.advance(1.0 / 60.0, keys.get(showing.crossing.tick) else Steering {})
+    fed += hungry.filter(guest => showing.crossing.soup.bowl(guest) >= 20)
+    screens.push(showing.card())
+  }
+
+  (runs(screens), fed)
+}
+
+test "every guest thanks the head waiter, who's still advised about a low pan" {
+  (reel, guests, pan) =
+    each((Reel.one, 4, 220), (Reel.two, 6, 170), (Reel.three, 7, 150), (Reel.four, 9, 95))
+  var showing = Showing.by_head_waiter(reel)
+  (seen, fed) = watch_to_the_end(edit showing, [])
+  expect fed.size == guests
+  expect_thanks(seen, fed)
+
+  advice = seen.filter(run => run.words.starts_with("The pan runs low!"))
+  expect advice.size == (if reel == :one { 0 } else { 1 }) and advice.all(run => run.ticks == 210)
+  expect showing.crossing.soup.pan == pan and showing.crossing.soup.stains.is_empty()
 }
