@@ -1,5 +1,8 @@
+import random
+
 import ./cast { Role }
-import ./helpers { is_an_apology }
+import ./helpers { apologises_for_a_miss, expect_thanks, is_an_apology, runs }
+import ./reels { Reel }
 
 test "one spill gets one apology, and the next gets another" {
   var cards = Cards()
@@ -54,4 +57,65 @@ test "a miss replaces the opening card at once, but waits for the advice about a
   cards.react(:pan_is_low, 10)
   cards.react(:splashed(:sea), 219)
   expect cards.words(219)?.starts_with("The pan runs low!") == true
+}
+
+// What happens at each tick of a crossing in which every guest is fed and everything else happens
+// too, in any order and up to `longest_gap` ticks apart. It ends with a quiet minute.
+fn busy_crossing(seed: Int, longest_gap: Int) -> List<List<Happening>> {
+  var rng = random.new(seed), ticks: List<List<Happening>> = [[:began(:four)]]
+  var events: List<Happening> = [:pan_is_low, :pan_is_short, :ended(:at_the_bow)]
+  for guest in Reel.four.guests() {
+    others: List<Happening> = [
+      :splashed(:deck),
+      :splashed(:person(guest)),
+      :bumped(guest),
+      :half_fed,
+      :left_guests_hungry,
+    ]
+    events += [:fed(guest), others[rng.below(others.size)]]
+  }
+
+  rng.shuffle(edit events)
+  for event in events {
+    ticks.grow_by(rng.below(longest_gap + 1), [])
+    ticks[ticks.size - 1].push(event)
+  }
+
+  ticks.grow_by(3600, [])
+  ticks
+}
+
+fn screens_during(ticks: [List<Happening>]) -> List<Text?> {
+  var cards = Cards(), screens = List<Text?>()
+  for tick, seen in ticks {
+    cards.step(seen, tick)
+    screens.push(cards.words(tick))
+  }
+
+  screens
+}
+
+test "whatever else happens, each guest is thanked once, in turn, with time to read it" (
+  seed: u16,
+) {
+  ticks = busy_crossing(seed, each(2, 60, 240))
+  fed = ticks.flat_map(seen => seen.filter_map(it => if it is :fed(guest) {
+    some(guest)
+  } else {
+    none
+  }))
+
+  expect fed.size == 9
+  expect_thanks(runs(screens_during(ticks)), fed)
+}
+
+test "whatever else happens, an apology has been read within ten seconds of a miss" (seed: u16) {
+  ticks = busy_crossing(seed, each(2, 60, 240))
+  var missed_at: Int? = none, reading = 0
+  for tick, screen in screens_during(ticks) {
+    if missed_at is none and ticks[tick].any(it => it is :splashed(_)) { missed_at = tick }
+    reading = if apologises_for_a_miss(screen) { reading + 1 } else { 0 }
+    if reading >= 90 { missed_at = none }
+    expect tick - (missed_at else tick) < 600
+  }
 }

@@ -31,6 +31,11 @@ pub fn is_an_apology(card: Text?) -> Bool {
   ["apolog", "sorry", "regret", "pardon", "forgive", "excuse"].any(word => words.contains(word))
 }
 
+// Two cards have regrets about something other than a miss.
+pub fn apologises_for_a_miss(card: Text?) -> Bool {
+  is_an_apology(card) and not ["on love", "has arrived"].any(words => card?.contains(words) == true)
+}
+
 // A title card, and the ticks for which it stayed up.
 pub data Run { words: Text, ticks: Int }
 

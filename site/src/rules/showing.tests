@@ -1,5 +1,5 @@
 import ./cast { Role }
-import ./helpers { Run, expect_thanks, is_an_apology, runs, wild_steering }
+import ./helpers { Run, apologises_for_a_miss, expect_thanks, is_an_apology, runs, wild_steering }
 import ./verdict
 
 fn swerve_at(frames_a_second: Int) -> Crossing {
@@ -80,11 +80,6 @@ test "a miss that lands as the ferry docks gets its apology" {
     "We regret that the ferry has arrived before the soup.",
     "The management apologises to the deck.",
   ]
-}
-
-// Two cards have regrets about something other than a miss.
-fn apologises_for_a_miss(card: Text?) -> Bool {
-  is_an_apology(card) and not ["on love", "has arrived"].any(words => card?.contains(words) == true)
 }
 
 test "however wild the crossing, each stain soon gets an apology that there's time to read" {
