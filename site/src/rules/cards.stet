@@ -1,4 +1,5 @@
 // Chooses the title card. A tongue lands a drop at a time, so one card has to speak for many.
+import ./cast { Role }
 import ./happenings { Happening }
 import ./script
 import ./soup { Surface }
@@ -8,14 +9,31 @@ const showing_ticks = 210
 // A card that's been up this long has been read, and makes way for any other.
 const reading_ticks = 100
 
+// Once an apology has been owed for this long, no other card goes up until it's been read.
+const overdue_ticks = 280
+
 data Card { about: Happening, words: Text, since: Int }
+
+// What's been splashed since an apology was last read, and the tick of the first splash.
+data Debt { worst: Surface, since: Int }
 
 pub type Cards {
   current: Card? = none,
   apologies: Int = 0,
-  // The worst that's been splashed since an apology was last read.
-  owed: Surface? = none,
+  owed: Debt? = none,
+  // The guests in the order that they were fed, and how many of them have had their thanks read.
+  pub readonly fed: List<Role> = [],
+  pub readonly thanked: Int = 0,
+  // A warning or the reel's last card, which is waiting for thanks or an overdue apology.
+  postponed: Happening? = none,
 }
+  claim 0 <= @thanked <= @fed.size
+  claim if @current is some(card) and card.about is :fed(_) {
+    card.words == script.line(card.about, 0)
+  }
+  claim if @owed is some(debt) and @current is some(card) {
+    is_a_miss(card.about) or card.since < debt.since + overdue_ticks
+  }
 
 pub fn Cards.new() -> Cards { Cards {} }
 
@@ -35,8 +53,11 @@ pub fn Cards.words(self, tick: Int) -> Text? {
 
 pub fn Cards.owes_an_apology(self) -> Bool { @owed is not none }
 
+pub fn Cards.owes_nothing(self) -> Bool { @thanked == @fed.size and not @owes_an_apology() }
+
 // Call this at each tick, with whatever happened in it.
 pub fn Cards.step(edit self, seen: [Happening], tick: Int) {
+  require if @current is some(card) { card.since <= tick }
   claim if seen.any(it => it is :splashed(_)) { @words(tick) is not none and @owes_an_apology() }
 
   // An apology is owed until one has been up for a second and a half.
@@ -46,7 +67,32 @@ pub fn Cards.step(edit self, seen: [Happening], tick: Int) {
       and tick - card.since >= 90
   }
 
-  @make_amends(tick)
+  // One that's still owed is on the screen in time to be read within ten seconds of the splash.
+  claim if @owed is some(debt) and tick - debt.since >= 600 - 90 {
+    @words(tick) is not none and @current?.about is some(:splashed(_) | :bumped(_) | :half_fed)
+  }
+
+  // Each guest who's fed joins the line, and leaves it from the front, once their own words have
+  // been up for a second and a half.
+  claim every guest: Role {
+    @fed.has(guest) == ((old @fed).has(guest) or seen.has(:fed(guest)))
+  }
+
+  claim @fed.starts_with(old @fed)
+  claim if @thanked != old @thanked {
+    @thanked == old @thanked + 1
+      and (old @current) is some(card)
+      and card.words == script.line(:fed(@fed[old @thanked]), 0)
+      and tick - card.since >= 90
+  }
+
+  // Nothing cuts a guest's thanks short.
+  claim if (old @current) is some(card) and card.about is :fed(_) and tick - card.since < 90 {
+    @words(tick) == card.words
+  }
+
+  @cross_off_what_was_read(tick)
+  @offer_what_is_waiting(tick)
   for index, happening in seen {
     invariant if seen[..index].any(it => it is :splashed(_)) {
       @words(tick) is not none and @owes_an_apology()
@@ -56,7 +102,22 @@ pub fn Cards.step(edit self, seen: [Happening], tick: Int) {
   }
 }
 
+fn Cards.cross_off_what_was_read(edit self, tick: Int) {
+  card = @current else return
+  if not card.has_been_read(tick) { return }
+  if is_a_miss(card.about) { @owed = none }
+  if card.about is :fed(guest) and @fed.get(@thanked) == guest { @thanked += 1 }
+}
+
+fn Cards.offer_what_is_waiting(edit self, tick: Int) {
+  if @postponed.take() is some(happening) { @offer(happening, tick) }
+  if @fed.get(@thanked) is some(guest) { @offer(:fed(guest), tick) }
+  if @owed is some(debt) { @offer(:splashed(debt.worst), tick) }
+}
+
 fn Cards.react(edit self, happening: Happening, tick: Int) {
+  require if @current is some(card) { card.since <= tick }
+
   // A miss brings up its own card, unless another is still showing.
   spec showing = old @words(tick)
   claim if happening is :splashed(_) | :bumped(_) | :half_fed {
@@ -68,23 +129,48 @@ fn Cards.react(edit self, happening: Happening, tick: Int) {
   claim @owes_an_apology() == (old @owes_an_apology() or happening is :splashed(_))
 
   if importance(happening) == 0 { return }
-  if happening is :splashed(surface) and @owed is not some(:person(_)) { @owed = surface }
+  if happening is :splashed(surface) and @owed?.worst is not some(:person(_)) {
+    @owed = Debt { worst: surface, since: @owed?.since else tick }
+  }
+
+  if happening is :fed(guest) {
+    @fed.push(guest)
+    @offer(:fed(@fed[@thanked]), tick)
+  } else {
+    @offer(happening, tick)
+  }
+}
+
+// Puts up the card for this, unless another is in its way.
+fn Cards.offer(edit self, happening: Happening, tick: Int) {
   if @current is some(card) and card.outranks(happening, tick) { return }
+  if @is_thanking(tick) or (@is_overdue(tick) and not is_a_miss(happening)) {
+    return @postpone(happening)
+  }
+
   @current = Card { about: happening, words: script.line(happening, @apologies), since: tick }
   if happening is :splashed(_) { @apologies += 1 }
 }
 
-// An apology that had to wait, or was cut short, goes up as soon as it can.
-fn Cards.make_amends(edit self, tick: Int) {
-  surface = @owed else return
-  if @current is some(card) and card.is_an_apology() and tick - card.since >= reading_ticks {
-    @owed = none
-  } else {
-    @react(:splashed(surface), tick)
-  }
+// Thanks have a line of their own. Of two other cards the weightier wins, as it would on the
+// screen.
+fn Cards.postpone(edit self, happening: Happening) {
+  if happening is :fed(_) { return }
+  if @postponed is some(other) and importance(other) >= importance(happening) { return }
+  @postponed = happening
 }
 
-fn Card.is_an_apology(self) -> Bool { @about is :splashed(_) | :bumped(_) | :half_fed }
+fn Cards.is_thanking(self, tick: Int) -> Bool {
+  @current is some(card) and card.about is :fed(_) and not card.has_been_read(tick)
+}
+
+fn Cards.is_overdue(self, tick: Int) -> Bool {
+  @owed is some(debt) and tick - debt.since >= overdue_ticks
+}
+
+fn is_a_miss(happening: Happening) -> Bool { happening is :splashed(_) | :bumped(_) | :half_fed }
+
+fn Card.has_been_read(self, tick: Int) -> Bool { tick - @since >= reading_ticks }
 
 fn Card.outranks(self, happening: Happening, tick: Int) -> Bool {
   if @about is :began(_) { return false }

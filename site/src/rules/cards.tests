@@ -119,3 +119,22 @@ test "whatever else happens, an apology has been read within ten seconds of a mi
     expect tick - (missed_at else tick) < 600
   }
 }
+
+test "a weightier card waits for a guest's thanks to be read, and then has its whole time" {
+  news: Happening = each(:pan_is_low, :pan_is_short, :left_guests_hungry, :ended(:docked))
+  var ticks = List.filled(600, List<Happening>())
+  ticks[0] = [:fed(:vicar)]
+  ticks[1] = [news]
+  expect runs(screens_during(ticks)).map(run => (run.words, run.ticks))
+    == [(script.line(:fed(:vicar), 0), 100), (script.line(news, 0), 210)]
+}
+
+test "a reminder that had to wait isn't shown once the cook has reached the couple" {
+  var ticks = List.filled(600, List<Happening>())
+  ticks[0] = [:fed(:vicar), :left_guests_hungry]
+  ticks[99] = [:ended(:at_the_bow)]
+  expect runs(screens_during(ticks))[1..].map(run => run.words)
+    == ["The happy couple! Hold still for the photograph."]
+}
+
+expect Set.of(Reel.four.guests().map(guest => script.line(:fed(guest), 0))).size == 9

@@ -31,6 +31,13 @@ pub fn during_step(edit crossing: Crossing, steering: Steering) -> List<Happenin
     result.has(:splashed(crossing.soup.stains[index].surface))
   }
 
+  // Nor does any guest's serving.
+  claim every guest in crossing.reel.guests() {
+    if crossing.soup.has_fed(guest) and not (old crossing).soup.has_fed(guest) {
+      result.has(:fed(guest))
+    }
+  }
+
   before = copy crossing
   crossing.step(steering)
   to_cook(before, crossing) + to_soup(before, crossing)
@@ -56,10 +63,14 @@ fn to_cook(before: Crossing, after: Crossing) -> List<Happening> {
 }
 
 fn to_soup(before: Crossing, after: Crossing) -> List<Happening> {
-  (was, now) = (before.soup, after.soup)
+  (was, now, hungry) = (before.soup, after.soup, before.hungry_guests())
   var seen: List<Happening> =
     now.stains[was.stains.size..].map(stain => Happening.splashed(stain.surface))
-  for guest in before.hungry_guests() {
+  for index, guest in hungry {
+    invariant every one in hungry[..index] {
+      if now.has_fed(one) { seen.has(:fed(one)) }
+    }
+
     if now.has_fed(guest) {
       seen.push(:fed(guest))
     } else if now.bowl(guest) > was.bowl(guest) and now.flying.is_empty() {

@@ -12,7 +12,7 @@ import ./tapes
 // A longer gap between frames is a stall, and the film doesn't try to make it up.
 const longest_frame = 0.25
 
-// The film runs on for this long once a crossing is over and its apologies are made.
+// The film runs on for this long once a crossing is over and its thanks and apologies are read.
 const lingering_ticks = 120
 const iris_ticks = 50
 
@@ -25,7 +25,10 @@ pub type Showing {
   ticks_since_over: Int = 0,
   last_steering: Steering = Steering {},
 }
-  claim if @ticks_since_over > 0 { @crossing.is_over() and not @cards.owes_an_apology() }
+  claim if @ticks_since_over > 0 { @crossing.is_over() and @cards.owes_nothing() }
+  claim every guest in @crossing.reel.guests() {
+    if @crossing.soup.has_fed(guest) { @cards.fed.has(guest) }
+  }
 
 pub fn Showing.for_player(reel: Reel) -> Showing { Showing { crossing: Crossing(reel) } }
 
@@ -55,8 +58,12 @@ fn Showing.step(edit self, steering: Steering) -> List<Happening> {
   taped = @tape.map(tape => tape.get(@crossing.tick) else Steering {})
   @last_steering = taped else steering
   seen = happenings.during_step(edit @crossing, @last_steering)
+  prove if @crossing.soup.stains.size > old @crossing.soup.stains.size {
+    seen.has(:splashed(@crossing.soup.stains[old @crossing.soup.stains.size].surface))
+  }
+
   @cards.step(seen, @crossing.tick)
-  is_over = @crossing.is_over() and not @cards.owes_an_apology()
+  is_over = @crossing.is_over() and @cards.owes_nothing()
   @ticks_since_over = if is_over { @ticks_since_over + 1 } else { 0 }
   seen
 }
@@ -67,6 +74,11 @@ pub fn Showing.beats(self) -> Int { @crossing.tick.ceil_div(swing_ticks / 3) }
 pub fn Showing.has_ended(self) -> Bool {
   // The photograph waits for the last drop, and the last apology.
   claim if result { @crossing.is_over() and not @cards.owes_an_apology() }
+
+  // It also waits until every guest who has a serving has had their thanks read.
+  claim every guest in @crossing.reel.guests() {
+    if result and @crossing.soup.bowl(guest) >= 20 { @cards.fed[..@cards.thanked].has(guest) }
+  }
 
   @ticks_since_over >= lingering_ticks
 }

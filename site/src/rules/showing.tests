@@ -139,3 +139,24 @@ test "every guest thanks the head waiter, who's still advised about a low pan" {
   expect advice.size == (if reel == :one { 0 } else { 1 }) and advice.all(run => run.ticks == 210)
   expect showing.crossing.soup.pan == pan and showing.crossing.soup.stains.is_empty()
 }
+
+test "the photograph waits for the thanks of a guest who's fed as the ferry docks" {
+  var showing = Showing.for_player(:one)
+  keys = tapes.unwind("U100 W{each(10560, 10600, 10630)} R34 L28")
+  (seen, fed) = watch_to_the_end(edit showing, keys)
+  expect fed == [:vicar] and seen.any(run => run.words.contains("has arrived") and run.ticks >= 90)
+  expect_thanks(seen, fed)
+}
+
+test "however wild the crossing, everyone who's fed is thanked before the photograph" {
+  reel = Reel.all[each(0..4)]
+  var servings = 0
+  for seed in 0..40 {
+    var showing = Showing.for_player(reel)
+    (seen, fed) = watch_to_the_end(edit showing, wild_steering(seed, 15000))
+    expect_thanks(seen, fed)
+    servings += fed.size
+  }
+
+  expect servings >= 4
+}
