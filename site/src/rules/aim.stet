@@ -3,9 +3,9 @@ import ./cast { Role }
 import ./cook { Helm, Steering, Surroundings }
 import ./crossing { Crossing }
 import ./flight
-import ./party { bowl_height }
+import ./party { Body, bowl_height }
 import ./slosh { swing_ticks }
-import ./soup { Drop, Soup }
+import ./soup { Drop, Soup, serving }
 import ./space { Point }
 import ./tongue { Tongue }
 
@@ -21,15 +21,43 @@ fn swerved(steering: Steering) -> Steering {
 }
 
 pub fn forecast(crossing: Crossing, steering: Steering) -> Aim? {
+  (throw, begun) = try once_begun(crossing, steering)
+  follow(throw, begun, swerved(steering))
+}
+
+// Whether the forecast feeds a guest. This is quicker, since it doesn't follow a hopeless throw.
+pub fn calls_for_a_swerve(crossing: Crossing, steering: Steering) -> Bool {
+  claim if result { forecast(crossing, steering)?.feeds is not none }
+
+  (throw, begun) = once_begun(crossing, steering) else return false
+  could_feed(throw, begun) and follow(throw, begun, swerved(steering)).feeds is not none
+}
+
+// Swerves, and stops as the first drop leaves.
+fn once_begun(crossing: Crossing, steering: Steering) -> (Tongue, Crossing)? {
   if steering.helm == :steady or not crossing.soup.flying.is_empty() { return none }
   var trial = copy crossing
   for _ in 0..swing_ticks / 3 {
     trial.step(swerved(steering))
     throw = trial.cook.tongue else continue
-    return follow(throw, trial, swerved(steering))
+    return (throw, trial)
   }
 
   none
+}
+
+// Whether a hungry guest would get a serving if nobody were in the way.
+fn could_feed(throw: Tongue, begun: Crossing) -> Bool {
+  var catchers = List<Body>()
+  for drop in 0..throw.size {
+    landing = throw.landing(drop)
+    catchers += begun.reel.bodies(throw.landing_tick(drop))
+      .filter(body => flight.can_reach(body, landing))
+  }
+
+  begun.hungry_guests().any(guest => {
+    begun.soup.bowl(guest) + catchers.count(body => body.role == guest) >= serving
+  })
 }
 
 fn follow(throw: Tongue, begun: Crossing, swerve: Steering) -> Aim {

@@ -59,9 +59,11 @@ pub fn touchdown(drop: Drop, height: F64) -> Point {
   Point { ..drop.at + drop.velocity * time, y: height }
 }
 
-pub fn can_catch(body: Body, drop: Drop) -> Bool {
-  not drop.is_jolted and body.role.has_bowl() and body.bowl().distance_to(drop.at) <= reach
+pub fn can_reach(body: Body, at: Point) -> Bool {
+  body.role.has_bowl() and body.bowl().distance_to(at) <= reach
 }
+
+pub fn can_catch(body: Body, drop: Drop) -> Bool { not drop.is_jolted and can_reach(body, drop.at) }
 
 // Whether the cook is comfortably in line with a bowl, for a throw straight across the deck.
 pub fn is_level(body: Body, cook: Point) -> Bool { (cook.z - body.at.z).abs() < 0.6 * reach }

@@ -4,6 +4,7 @@ import ./cards { Cards }
 import ./cook { Steering }
 import ./crossing { Crossing }
 import ./happenings { Happening }
+import ./lookout { Lookout, Sign }
 import ./reels { Reel }
 import ./slosh { swing_ticks }
 import ./space { tick_seconds }
@@ -23,17 +24,20 @@ pub type Showing {
   cards: Cards = Cards(),
   spare_seconds: F64 = 0.0,
   ticks_since_over: Int = 0,
-  last_steering: Steering = Steering {},
+  lookout: Lookout,
 }
   claim if @ticks_since_over > 0 { @crossing.is_over() and @cards.owes_nothing() }
+  claim @lookout.is_watching(@crossing)
   claim every guest in @crossing.reel.guests() {
     if @crossing.soup.has_fed(guest) { @cards.fed.has(guest) }
   }
 
-pub fn Showing.for_player(reel: Reel) -> Showing { Showing { crossing: Crossing(reel) } }
+pub fn Showing.for_player(reel: Reel) -> Showing {
+  Showing { crossing: Crossing(reel), lookout: Lookout(Crossing(reel), Steering {}) }
+}
 
 pub fn Showing.by_head_waiter(reel: Reel) -> Showing {
-  Showing { crossing: Crossing(reel), tape: tapes.performance(reel) }
+  Showing { ..Showing.for_player(reel), tape: tapes.performance(reel) }
 }
 
 pub fn Showing.advance(edit self, seconds: F64, steering: Steering) -> List<Happening> {
@@ -56,13 +60,16 @@ fn Showing.step(edit self, steering: Steering) -> List<Happening> {
   }
 
   taped = @tape.map(tape => tape.get(@crossing.tick) else Steering {})
-  @last_steering = taped else steering
-  seen = happenings.during_step(edit @crossing, @last_steering)
+  held = taped else steering
+  spec earlier = @crossing
+  seen = happenings.during_step(edit @crossing, held)
   prove if @crossing.soup.stains.size > old @crossing.soup.stains.size {
     seen.has(:splashed(@crossing.soup.stains[old @crossing.soup.stains.size].surface))
   }
 
+  prove identical(lookout.stepped(earlier, held), some(@crossing))
   @cards.step(seen, @crossing.tick)
+  @lookout.step(@crossing, held)
   is_over = @crossing.is_over() and @cards.owes_nothing()
   @ticks_since_over = if is_over { @ticks_since_over + 1 } else { 0 }
   seen
@@ -91,6 +98,12 @@ pub fn Showing.iris(self) -> F64 {
 
 pub fn Showing.card(self) -> Text? { @cards.words(@crossing.tick) }
 
-pub fn Showing.aim(self) -> Aim? { aim.forecast(@crossing, @last_steering) }
+pub fn Showing.aim(self) -> Aim? { aim.forecast(@crossing, @lookout.steering) }
+
+pub fn Showing.sign(self) -> Sign? {
+  claim if result == :swerve { @aim()?.feeds is not none }
+
+  @lookout.sign()
+}
 
 pub fn Showing.is_taped(self) -> Bool { @tape is not none }

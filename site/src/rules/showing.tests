@@ -149,6 +149,7 @@ test "the photograph waits for the thanks of a guest who's fed as the ferry dock
 }
 
 test "however wild the crossing, everyone who's fed is thanked before the photograph" {
+  set_time_limit(3m)
   reel = Reel.all[each(0..4)]
   var servings = 0
   for seed in 0..40 {

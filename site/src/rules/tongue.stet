@@ -32,7 +32,7 @@ pub fn Tongue.of_jolt(start: Int, at: Point) -> Tongue {
 pub fn Tongue.is_jolt(self) -> Bool { @side == 0.0 }
 
 // Where one of its drops comes down. The tongue wavers, and its tail falls a little short.
-fn Tongue.landing(self, drop: Int) -> Point {
+pub fn Tongue.landing(self, drop: Int) -> Point {
   along = F64(drop)
   @target
     + Point { x: 0.07 * (along * 0.5).sin() - @side * along * 0.006, z: 0.06 * (along * 0.4).sin() }
@@ -40,6 +40,9 @@ fn Tongue.landing(self, drop: Int) -> Point {
 
 // Each drop is lobbed a little higher than the one before, which draws the tongue out.
 fn flight_ticks(drop: Int) -> Int { 53 + drop * 3 / 4 }
+
+// A drop already moves in the tick that it leaves.
+pub fn Tongue.landing_tick(self, drop: Int) -> Int { @start + drop + flight_ticks(drop) - 1 }
 
 // The next drop, as it leaves a pan that's above `cook`.
 pub fn Tongue.next_drop(self, cook: Point) -> Drop {

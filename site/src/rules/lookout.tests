@@ -1,0 +1,105 @@
+import ./cast { Role }
+import ./helpers { wild_steering }
+import ./reels { Reel }
+import ./showing { Showing }
+import ./tapes
+
+// The sign after each tick of these keys.
+fn signs(take showing: Showing, keys: [Steering]) -> List<Sign?> {
+  var shown = List<Sign?>()
+  for steering in keys {
+    _ = showing.advance(1.0 / 60.0, steering)
+    shown.push(showing.sign())
+  }
+
+  shown
+}
+
+fn sign_after(keys: Str) -> Sign? {
+  try signs(Showing.for_player(:one), tapes.unwind("U100 W20 {keys}")).last()
+}
+
+test sign_after {
+  "R1"     => none
+  "R2"     => none
+  "R3"     => :ready(18)
+  "R10"    => :ready(11)
+  "R20"    => :ready(1)
+  "R21"    => :swerve
+  "R10 W1" => none
+}
+
+test "each of the head waiter's throws is counted down for the 18 ticks before its first cue" {
+  var countdowns = 0
+  for reel in Reel.all {
+    var showing = Showing.by_head_waiter(reel), shown = List<Sign?>(), cued = Set<Role>()
+    while not showing.has_ended() {
+      _ = showing.advance(1.0 / 60.0, Steering {})
+      if showing.aim()?.feeds is some(guest) and not cued.has(guest) {
+        expect showing.sign() == :swerve
+        for ticks in 1..=18 { expect shown[shown.size - ticks] == :ready(ticks) }
+        cued.add(guest)
+        countdowns += 1
+      }
+
+      shown.push(showing.sign())
+    }
+  }
+
+  expect countdowns == 26
+}
+
+// The rule as it's worded, with nothing remembered and every throw followed.
+fn plain_sign(take crossing: Crossing, steering: Steering) -> Sign? {
+  for ticks in 0..=18 {
+    if aim.forecast(crossing, steering)?.feeds is not none {
+      return if ticks == 0 { :swerve } else { :ready(ticks) }
+    }
+
+    crossing.step(steering)
+  }
+
+  none
+}
+
+// Returns the number of ticks at which "Ready…" showed.
+fn compare_with_plain(reel: Reel, keys: [Steering]) -> Int {
+  var crossing = Crossing(reel)
+  shown = signs(Showing.for_player(reel), keys)
+  for tick, steering in keys {
+    crossing.step(steering)
+    expect shown[tick] == plain_sign(crossing, steering)
+  }
+
+  shown.count(sign => sign is some(:ready(_)))
+}
+
+test "at every tick, the sign is the one that keeping the steering calls for" {
+  set_time_limit(3m)
+  reel = Reel.all[each(0..4)]
+  expect compare_with_plain(reel, tapes.performance(reel)) >= 18 * reel.guests().size
+
+  var warnings = 0
+  for seed in 0..12 {
+    warnings += compare_with_plain(reel, wild_steering(seed, 600))
+  }
+
+  expect warnings >= 18
+}
+
+test "however wild the steering, no throw that would feed a guest is given up as hopeless" {
+  set_time_limit(3m)
+  reel = Reel.all[each(0..4)]
+  var cues = 0
+  for seed in 0..40 {
+    var crossing = Crossing(reel)
+    for steering in wild_steering(seed, 2500) {
+      crossing.step(steering)
+      feeds = aim.forecast(crossing, steering)?.feeds is not none
+      expect aim.calls_for_a_swerve(crossing, steering) == feeds
+      if feeds { cues += 1 }
+    }
+  }
+
+  expect cues >= 100
+}
