@@ -233,6 +233,12 @@ h2 { font-size: 2rem; line-height: 1.15 }
   .take-over { right: 0.6rem; bottom: 0.6rem; max-width: calc(50% - 12vh - 0.8rem); padding: 0.4rem; white-space: normal }
 }
 
+/* The lesson has to leave the cook and the signs in sight. */
+@media (max-width: 900px) {
+  .prompter { margin: 0; padding: 0.2rem 0.5rem; font-size: 0.9rem; line-height: 1.2 }
+  .prompter kbd { padding-block: 0; line-height: 1.1 }
+}
+
 @media (max-width: 350px) {
   .toolbar { flex-direction: column }
 }

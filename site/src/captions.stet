@@ -22,7 +22,7 @@ pub view Prompter() {
           (toward, away) = if is_to_starboard { ("→", "←") } else { ("←", "→") }
           "From mid-deck, run "
           <kbd>{toward}</kbd>
-          " at the bowl, then swerve back "
+          " at the bowl. When “Ready…” runs out, swerve back "
           <kbd>{away}</kbd>
         }
         :calm => "To calm the slosh, step the way the lit arrow points."

@@ -48,6 +48,7 @@ fn draw(canvas: HTMLCanvasElement, pen: Pen) {
   camera = Camera(width, height, crossing.cook.at.z, crossing.roll())
   pen.at(Spot { scale }, () => {
     scene.draw(pen, camera, crossing, game.film.aim())
+    if game.film.sign() is some(sign) { guides.draw_sign(pen, camera, sign) }
     if game.screen != :titles { guides.draw_gauge(pen, camera, crossing) }
     if not Window.matches_media("(prefers-reduced-motion: reduce)") {
       celluloid.draw_wear(pen, camera, crossing.tick)

@@ -1,7 +1,8 @@
-import test_tabs { BrowserTab, TestColor, css, wait }
+import test_tabs { BoundingBox, BrowserTab, TestColor, css, wait }
 
 import ./helpers { hold, is_soup, play, serve_the_vicar, start, swerve }
 import ./picture/camera { Camera }
+import ./picture/guides
 import ./rules/aim
 import ./rules/cast { Role }
 import ./rules/cook { Steering }
@@ -56,7 +57,60 @@ test "a run at a bowl brings the cue to swerve, and a run at nothing doesn't" {
   is_level = each(true, false)
   if is_level { hold(tab, "up", 1700ms) } else { wait(1700ms) }
   hold(tab, "right", 500ms)
-  expect (pixel(tab, 385, 150).r < 30) == is_level
+  expect (pixel(tab, 385, 362).r < 30) == is_level
+}
+
+// How many pixels of the countdown's row are black. The sign is from (380, 357) to (478, 392).
+fn countdown(tab: BrowserTab) -> Int {
+  2 * List.filled_by(45, index => pixel(tab, 384 + 2 * index, 386)).count(color => color.r < 100)
+}
+
+test "a white sign counts down to the black one, and goes when the key is let go" {
+  set_time_limit(2m)
+  (tab, _) = film("U102 W18")
+  tab.key_down("right")
+  for expected in [70, 42, 14] {
+    wait(100ms)
+    expect pixel(tab, 385, 362).r > 230 and (countdown(tab) - expected).abs() <= 2
+  }
+
+  is_held = each(true, false)
+  if not is_held { tab.key_up("right") }
+  wait(100ms)
+  expect if is_held { pixel(tab, 385, 362).r < 30 } else { 120 < pixel(tab, 385, 362).r < 210 }
+}
+
+test "neither sign hides the bench" {
+  set_time_limit(2m)
+  (tab, same) = film("U102 W18 R{each(12, 30)}")
+  bench = same.bodies().first_where(body => body.role == :bench) else panic("expected a bench")
+  expect not (60 < pixel(tab, 385, 362).r < 220)
+  tones =
+    List.filled_by(9, up => color_of(tab, same, bench.at + Point { x: 0.6, y: 0.1 * F64(up) }).r)
+  expect tones.any(tone => tone < 80) and tones.any(tone => 150 < tone < 210)
+}
+
+test "in any window, nothing on the page covers the signs" {
+  set_time_limit(3m)
+  tab = start(reel: "Watch the head waiter")
+  wait(2100ms)
+  expect tab.has_text(css(".prompter"), "When “Ready…” runs out, swerve")
+  for (width, height) in [
+    (320, 568), (375, 553), (390, 844), (568, 320), (768, 1024), (800, 600), (1280, 720),
+  ] {
+    tab.resize(width, height)
+    sign = guides.sign_spot(Camera(F64(width), F64(height), 0.0, 0.0))
+    (across, down) = (70.0 * sign.scale, 25.0 * sign.scale)
+    board = BoundingBox {
+      x: sign.x - across,
+      y: sign.y - down,
+      width: 2.0 * across,
+      height: 2.0 * down,
+    }
+
+    boxes = tab.bounding_boxes(css(".prompter, .take-over"))
+    expect boxes.size == 2 and not boxes.any(box => box.overlaps(board))
+  }
 }
 
 test "the gauge lights the arrow that points the way the soup is going" {

@@ -4,6 +4,7 @@ import browser
 import ../rules/aim { Aim }
 import ../rules/crossing { Crossing }
 import ../rules/flight { reach }
+import ../rules/lookout { Sign, warning_ticks }
 import ../rules/soup { panful }
 import ../rules/space { Point }
 import ./camera { Camera }
@@ -43,18 +44,49 @@ pub fn draw_aim(pen: Pen, camera: Camera, aim: Aim) {
   pen.polyline(edge, edge[0].scale * 0.06, black)
 }
 
-pub fn draw_cue(pen: Pen, camera: Camera, cook: Point) {
-  spot = camera.place(Point { ..cook, y: 2.5 })
-  pen.at(Spot { ..spot, scale: max(spot.scale, 0.7) }, () => {
-    pen.shape("M0 0L-10-12H-70V-56H70V-12H10Z", black)
-    pen.write("Swerve!", 0.0, -24.0, 30, white)
+// Under "Ready…", a bar shrinks to nothing as "Swerve!" comes.
+pub fn draw_sign(pen: Pen, camera: Camera, sign: Sign) {
+  board = "M-70-25H70V25H-70Z"
+  pen.at(sign_spot(camera), () => {
+    match sign {
+      :ready(ticks_left) => {
+        half = 60.0 * F64(ticks_left) / F64(warning_ticks)
+        pen.shape(board, white)
+        pen.write("Ready…", 0.0, 2.0, 28, black)
+        pen.wash("M{-half} 11H{half}V20H{-half}Z", black)
+      }
+      :swerve => {
+        pen.shape(board, black)
+        pen.write("Swerve!", 0.0, 10.0, 30, white)
+      }
+    }
   })
+}
+
+// The signs lie astern of the cook, however the deck rolls. A wide window has no room between his
+// feet and the gauge, so there they go beside it.
+pub fn sign_spot(camera: Camera) -> Spot {
+  scale = min(max(camera.zoom / 100.0, 0.7), camera.height / 500.0)
+  gauge = gauge_spot(camera)
+  if camera.height > camera.width {
+    return Spot { x: gauge.x, y: camera.floor + 40.0 * scale, scale }
+  }
+
+  Spot {
+    x: gauge.x + 120.0 * gauge.scale + 70.0 * scale,
+    y: gauge.y + 62.0 * gauge.scale - 26.0 * scale,
+    scale,
+  }
+}
+
+fn gauge_spot(camera: Camera) -> Spot {
+  scale = (camera.height / 950.0).clamp(0.5, 1.2)
+  Spot { x: camera.width / 2.0, y: camera.height - 76.0 * scale, scale }
 }
 
 // The pan seen from the side. The soup touches the rim here just when it's about to leave.
 pub fn draw_gauge(pen: Pen, camera: Camera, crossing: Crossing) {
-  scale = (camera.height / 950.0).clamp(0.5, 1.2)
-  pen.at(Spot { x: camera.width / 2.0, y: camera.height - 76.0 * scale, scale }, () => {
+  pen.at(gauge_spot(camera), () => {
     pen.wash("M-110-62H110V62H-110Z", black)
     pen.at(Spot { y: 20.0, angle: crossing.roll() }, () => draw_cutaway(pen, crossing))
     pen.write("step to calm", 0.0, 49.0, 15, 72)

@@ -36,7 +36,6 @@ pub fn draw(pen: Pen, camera: Camera, crossing: Crossing, aim: Aim?) {
   }
 
   if crossing.reel == :four { sea.draw_rain(pen, camera, crossing.tick) }
-  if aim?.feeds is not none { guides.draw_cue(pen, camera, crossing.cook.at) }
 }
 
 fn draw_body(pen: Pen, crossing: Crossing, body: Body) {
