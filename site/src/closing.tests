@@ -1,9 +1,11 @@
-import test_tabs { BrowserTab, becomes_true, css, wait }
+import test_tabs { BrowserTab, TestColor, becomes_true, css, wait }
 
 import ./helpers { figures, hold, is_soup, play, serve_the_vicar, start, swerve }
+import ./rules/cast { Role }
 import ./rules/crossing { Crossing }
 import ./rules/helpers as crossings
 import ./rules/portrait
+import ./rules/reels { Reel }
 import ./rules/tapes
 
 with test_tabs
@@ -18,10 +20,20 @@ fn cross_badly(tab: BrowserTab) {
   tab.key_up("up")
 }
 
-// Whether there's soup at this place in the photograph, which is 1260 wide with a margin of 30.
-fn shows_soup(tab: BrowserTab, x: F64, y: F64) -> Bool {
+// The photograph is 1260 wide, with a margin of 30.
+fn color_in_print(tab: BrowserTab, x: F64, y: F64) -> TestColor {
   scale = tab.bounding_box(css("#photograph")).width / 1260.0
-  is_soup(tab.color_at(css("#photograph"), (x + 30.0) * scale, (y + 30.0) * scale))
+  tab.color_at(css("#photograph"), (x + 30.0) * scale, (y + 30.0) * scale)
+}
+
+fn shows_soup(tab: BrowserTab, x: F64, y: F64) -> Bool { is_soup(color_in_print(tab, x, y)) }
+
+// The color at a place on someone in the photograph, in the wardrobe's units.
+fn color_on(tab: BrowserTab, reel: Reel, role: Role, x: F64, y: F64) -> TestColor {
+  sitter =
+    portrait.sitters(reel).first_where(one => one.role == role) else panic("expected a sitter")
+  scale = sitter.scale * role.height / 1.7
+  color_in_print(tab, sitter.x + x * scale, sitter.y + y * scale)
 }
 
 test "the closing card accounts for the soup, and the photograph shows every stain" {
@@ -154,4 +166,22 @@ test "however you leave, a reel's stars are yours from the moment that you reach
 
   tab.reload()
   expect tab.texts(css(".best"))[0] == if has_arrived { "★☆☆" } else { "☆☆☆" }
+}
+
+test "the head waiter's photograph of reel four shows the groom's whole top hat and face" {
+  set_time_limit(3m)
+  tab = start(reel: "Reel four", frames_a_second: 4)
+  tab.press("p")
+  tab.click("Watch the head waiter")
+  wait(70s)
+  tab.resize(1700, 1000)
+
+  // These are the corners of the hat's crown, which is 14% gray, and the edge of his face, at 90%.
+  for side in [-1.0, 1.0] {
+    for (x, y, tone) in [
+      (18.0, -194.0, 36), (16.0, -164.0, 36), (20.0, -140.0, 230), (15.0, -126.0, 230),
+    ] {
+      expect (color_on(tab, :four, :groom, side * x, y).r - tone).abs() <= 1
+    }
+  }
 }
