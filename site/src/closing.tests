@@ -49,7 +49,7 @@ test "the closing card accounts for the soup, and the photograph shows every sta
   expect tab.is_visible("Still hungry: Grandmother · Aunt Augusta · The captain")
 
   // These are the vicar's bowl and Grandmother's, and the deck to port and to starboard.
-  expect shows_soup(tab, 226.0, 544.0) and not shows_soup(tab, 361.0, 565.0)
+  expect shows_soup(tab, 235.0, 544.0) and not shows_soup(tab, 338.0, 565.0)
   expect shows_soup(tab, 239.0, 675.0) and not shows_soup(tab, 239.0, 735.0)
 
   var same = Crossing(:one)
@@ -94,8 +94,8 @@ test "the photograph shows soup on the sea, the deck and the party, and none on 
   // These places don't come from the layout: the water on each side, the vicar, the accordionist
   // and the bride.
   expect shows_soup(tab, 80.0, 300.0) and shows_soup(tab, 1120.0, 300.0)
-  expect shows_soup(tab, 195.0, 490.0) and shows_soup(tab, 538.0, 225.0)
-  expect not shows_soup(tab, 465.0, 500.0)
+  expect shows_soup(tab, 204.0, 490.0) and shows_soup(tab, 540.0, 225.0)
+  expect not shows_soup(tab, 447.0, 500.0)
 }
 
 test "the head waiter earns all three stars, but not for you" {

@@ -10,17 +10,24 @@ pub fn edges(marks: [Mark]) -> List<List<Spot>> {
 // The wardrobe's paths are absolute. An arc is taken as a straight line.
 fn edge(path: Str) -> List<Spot> {
   var spaced = path.replace("-", " -"), points = List<Spot>()
-  for letter in ["M", "L", "H", "V", "Q", "A", "Z"] { spaced = spaced.replace(letter, ",{letter} ") }
+  for letter in ["M", "L", "H", "V", "Q", "A", "Z"] {
+    spaced = spaced.replace(letter, ",{letter} ")
+  }
+
   for command in spaced[1..].split(',') {
     from = points.last() else Spot {}
-    numbers = command[1..].words().list().map(word => word.to_float() else panic("expected a number"))
+    numbers =
+      command[1..].words().list().map(word => word.to_float() else panic("expected a number"))
     match (command[0], numbers) {
       ('H', [x]) => points.push(Spot { x, y: from.y })
       ('V', [y]) => points.push(Spot { x: from.x, y })
       ('Q', [pull_x, pull_y, x, y]) => {
         for step in 1..=12 {
           share = F64(step) / 12.0
-          points.push(Spot { x: curve(from.x, pull_x, x, share), y: curve(from.y, pull_y, y, share) })
+          points.push(Spot {
+            x: curve(from.x, pull_x, x, share),
+            y: curve(from.y, pull_y, y, share),
+          })
         }
       }
       (_, [.., x, y]) => points.push(Spot { x, y })

@@ -23,17 +23,48 @@ pub fn sitters(reel: Reel) -> List<Sitter> {
   middle = (guests.size + 1) / 2
   front = guests[..middle] + [Role.bride, Role.groom, Role.cook] + guests[middle..]
   back = reel.roles().filter(role => role.part == :bystander)
-  row(back, roof, 124.0, 1.05) + row(front, front_row, min(135.0, 1130.0 / F64(front.size)), 1.3)
+  row(back, roof, 1.05) + row(front, front_row, front_scale(reel))
 }
 
-fn row(roles: [Role], y: F64, spacing: F64, scale: F64) -> List<Sitter> {
-  first = (width - spacing * F64(roles.size - 1)) / 2.0
+// The photographer steps back to fit a larger party in.
+table front_scale(reel: Reel) -> F64 {
+  :one or :two => 1.3
+  :three       => 1.22
+  :four        => 1.05
+}
+
+fn row(roles: [Role], y: F64, scale: F64) -> List<Sitter> {
+  gaps = List.filled_by(roles.size - 1, index => scale * gap(roles[index], roles[index + 1]))
+  first = (width - gaps.sum()) / 2.0
   List.filled_by(roles.size, index => Sitter {
     role: roles[index],
-    x: first + spacing * F64(index),
+    x: first + gaps[..index].sum(),
     y,
     scale,
   })
+}
+
+fn gap(left: Role, right: Role) -> F64 {
+  max(reach(left) + headroom(right), headroom(left) + reach(right))
+}
+
+// How many centimeters someone takes up to each side, with their hat, their arms and what they
+// hold.
+table reach(role: Role) -> F64 {
+  :cousins or :neighbors or :in_laws => 87.0
+  :cook                              => 80.0
+  :tuba_player                       => 72.0
+  :aunt                              => 64.0
+  :bride                             => 57.0
+  else                               => 51.0
+}
+
+// How much of that has to stay in sight: a face, or a newlywed's veil or hat.
+table headroom(role: Role) -> F64 {
+  :cousins or :neighbors or :in_laws => 52.0
+  :bride                             => 57.0
+  :groom                             => 34.0
+  else                               => 28.0
 }
 
 pub fn blots(reel: Reel, stains: [Stain]) -> List<Blot> {

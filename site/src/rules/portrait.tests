@@ -14,9 +14,9 @@ test "everyone who can be splashed is in the photograph, once" {
 }
 
 test "a stain on the groom is drawn on the groom" {
-  // He's the middle one of the first reel's seven, and a meter is 130 pixels.
+  // In the first reel he stands at 588, and a meter is 130 pixels.
   stain = Stain { surface: :person(:groom), at: Point { x: 0.1, y: 1.0 } }
-  expect blots(:one, [stain]).map(it => (it.x, it.y)) == [(613.0, 510.0)]
+  expect blots(:one, [stain]).map(it => (it.x.round(), it.y)) == [(601.0, 510.0)]
 }
 
 test "however wild the crossing, every stain is inside the frame" {
