@@ -100,3 +100,12 @@ test "whoever's bowl runs over, more drops stain more of them" {
   squares = Set.of(marks.map(it => "{(it.x / 6.0).floor()} {(it.y / 6.0).floor()}"))
   expect none_is_hidden(marks) and squares.size > spilled / 2
 }
+
+test "ten drops that run over the vicar's bowl lie on both sides of him, and clear of his face" {
+  places = after(:one, "U100 W20 R34 L28 W200 R30 L28 W200").soup.stains.map(stain => stain.at)
+  expect places.size == 10
+  expect places.count(at => at.x < -0.08) >= 2 and places.count(at => at.x > 0.08) >= 2
+
+  // His chin is at 1.25 m and his brows at 1.63, and a stain is 0.07 in radius.
+  expect not places.any(at => 1.18 < at.y < 1.7)
+}
