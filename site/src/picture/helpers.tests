@@ -41,3 +41,14 @@ fn edge(path: Str) -> List<Spot> {
 fn curve(from: F64, pull: F64, to: F64, share: F64) -> F64 {
   (1.0 - share).powi(2) * from + 2.0 * share * (1.0 - share) * pull + share.powi(2) * to
 }
+
+pub fn encloses(edge: [Spot], x: F64, y: F64) -> Bool {
+  var crossings = 0
+  for index, from in edge {
+    to = edge[(index + 1) % edge.size]
+    if (from.y > y) == (to.y > y) { continue }
+    if x < from.x + (to.x - from.x) * (y - from.y) / (to.y - from.y) { crossings += 1 }
+  }
+
+  crossings % 2 == 1
+}
