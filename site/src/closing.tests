@@ -36,6 +36,12 @@ fn color_on(tab: BrowserTab, reel: Reel, role: Role, x: F64, y: F64) -> TestColo
   color_in_print(tab, sitter.x + x * scale, sitter.y + y * scale)
 }
 
+// This looks down the left side of someone in the first reel, since a bowl is held on the right.
+fn looks_stained(tab: BrowserTab, role: Role) -> Bool {
+  heights = List.filled_by(15, index => -20.0 - 6.0 * F64(index))
+  heights.any(y => [-6.0, -14.0].any(x => is_soup(color_on(tab, :one, role, x, y))))
+}
+
 test "the closing card accounts for the soup, and the photograph shows every stain" {
   set_time_limit(3m)
   tab = start()
@@ -91,11 +97,10 @@ test "the photograph shows soup on the sea, the deck and the party, and none on 
     expect shows_soup(tab, blot.x - 2.0, blot.y) and shows_soup(tab, blot.x + 2.0, blot.y)
   }
 
-  // These places don't come from the layout: the water on each side, the vicar, the accordionist
-  // and the bride.
+  // These places don't come from the blots. The first two are the water on each side.
   expect shows_soup(tab, 80.0, 300.0) and shows_soup(tab, 1120.0, 300.0)
-  expect shows_soup(tab, 204.0, 490.0) and shows_soup(tab, 540.0, 225.0)
-  expect not shows_soup(tab, 447.0, 500.0)
+  expect [Role.vicar, :accordionist, :bride].map(role => looks_stained(tab, role))
+    == [true, true, false]
 }
 
 test "the head waiter earns all three stars, but not for you" {

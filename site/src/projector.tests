@@ -166,6 +166,20 @@ test "every stain on a person is drawn on them, and on nobody else" {
   }
 }
 
+test "stains stay on the waltzers as they change places" {
+  set_time_limit(2m)
+  (tab, same) = film("U315 W900 D45", frames_a_second: 4)
+  cousins = same.bodies().first_where(body => body.role == :cousins) else panic("expected dancers")
+  places = same.soup.stains.filter(stain => stain.surface == :person(:cousins)).map(it => it.at)
+  expect places.size >= 3
+
+  // After 15 bars each is where the other began, 0.15 m from their middle and leaning outward.
+  for at in places {
+    moved = Point { ..at, x: at.x - at.x.sign() * 2.0 * (0.15 + 0.07 * at.y) }
+    expect is_soup(color_of(tab, same, cousins.at + moved + Point { y: 0.03 }))
+  }
+}
+
 test "every stain on the deck or the sea is drawn where it landed" {
   set_time_limit(2m)
   (keys, surface) = each(("R30 L24 W102", Surface.deck), ("U48 L108 R30 D72 W42", Surface.sea))

@@ -1,6 +1,7 @@
 // The cook, and the pan that he holds over his head, in centimeters from his feet.
 import math { tau }
 
+import ../rules/cook { Cook }
 import ../rules/crossing { Crossing }
 import ../rules/slosh { rim }
 import ../rules/soup { panful }
@@ -20,8 +21,7 @@ pub fn draw(pen: Pen, crossing: Crossing) {
   hurry = min(1.0, cook.velocity.x.hypot(cook.velocity.z))
   figure.draw_legs(pen, costume, hurry * (F64(crossing.tick) * 0.36).sin())
 
-  // He leans into a run from the hips, while the pan stays over his feet.
-  pen.at(Spot { x: -2.0 * cook.velocity.x, angle: 0.04 * cook.velocity.x }, () => {
+  pen.at(lean(cook), () => {
     for side in [-1.0, 1.0] {
       figure.draw_arm(pen, costume, side, side * 69.0 - 5.0 * cook.velocity.x, -194.0)
     }
@@ -33,6 +33,11 @@ pub fn draw(pen: Pen, crossing: Crossing) {
   surge = crossing.surge()
   pen.at(Spot { y: -208.0, angle: 0.06 * surge }, () => draw_pan(pen, crossing.soup.pan, surge))
   if cook.bump is not none { draw_stars(pen, crossing.tick) }
+}
+
+// He leans into a run from the hips, while the pan stays over his feet.
+pub fn lean(cook: Cook) -> Spot {
+  Spot { x: -2.0 * cook.velocity.x, angle: 0.04 * cook.velocity.x }
 }
 
 // He turns his back on us to walk toward the bow.

@@ -57,13 +57,27 @@ pub fn draw_bowl(pen: Pen, role: Role, held: Spot, drops: Int) {
   pen.at(held, () => tint.bowl(pen, drops))
 }
 
+fn spin(tick: Int) -> F64 { tau * F64(tick) / F64(2 * swing_ticks) }
+
+// Where the waltzer who began on this side of their partner has got to.
+fn waltzer(side: F64, tick: Int) -> Spot {
+  out = side * spin(tick).cos()
+  Spot { x: 15.0 * out, y: 5.0 * side * spin(tick).sin(), angle: 0.07 * out }
+}
+
+// How one side of a figure has moved from its pose in the photograph.
+pub fn shift(role: Role, side: F64, tick: Int) -> Spot {
+  if not (role is :cousins | :neighbors | :in_laws) { return Spot {} }
+  (from, to, scale) = (waltzer(side, 0), waltzer(side, tick), figure.stature(role))
+  Spot { x: (to.x - from.x) * scale, y: (to.y - from.y) * scale, angle: to.angle - from.angle }
+}
+
 fn draw_waltzers(pen: Pen, role: Role, pose: Pose) {
-  spin = tau * F64(pose.tick) / F64(2 * swing_ticks)
   var pair = [(wardrobe.costume(role), -1.0), (wardrobe.partner(role), 1.0)]
-  if spin.sin() < 0.0 { pair.reverse() }
+  if spin(pose.tick).sin() < 0.0 { pair.reverse() }
   for (costume, side) in pair {
-    out = side * spin.cos()
-    pen.at(Spot { x: 15.0 * out, y: 5.0 * side * spin.sin(), angle: 0.07 * out }, () => {
+    out = side * spin(pose.tick).cos()
+    pen.at(waltzer(side, pose.tick), () => {
       figure.draw(pen, costume, pose.mood, gaze: -out, stride: pose.sway(1.5) * 0.5)
       figure.draw_arm(pen, costume, out, 52.0 * out, -134.0)
       figure.draw_arm(pen, costume, -out, -40.0 * out, -86.0)

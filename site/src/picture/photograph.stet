@@ -44,7 +44,11 @@ fn draw_print(pen: Pen, crossing: Crossing) {
 
   // The stains go on last, so that nothing can hide one.
   for index, blot in portrait.blots(crossing.reel, crossing.soup.stains) {
-    tint.splat(pen, blot.x, blot.y, blot.radius, blot.squash, index)
+    if crossing.soup.stains[index].surface is :person(_) {
+      tint.dollop(pen, blot.x, blot.y, blot.radius, index)
+    } else {
+      tint.splat(pen, blot.x, blot.y, blot.radius, blot.squash, index)
+    }
   }
 }
 

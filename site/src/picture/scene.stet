@@ -1,5 +1,6 @@
 // One frame of the film, drawn from back to front.
 import ../rules/aim { Aim }
+import ../rules/cast { Role }
 import ../rules/crossing { Crossing }
 import ../rules/flight
 import ../rules/party { Body, bowl_height }
@@ -42,7 +43,26 @@ fn draw_body(pen: Pen, crossing: Crossing, body: Body) {
   width = 100.0 * (body.role.radius + body.role.length / 2.0)
   pen.faintly(0.22, () => pen.dot(0.0, 0.0, width + 10.0, 13.0, black))
   if body.role == :cook { hero.draw(pen, crossing) } else { draw_passenger(pen, crossing, body) }
-  tint.stains_on(pen, body.role, crossing.soup.stains)
+  draw_stains(pen, crossing, body.role)
+}
+
+// A stain's place is on someone who's standing still, so it has to follow their pose.
+fn draw_stains(pen: Pen, crossing: Crossing, role: Role) {
+  for side in [-1.0, 1.0] {
+    pose = if role == :cook {
+      hero.lean(crossing.cook)
+    } else {
+      people.shift(role, side, crossing.tick)
+    }
+
+    pen.at(pose, () => {
+      for index, stain in crossing.soup.stains {
+        if stain.surface == :person(role) and (stain.at.x < 0.0) == (side < 0.0) {
+          tint.dollop(pen, 100.0 * stain.at.x, -100.0 * stain.at.y, 5.0, index)
+        }
+      }
+    })
+  }
 }
 
 fn draw_passenger(pen: Pen, crossing: Crossing, body: Body) {

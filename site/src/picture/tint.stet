@@ -2,7 +2,6 @@
 import browser
 import math { tau }
 
-import ../rules/cast { Role }
 import ../rules/soup { Drop, Stain, serving }
 import ../rules/space { Point, scatter }
 import ./camera { Camera }
@@ -37,13 +36,20 @@ pub fn splat(pen: Pen, x: F64, y: F64, radius: F64, squash: F64, seed: Int) {
   pen.context.fill()
 }
 
-// The stains on one person, in centimeters from their feet.
-pub fn stains_on(pen: Pen, role: Role, stains: [Stain]) {
-  for index, stain in stains {
-    if stain.surface == :person(role) {
-      splat(pen, 100.0 * stain.at.x, -100.0 * stain.at.y, 5.0, 1.2, index)
-    }
-  }
+// The mark that one drop leaves on a person: a smear, with a dribble and a fleck. It keeps within
+// 1.3 times `radius`, so that none of it hangs in the air.
+pub fn dollop(pen: Pen, x: F64, y: F64, radius: F64, seed: Int) {
+  (size, tilt, side) = (1.06 + 0.06 * scatter(seed, 11), 0.6 * scatter(seed, 12), scatter(seed, 13))
+  pen.at(Spot { x, y, scale: radius }, () => {
+    pen.context.begin_path()
+    pen.context.ellipse(0, -0.25, size, 0.75 * size, tilt, 0, tau)
+    pen.context.move_to(0.5 * side, 0.45)
+    pen.context.ellipse(0.5 * side, 0.45, 0.3, 0.72, 0, 0, tau)
+    pen.context.move_to(-0.75 * side.sign(), 0.75)
+    pen.context.arc(-0.75 * side.sign(), 0.75, 0.22, 0, tau)
+    pen.context.fill_style = tomato
+    pen.context.fill()
+  })
 }
 
 pub fn stains_underfoot(pen: Pen, camera: Camera, stains: [Stain]) {

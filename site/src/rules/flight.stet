@@ -35,7 +35,7 @@ pub fn fate(drop: Drop, bodies: [Body], reel: Reel, tick: Int, stains_so_far: In
   }
 
   if velocity.y < 0.0 and bodies.first_where(body => is_hit(body, moved)) is some(body) {
-    return :splashes(stain_on(body, at, stains_so_far))
+    return :splashes(Stain.on_person(body.role, stains_so_far))
   }
 
   if at.y > 0.0 { return :flies(moved) }
@@ -46,7 +46,7 @@ pub fn fate(drop: Drop, bodies: [Body], reel: Reel, tick: Int, stains_so_far: In
   }
 
   if tick % 2 == 0 and within_splash(bodies, at) is some(body) {
-    return :splashes(stain_on(body, at, stains_so_far))
+    return :splashes(Stain.on_person(body.role, stains_so_far))
   }
 
   :splashes(Stain { surface: if reel.has_deck_under(spot) { :deck } else { :sea }, at: spot })
@@ -80,8 +80,4 @@ fn within_splash(bodies: [Body], at: Point) -> Body? {
   bodies
     .filter(body => body.role.part != :furniture and body.at.distance_to(at) < splash_zone)
     .min_by(body => body.at.distance_to(at))
-}
-
-fn stain_on(body: Body, at: Point, number: Int) -> Stain {
-  Stain.on_person(body.role, ((at.x - body.at.x) / body.role.radius).clamp(-1.0, 1.0), number)
 }

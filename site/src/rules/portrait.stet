@@ -104,7 +104,7 @@ fn blot(stain: Stain, reel: Reel, everyone: [Sitter]) -> Blot {
         x: sitter.x + offset.x,
         y: sitter.y - offset.y,
         radius: 5.0 * sitter.scale,
-        squash: 1.2,
+        squash: 1.0,
       }
     }
   }

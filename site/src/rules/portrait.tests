@@ -64,7 +64,9 @@ test "each blot is on what its drop hit: the planks, the open water on that side
 fn covers(sitter: Sitter, mark: Blot) -> Bool {
   meter = 100.0 * sitter.scale
   (across, up) = ((mark.x - sitter.x) / meter, (sitter.y - mark.y) / meter)
-  across.abs() < 0.2 and sitter.role.height / 3.0 < up < sitter.role.height
+
+  // A hat stands above its wearer's height. wardrobe.tests checks each costume's own outline.
+  across.abs() < sitter.role.radius and 0.1 < up < 1.11 * sitter.role.height
 }
 
 test "ten drops that run over the vicar's bowl are ten blots on him" {

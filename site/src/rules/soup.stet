@@ -1,6 +1,7 @@
 // The account of the soup. It's counted in whole drops, and only this file can move one.
 import ./cast { Role }
-import ./space { Point, scatter }
+import ./laundry
+import ./space { Point }
 
 pub const serving = 20
 pub const bowlful = 2 * serving
@@ -14,12 +15,9 @@ pub type Surface = deck | sea | person(Role)
 // One drop that missed. On a person, `at` is measured from their feet, so it moves with them.
 pub data Stain { surface: Surface, at: Point }
 
-// Soup runs down whoever it hits, and stops somewhere between the forehead and the belt. `across`
-// is the side that it came from, from -1 to 1, and the stain's `number` gives it a place of its
-// own.
-pub fn Stain.on_person(role: Role, across: F64, number: Int) -> Stain {
-  spot = Point { x: 0.03 * across + 0.07 * scatter(number, 3), y: 0.62 + 0.27 * scatter(number, 4) }
-  Stain { surface: :person(role), at: spot * role.height }
+// The stain's `number` gives it a place of its own.
+pub fn Stain.on_person(role: Role, number: Int) -> Stain {
+  Stain { surface: :person(role), at: laundry.place(role, number) }
 }
 
 // What becomes of a drop in the air during one tick.
@@ -112,7 +110,7 @@ pub fn Soup.settle(edit self, index: Int, fate: Fate) {
       return
     }
     :caught(role) if @bowl(role) < bowlful => @bowls[role] = @bowl(role) + 1
-    :caught(role) => @stains.push(Stain.on_person(role, 0.0, @stains.size))
+    :caught(role) => @stains.push(Stain.on_person(role, @stains.size))
     :splashes(stain) => @stains.push(stain)
   }
 
