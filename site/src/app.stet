@@ -10,7 +10,10 @@ import ./game
 import ./menus
 import ./projector { Projector }
 import ./records
+import ./speaker { Speaker, WebAudio }
 import ./tally { Tally }
+
+with Speaker = WebAudio {}
 
 type Shortcut = pause | mute
 

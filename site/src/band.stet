@@ -1,8 +1,7 @@
 // The music and the sound effects. A bar of the waltz lasts as long as one swing of the soup.
-import browser
-
 import ./records
 import ./rules/happenings { Happening }
+import ./speaker { Instrument, Note, Speaker }
 
 // Notes are MIDI numbers. Each bar has a bass note, a chord, and three beats of tune, where 0
 // rests.
@@ -30,22 +29,6 @@ const waltz: List<Bar> = [
   tonic([72, 76, 79]),
   tonic([72, 0, 0]),
 ]
-
-table Instrument | wave: OscillatorType | loudness: F64 | seconds: F64 {
-  accordion      | :sawtooth            | 0.028         | 1.3
-  piano          | :triangle            | 0.045         | 0.4
-  tuba           | :triangle            | 0.2           | 0.7
-  bell           | :sine                | 0.14          | 1.0
-  whistle        | :sine                | 0.16          | 0.9
-  drip           | :sine                | 0.1           | 0.14
-}
-
-var audio: AudioContext? = none
-
-// A browser only lets sound begin during a click or a key press, so call this from one.
-pub fn tune_up() {
-  if @audio is none and window.supports("AudioContext") { @audio = AudioContext() }
-}
 
 pub fn play_beat(beat: Int) {
   bar = waltz[beat / 3 % waltz.size]
@@ -76,23 +59,7 @@ pub fn react(happening: Happening) {
   }
 }
 
-fn hertz(note: Int) -> F64 { 440.0 * (F64(note - 69) / 12.0).exp2() }
-
 fn sound(instrument: Instrument, note: Int, slide: Int = 0, detune: F64 = 0.0, delay: F64 = 0.0) {
   if records.is_muted { return }
-  context = @audio else return
-  start = context.current_time + delay
-  end = start + instrument.seconds
-
-  tone = OscillatorNode(context, type: instrument.wave, detune: detune)
-  tone.frequency.set_value_at_time(hertz(note), start)
-  tone.frequency.exponential_ramp_to_value_at_time(hertz(note + slide), end)
-  volume = GainNode(context, gain: 0)
-  volume.gain.set_value_at_time(0, start)
-  volume.gain.linear_ramp_to_value_at_time(instrument.loudness, start + 0.02)
-  volume.gain.exponential_ramp_to_value_at_time(0.001, end)
-  tone.connect(volume)
-  volume.connect(context.destination)
-  tone.start(start)
-  tone.stop(end)
+  Speaker.play(Note { instrument, pitch: note, slide, detune, delay })
 }

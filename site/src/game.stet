@@ -5,6 +5,7 @@ import ./records
 import ./rules/reels { Reel }
 import ./rules/showing { Showing }
 import ./rules/verdict
+import ./speaker
 
 // Behind the opening titles, the head waiter plays the first reel over and over.
 pub type Screen = titles | playing | interval | photograph
@@ -41,7 +42,7 @@ fn award_stars() {
 fn cut_to(next: Screen) {
   @screen = next
   controls.let_go()
-  if next == :playing { band.tune_up() }
+  if next == :playing { speaker.tune_up() }
 }
 
 pub fn show_titles() {
