@@ -1,6 +1,6 @@
 import test_tabs { wait }
 
-import ./helpers { figures, serve_the_vicar, start, swerve }
+import ./helpers { figures, play, serve_the_vicar, start, swerve }
 
 type Listener {}
 
@@ -39,4 +39,18 @@ test "once M is pressed again, the waltz is heard from its next beat" {
   wait(300ms)
   expect heard()[before..].map(note => (note.instrument, note.pitch))
     == [(:tuba, 43), (:accordion, 77), (:accordion, 77)]
+}
+
+test "a guest's chime has three rising notes, and M stops those that haven't begun" {
+  set_time_limit(2m)
+  (tab, is_muted) = (start(), each(false, true))
+  play(tab, "U102 R30 L24 W60")
+  tab.set_frame_rate(60)
+  expect figures(tab)[1] == "0 of 4"
+  while figures(tab)[1] == "0 of 4" { wait(17ms) }
+  if is_muted { tab.press("m") }
+  wait(300ms)
+
+  chime = heard().filter(note => note.instrument == :bell).map(note => note.pitch)
+  expect chime == if is_muted { [84] } else { [84, 88, 91] }
 }
