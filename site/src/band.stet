@@ -51,15 +51,22 @@ pub fn react(happening: Happening) {
     :threw => sound(:whistle, 69, slide: 30)
     :splashed(_) => sound(:drip, 55 + Random.below(14), slide: -14)
     :bumped(_) => sound(:tuba, 52, slide: -24)
-    :fed(_) | :ended(:at_the_bow) => {
-      for index, note in [84, 88, 91] { sound(:bell, note, delay: 0.08 * F64(index)) }
-    }
+    :fed(_) | :ended(:at_the_bow) => chime()
     :pan_is_short | :ended(:docked) => sound(:whistle, 76, slide: -24)
     else => return
   }
 }
 
-fn sound(instrument: Instrument, note: Int, slide: Int = 0, detune: F64 = 0.0, delay: F64 = 0.0) {
+action chime() {
+  overlap if running
+
+  for note in [84, 88, 91] {
+    sound(:bell, note)
+    await sleep(80ms)
+  }
+}
+
+fn sound(instrument: Instrument, note: Int, slide: Int = 0, detune: F64 = 0.0) {
   if records.is_muted { return }
-  Speaker.play(Note { instrument, pitch: note, slide, detune, delay })
+  Speaker.play(Note { instrument, pitch: note, slide, detune })
 }

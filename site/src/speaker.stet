@@ -11,7 +11,7 @@ pub table Instrument | wave: OscillatorType | loudness: F64 | seconds: F64 {
 }
 
 // `pitch` is a MIDI number, `slide` is in semitones, and `detune` is in cents.
-pub data Note { instrument: Instrument, pitch: Int, slide: Int, detune: F64, delay: F64 }
+pub data Note { instrument: Instrument, pitch: Int, slide: Int, detune: F64 }
 
 pub port Speaker {
   play(note: Note)
@@ -34,7 +34,7 @@ fn hertz(pitch: Int) -> F64 { 440.0 * (F64(pitch - 69) / 12.0).exp2() }
 
 fn synthesize(note: Note) {
   context = @audio else return
-  start = context.current_time + note.delay
+  start = context.current_time
   end = start + note.instrument.seconds
 
   tone = OscillatorNode(context, type: note.instrument.wave, detune: note.detune)
