@@ -72,6 +72,15 @@ pub fn Cards.step(edit self, seen: [Happening], tick: Int) {
     @words(tick) is not none and @current?.about is some(:splashed(_) | :bumped(_) | :half_fed)
   }
 
+  // Those ten seconds run from the first splash, and a card's own time from when it goes up.
+  claim if @owed is some(debt) and debt.since != (old @owed)?.since {
+    debt.since == tick
+      and ((old @owed) is none
+        or ((old @current) is some(card) and is_a_miss(card.about) and tick - card.since >= 90))
+  }
+
+  claim @current == old @current or @current?.since == tick
+
   // Each guest who's fed joins the line, and leaves it from the front, once their own words have
   // been up for a second and a half.
   claim every guest: Role {

@@ -101,7 +101,7 @@ pub fn Showing.card(self) -> Text? { @cards.words(@crossing.tick) }
 pub fn Showing.aim(self) -> Aim? { aim.forecast(@crossing, @lookout.steering) }
 
 pub fn Showing.sign(self) -> Sign? {
-  claim if result == :swerve { @aim()?.feeds is not none }
+  claim if result == :swerve { aim.calls_for_a_swerve(@crossing, @lookout.steering) }
 
   @lookout.sign()
 }
