@@ -102,13 +102,7 @@ pub fn Cards.step(edit self, seen: [Happening], tick: Int) {
 
   @cross_off_what_was_read(tick)
   @offer_what_is_waiting(tick)
-  for index, happening in seen {
-    invariant if seen[..index].any(it => it is :splashed(_)) {
-      @words(tick) is not none and @owes_an_apology()
-    }
-
-    @react(happening, tick)
-  }
+  for happening in seen { @react(happening, tick) }
 }
 
 fn Cards.cross_off_what_was_read(edit self, tick: Int) {

@@ -19,6 +19,8 @@ pub data Blot { x: F64, y: F64, radius: F64, squash: F64 }
 
 // The band and the dancers stand on the deckhouse roof, and the guests flank the couple in front.
 pub fn sitters(reel: Reel) -> List<Sitter> {
+  claim every sitter in result { sitter.scale >= 1.0 }
+
   guests = reel.guests()
   middle = (guests.size + 1) / 2
   front = guests[..middle] + [Role.bride, Role.groom, Role.cook] + guests[middle..]
