@@ -15,13 +15,15 @@ It's written in Stet, whose pages are experimental, and has only been tried in C
 - **Wind up** as the pan empties: step away from the bowl first. Soup flies farther downhill.
 - **Calm** the slosh by stepping the way that the lit arrow points. It swings once to each bar of the waltz.
 
-"Swerve!" shows while a swerve would feed a guest. "Ready…" counts down to it, whenever keeping your steering would bring it up within 0.3 seconds. Neither sign hides what's ahead of the cook.
+"Swerve!" shows while a swerve would feed a guest. "Ready…" counts down to it, whenever keeping your steering would bring it up within 0.3 seconds. Both are drawn astern of the cook, where they hide nothing that's ahead: under his feet on an upright screen, and otherwise beside the gauge.
 
 Only a wave serves anyone. Nobody catches the drops that a collision knocks out, and each becomes a stain. Soup that falls back onto the pan stains the cook.
 
-Title cards come one at a time. Each guest who is fed gets one card of thanks, for at least a second and a half, in the order of serving. One apology may speak for several misses, and comes within ten seconds. The photograph waits for both.
+Title cards come one at a time. Each guest who is fed gets one card of thanks, for at least a second and a half, in the order of serving. One apology may speak for several misses, and comes within ten seconds. The photograph waits for both. Thanks wait for a warning that's already up, and a warning or the reel's last card waits for thanks to be read.
 
-In the photograph, nothing covers the couple's faces or headwear, and no neighbor covers a guest's face. Stains on a person are spread over their clothes and hat.
+In the photograph, nothing covers the couple's faces or headwear, and no neighbor covers a guest's face. Stains on a person are spread over their clothes, and some of the hats, and keep off the face.
+
+Muting stops any note or effect from starting. One that's already sounding dies away.
 
 A reel gives a star for feeding the guests, one for the couple, and a third for doing both with under three servings spilled. "Watch the head waiter" shows how. You can save the photograph, and the browser remembers your best stars, from the moment that you reach the couple or the ferry docks. Asking your device for reduced motion turns off the flicker.
 
@@ -34,11 +36,14 @@ The pan starts with 360 drops, and 20 make a serving.
 - Every drop is in the pan, in the air, in a bowl or a stain. The film doesn't end while any is in the air. Each of the five counts behind the closing card is right, and they add up to 360.
 - No soup returns to the pan, no bowl loses any or holds over two servings, and no stain is changed or removed. What runs over stains whoever holds the bowl.
 - While you steer, soup only leaves the pan in a tongue. A tongue only starts with a collision, or with a wave at the rim on that side, and an emptier pan has a higher rim. That a swerve makes such a wave is only tested.
+- A tongue that no wave started is a collision's, and none of its drops is ever caught. That a wave is still caught after a bump is only tested.
 - Only a guest or a newlywed catches a drop, and it goes into no other bowl. How near it has to come is only tested.
 - You steer until you reach the couple or the time is up. Once you reach them, the soup in the pan and their two bowls never gets less, and the crossing is over just when nothing is in the air, and each has a serving or the pan is empty.
 - The first star is earned just when every guest has a serving, the second when both of the couple do, and the third when you have both and fewer than 60 stains. Who the guests are is only tested.
 - A title card is up whenever a drop splashes. A splash, a bump or a short serving that's reported to the cards brings up its own, unless another is still showing. Reporting bumps and short servings, which card wins, and that the words apologise are only tested.
-- Each splash leaves an apology owed, until a card about a miss has been up for a second and a half, and the film doesn't end while one is owed. That it comes within ten seconds is only tested.
+- Each splash leaves an apology owed, until a card about a miss has been up for a second and a half, and the film doesn't end while one is owed. From eight and a half seconds after the splash, one is on the screen for as long as it's owed.
+- The film doesn't end until every guest who has a serving has had their own thanks up for a second and a half, and no card cuts that short. That each comes just once, and in the order of serving, is only tested.
+- While the steering is kept, "Ready…" counts down from at most 18 ticks, which is 0.3 seconds, and then becomes "Swerve!". There's one sign at a time, and "Swerve!" only shows when the forecast feeds a guest. That each shows whenever it should is only tested.
 - The photograph's layout has as many blots as there are stains, each at least 10 pixels wide and 4 high. Where they go, and that no two have the same place, is only tested. Neighbors do overlap.
 
 **Only tested:**
@@ -48,13 +53,15 @@ The pan starts with 360 drops, and 20 make a serving.
 - The sea and the deck are drawn low on the side that the soup leans to. That's read from the canvas at four moments of one swell.
 - A swerve lands where the ring said. Under random steering with the swerve held, every drop of a miss comes down inside the ring, unless someone is in its way. On deck, its stain can then skid outside, or splash onto someone near, but soup that goes overboard stays there. One serving is checked to be caught over the ring. A tongue that's only partly caught is centered on it, with no drop over 25 cm outside.
 - A swerve feeds the guest whenever "Swerve!" shows, whether it's let go as the soup starts to leave or held for up to a second more. That's tried along the recordings and under random steering. Other keys pressed meanwhile can still spoil it.
+- At every tick of the recordings and of random steering, the sign is the one that a plain search of the next 0.3 seconds gives. The signs lie astern of the cook in any window and roll, and the page leaves them clear in seven sizes of window.
+- In each reel's photograph, no sitter reaches another's face or the couple's headwear. Every place that a stain can take on a person is within their costume. Both are measured from the wardrobe's paths, with arms and props measured by hand. A waltzing couple is one sitter, and poses cheek to cheek.
 - In a few scenes of the first reel, the canvas shows each drop in the air, and each stain on a person, the deck or the sea. The photograph shows every stain of two crossings, and opens in full view in five sizes of window. The bowls, the pan, the guides, the dancers and a bench are sampled, and so is the rule that only soup is tinted.
 - At the bow the cook pours just what the couple still need once the last throw has landed.
 - Collisions, the dancers' and benches' movement, the lessons, the warnings, saving the stars, the controls, and the figures that the page shows.
 
 **Checked as it runs:** the photograph panics if a stain is on someone who isn't in it. A test shows that everyone aboard is.
 
-The sound runs in the tests, but no test checks it and nobody has listened to it.
+Tests check which notes the band plays, and that none starts while it's muted. Nobody has listened to how they sound.
 
 ## The code
 
