@@ -82,6 +82,8 @@ pub fn blots(reel: Reel, stains: [Stain]) -> List<Blot> {
 // The whole deck is laid out at the party's feet, with the stern on the left. Soup that went
 // overboard floats to one side of the deckhouse or the other.
 fn blot(stain: Stain, reel: Reel, everyone: [Sitter]) -> Blot {
+  claim if everyone.all(one => one.scale >= 1.0) { result.radius >= 5.0 }
+
   along = (stain.at.z + astern) / (astern + reel.length + prow)
   across = stain.at.x / half_beam
 
