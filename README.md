@@ -1,6 +1,6 @@
 # Soup for the Wedding Ferry
 
-A silent comedy in four reels, drawn on a canvas. Steer a cook from stern to bow, feed every guest by spilling soup at them, and bring two servings to the couple before the ferry docks.
+A silent comedy in four reels and 400 private charters, drawn on a canvas. Steer a cook from stern to bow, feed every guest by spilling soup at them, and bring two servings to the couple before the ferry docks.
 
 It's written in Stet, whose pages are experimental, and has only been tried in Chromium.
 
@@ -19,17 +19,40 @@ It's written in Stet, whose pages are experimental, and has only been tried in C
 
 Only a wave serves anyone. Nobody catches the drops that a collision knocks out, and each becomes a stain. Soup that falls back onto the pan stains the cook.
 
-Title cards come one at a time. Each guest who is fed gets one card of thanks, for at least a second and a half, in the order of serving. One apology may speak for several misses, and comes within ten seconds. The photograph waits for both. Thanks wait for a warning that's already up, and a warning or the reel's last card waits for thanks to be read.
+Title cards come one at a time. Each guest who is fed gets one card of thanks, for at least a second and a half, in the order of serving. One apology may speak for several misses, and comes within ten seconds. The photograph waits for both. Thanks wait for a warning about the pan that's already up, and such a warning or the crossing's last card waits for thanks to be read.
+
+The reminder to go back for a hungry guest isn't a title card. It shows at once, under any card, for two and a half seconds or until the steering ends.
+
+The cook and his pan turn see-through while anyone or anything is behind them. The soup stays red.
 
 In the photograph, nothing covers the couple's faces or headwear, and no neighbor covers a guest's face. Stains on a person are spread over their clothes, and some of the hats, and keep off the face.
 
 Muting stops any note or effect from starting. One that's already sounding dies away.
 
-A reel gives a star for feeding the guests, one for the couple, and a third for doing both with under three servings spilled. "Watch the head waiter" shows how. You can save the photograph, and the browser remembers your best stars, from the moment that you reach the couple or the ferry docks. Asking your device for reduced motion turns off the flicker.
+A crossing gives a star for feeding the guests, one for the couple, and a third for doing both with under three servings spilled. "Watch the head waiter" shows how. You can save the photograph, and the browser remembers your best stars and time for each reel and charter, from the moment that you reach the couple or the ferry docks. Asking your device for reduced motion turns off the flicker.
+
+### The race
+
+A crossing with three stars has a time, from its start until the cook reaches the couple. It leaves out pauses, and is rounded down to tenths of a second. The closing card shows it beside your best and the head waiter's, and you're faster only if the figure shown is less than his. Watching him earns nothing, and his closing card has no time but his own.
+
+### The charters
+
+The titles and reel four's closing card lead to charters 1 to 400, which are all open from the start. The lowest without three stars is offered first, or 1 if none is left. Type a number, or step with the buttons or the arrow keys. Stepping goes round from 400 to 1.
+
+Each takes its weather, swell, time limit and length of deck from a reel, in rotation, and follows the reels' rules, without the lessons.
+
+| Charters | Like reel | Guests | Of whom moving, at least |
+|-|-|-|-|
+| 1, 5, 9… | one | 4–5 | 1 |
+| 2, 6, 10… | two | 5–6 | 2 |
+| 3, 7, 11… | three | 7–8 | 3 |
+| 4, 8, 12… | four | 8–9 | 4 |
+
+Each has its own title and its own line-up of guests, with at least one waltzing pair, one sliding bench, and one guest behind a musician. Nobody is aboard twice, and nothing passes through anything else or the rail, or touches a cook who stays at the start. The head waiter can be watched in every one.
 
 ## The rules that it keeps
 
-The pan starts with 360 drops, and 20 make a serving.
+The pan starts with 360 drops, and 20 make a serving. Every charter can be won with three stars, a number always gives the same charter, best stars never fall, and a best time never rises.
 
 **Proved,** for any steering. The proofs are about rules/, and none covers what's drawn.
 
