@@ -158,10 +158,11 @@ h2 { font-size: 2rem; line-height: 1.15 }
   text-wrap: balance;
 }
 
-.prompter {
-  bottom: 16%;
+.prompter { bottom: 16%; max-width: calc(100% - 2rem) }
+.reminder { max-width: 100%; margin: 0.9rem auto 0 }
+
+.prompter, .reminder {
   width: max-content;
-  max-width: calc(100% - 2rem);
   padding: 0.4rem 1rem;
   border: 2px solid var(--ink);
   background: var(--paper);
@@ -235,7 +236,8 @@ h2 { font-size: 2rem; line-height: 1.15 }
 
 /* The lesson has to leave the cook and the signs in sight. */
 @media (max-width: 900px) {
-  .prompter { margin: 0; padding: 0.2rem 0.5rem; font-size: 0.9rem; line-height: 1.2 }
+  .prompter { margin: 0 }
+  .prompter, .reminder { padding: 0.2rem 0.5rem; font-size: 0.9rem; line-height: 1.2 }
   .prompter kbd { padding-block: 0; line-height: 1.1 }
 }
 

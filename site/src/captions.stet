@@ -1,10 +1,11 @@
-// The words over the film: title cards, and the first reel's lessons.
+// The words over the film: title cards, the reminder to go back, and the first reel's lessons.
 import ./game
 import ./rules/lesson
 
 pub view TitleCard() {
   <div class="title-card" role="status">
     if game.film.card() is some(words) { <p class="ornate" key={words}>{words}</p> }
+    if game.film.reminder() is some(words) { <div class="reminder">{words}</div> }
   </div>
 }
 

@@ -1,6 +1,6 @@
 import test_tabs { css, wait }
 
-import ./helpers { hold, serve_the_vicar, start, swerve }
+import ./helpers { hold, play, serve_the_vicar, start, swerve }
 
 with test_tabs
 
@@ -33,4 +33,30 @@ test "the lessons follow the cook" {
   expect tab.has_text(prompter, "Too far!")
   hold(tab, "down", 600ms)
   expect tab.texts(css(".prompter kbd")) == ["→", "←"]
+}
+
+test "the reminder to go back shows with the captain's thanks, and covers nothing in any window" {
+  set_time_limit(3m)
+  tab = start(frames_a_second: 4)
+  play(tab, "W120 U600 W15 L30 R30 W30 U45")
+  expect tab.count(css(".reminder")) == 0
+  play(tab, "U15")
+  expect tab.texts(css(".title-card p, .reminder")) == [
+    "The captain dines. Nobody asks who is steering.",
+    "A stomach rumbles astern. Will the cook go back?",
+  ]
+
+  for (width, height) in [(320, 568), (390, 844), (568, 320), (800, 600), (1280, 720)] {
+    tab.resize(width, height)
+    box = tab.bounding_box(css(".reminder"))
+    expect box.x >= 0.0 and box.x + box.width <= F64(width)
+    expect not tab.bounding_boxes(css(".tally, .title-card p, .toolbar"))
+      .any(it => it.overlaps(box))
+
+    // The pan, the lesson and the signs are all lower than this.
+    expect box.y + box.height < 0.49 * F64(height)
+  }
+
+  play(tab, "U120")
+  expect tab.count(css(".reminder")) == 0
 }

@@ -37,13 +37,14 @@ pub type Cards {
 
 pub fn Cards.new() -> Cards { Cards {} }
 
+// What has no importance gets no card.
 table importance(happening: Happening) -> Int {
-  :threw or :sloshed => 0
+  :threw or :sloshed or :left_guests_hungry => 0
   :began(_) or :splashed(:deck) or :splashed(:sea) => 1
   :splashed(:person(_)) or :bumped(_) or :half_fed => 2
-  :fed(_)            => 3
-  :pan_is_low or :pan_is_short or :left_guests_hungry => 4
-  :ended(_)          => 5
+  :fed(_)                                   => 3
+  :pan_is_low or :pan_is_short              => 4
+  :ended(_)                                 => 5
 }
 
 pub fn Cards.words(self, tick: Int) -> Text? {

@@ -121,7 +121,7 @@ test "whatever else happens, an apology has been read within ten seconds of a mi
 }
 
 test "a weightier card waits for a guest's thanks to be read, and then has its whole time" {
-  news: Happening = each(:pan_is_low, :pan_is_short, :left_guests_hungry, :ended(:docked))
+  news: Happening = each(:pan_is_low, :pan_is_short, :ended(:docked))
   var ticks = List.filled(600, List<Happening>())
   ticks[0] = [:fed(:vicar)]
   ticks[1] = [news]
@@ -129,9 +129,15 @@ test "a weightier card waits for a guest's thanks to be read, and then has its w
     == [(script.line(:fed(:vicar), 0), 100), (script.line(news, 0), 210)]
 }
 
-test "a reminder that had to wait isn't shown once the cook has reached the couple" {
+test "the reminder to go back makes no difference to the cards" (seed: u16) {
+  ticks = busy_crossing(seed, 60)
+  without = ticks.map(seen => seen.filter(it => it != :left_guests_hungry))
+  expect screens_during(ticks) == screens_during(without)
+}
+
+test "a warning that had to wait isn't shown once the cook has reached the couple" {
   var ticks = List.filled(600, List<Happening>())
-  ticks[0] = [:fed(:vicar), :left_guests_hungry]
+  ticks[0] = [:fed(:vicar), :pan_is_low]
   ticks[99] = [:ended(:at_the_bow)]
   expect runs(screens_during(ticks))[1..].map(run => run.words)
     == ["The happy couple! Hold still for the photograph."]

@@ -1,4 +1,4 @@
-// The words on the title cards.
+// The words on the title cards, and of the reminder to go back.
 import ./cast { Role }
 import ./happenings { Happening }
 

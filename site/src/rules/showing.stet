@@ -6,6 +6,7 @@ import ./crossing { Crossing }
 import ./happenings { Happening }
 import ./lookout { Lookout, Sign }
 import ./reels { Reel }
+import ./script
 import ./slosh { swing_ticks }
 import ./space { tick_seconds }
 import ./tapes
@@ -17,11 +18,15 @@ const longest_frame = 0.25
 const lingering_ticks = 120
 const iris_ticks = 50
 
+// The reminder to go back can't wait its turn, so it's shown apart from the cards.
+const reminder_ticks = 150
+
 pub type Showing {
   pub readonly crossing: Crossing,
   // The head waiter's steering, if it's he who has the pan.
   tape: List<Steering>? = none,
   cards: Cards = Cards(),
+  reminder_ticks_left: Int = 0,
   spare_seconds: F64 = 0.0,
   ticks_since_over: Int = 0,
   lookout: Lookout,
@@ -59,6 +64,16 @@ fn Showing.step(edit self, steering: Steering) -> List<Happening> {
     @card() is not none and @cards.owes_an_apology()
   }
 
+  // The reminder goes up at once, with at least a second and a half to run, and only the end of the
+  // steering cuts it short.
+  claim if @crossing.stage != :under_way {
+    @reminder() is none
+  } else if result.has(:left_guests_hungry) {
+    @reminder() is not none and @reminder_ticks_left >= 90
+  } else {
+    @reminder_ticks_left == max(old @reminder_ticks_left - 1, 0)
+  }
+
   taped = @tape.map(tape => tape.get(@crossing.tick) else Steering {})
   held = taped else steering
   spec earlier = @crossing
@@ -69,6 +84,9 @@ fn Showing.step(edit self, steering: Steering) -> List<Happening> {
 
   prove identical(lookout.stepped(earlier, held), some(@crossing))
   @cards.step(seen, @crossing.tick)
+  @reminder_ticks_left = max(@reminder_ticks_left - 1, 0)
+  if seen.has(:left_guests_hungry) { @reminder_ticks_left = reminder_ticks }
+  if @crossing.stage != :under_way { @reminder_ticks_left = 0 }
   @lookout.step(@crossing, held)
   is_over = @crossing.is_over() and @cards.owes_nothing()
   @ticks_since_over = if is_over { @ticks_since_over + 1 } else { 0 }
@@ -97,6 +115,12 @@ pub fn Showing.iris(self) -> F64 {
 }
 
 pub fn Showing.card(self) -> Text? { @cards.words(@crossing.tick) }
+
+pub fn Showing.reminder(self) -> Text? {
+  claim (result is not none) == (@reminder_ticks_left > 0)
+
+  if @reminder_ticks_left > 0 { script.line(:left_guests_hungry, 0) } else { none }
+}
 
 pub fn Showing.aim(self) -> Aim? { aim.forecast(@crossing, @lookout.steering) }
 

@@ -161,3 +161,28 @@ test "however wild the crossing, everyone who's fed is thanked before the photog
 
   expect servings >= 4
 }
+
+// The ticks of the first reel at which something is so.
+fn ticks_when(words: Str, is_so: fn(Showing) -> Bool) -> List<Int> {
+  var showing = Showing.for_player(:one), ticks = List<Int>()
+  for steering in tapes.unwind(words) {
+    _ = showing.advance(1.0 / 60.0, steering)
+    if is_so(showing) { ticks.push(showing.crossing.tick) }
+  }
+
+  ticks
+}
+
+fn span(first: Int, count: Int) -> List<Int> { List.filled_by(count, index => first + index) }
+
+test "the reminder shows at once beside the captain's thanks, until the cook reaches the couple" {
+  keys = "W120 U600 W20 L34 R28 W30 U200"
+  expect ticks_when(keys, it => it.card() == script.line(:fed(:captain), 0)) == span(874, 111)
+  expect ticks_when(keys, it => it.reminder() is not none) == span(885, 100)
+  expect ticks_when(keys, it => it.crossing.stage == :at_the_bow).first() == 985
+}
+
+test "a cook who turns back has time to read the reminder, and gets another when he returns" {
+  keys = "W120 U600 W20 L34 R28 W30 U53 D30 W200 U40 W200"
+  expect ticks_when(keys, it => it.reminder() is not none) == span(885, 150) + span(1139, 150)
+}
