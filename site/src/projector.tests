@@ -293,3 +293,41 @@ test "the soup sinks in the pan and in the gauge as it's thrown away" {
   expect is_soup(color_of(tab, same, same.cook.at + Point { y: 1.97 }))
   expect is_soup(pixel(tab, 320, 352)) == is_full and is_soup(pixel(tab, 320, 369))
 }
+
+// Plays for six seconds. This returns the color of the pan, and rows of tones across the cousins,
+// from their shoes to their hats.
+fn look_at_the_cousins(keys: Str, width: Int, height: Int) -> (TestColor, List<List<Int>>) {
+  (tab, _) = film(keys, frames_a_second: 4)
+  tab.resize(width, height)
+  play(tab, "W15")
+  same = crossings.after(:one, "{keys} W15")
+  camera = Camera(F64(width), F64(height), same.cook.at.z, same.roll())
+  cousins = same.bodies().first_where(body => body.role == :cousins) else panic("expected dancers")
+  expect same.tick == 360 and (cousins.at.z - same.cook.at.z).is_near(2.0, 0.15)
+
+  var rows = List.filled(12, List<Int>())
+  for up in 0..12 {
+    for across in -3..=3 {
+      spot = camera.see(cousins.at + Point { x: 0.1 * F64(across), y: 0.03 + 0.14 * F64(up) })
+      rows[up].push(tab.color_at(css(".deck"), spot.x, spot.y).r)
+    }
+  }
+
+  pan = camera.see(same.cook.at + Point { y: 2.08 })
+  color = tab.color_at(css(".deck"), pan.x, pan.y)
+  tab.close()
+  (color, rows)
+}
+
+test "the cousins look much the same through the cook as when he has stepped aside" {
+  set_time_limit(3m)
+  (width, height) = each((1280, 720), (390, 844))
+  (pan, through) = look_at_the_cousins("U270 W75", width, height)
+  (_, plain) = look_at_the_cousins("U270 R75", width, height)
+  alike = List.filled_by(12, up => {
+    List.filled_by(7, across => through[up][across] - plain[up][across]).count(it => it.abs() < 40)
+  })
+
+  // The first row is their shoes, which show where they stand.
+  expect is_soup(pan) and alike[0] >= 5 and alike.sum() >= 60
+}

@@ -7,6 +7,7 @@ import ../rules/slosh { rim }
 import ../rules/soup { panful }
 import ./figure { Mood }
 import ./pen { Pen, Spot, white }
+import ./sightline { Eclipse }
 import ./tint
 import ./wardrobe
 
@@ -15,7 +16,18 @@ const pan_mouth: List<Spot> = List.filled_by(24, index => {
   Spot { x: 57.0 * angle.cos(), y: 17.0 * angle.sin() }
 })
 
-pub fn draw(pen: Pen, crossing: Crossing) {
+// He and the pan turn see-through, so as not to hide what's behind them.
+pub fn draw(pen: Pen, crossing: Crossing, eclipse: Eclipse = Eclipse {}) {
+  pen.like_glass(eclipse.figure, glass => draw_figure(glass, crossing))
+  surge = crossing.surge()
+  pen.at(Spot { y: -208.0, angle: 0.06 * surge }, () => {
+    pen.like_glass(eclipse.pan, glass => draw_pan(glass, crossing.soup.pan, surge))
+  })
+
+  if crossing.cook.bump is not none { draw_stars(pen, crossing.tick) }
+}
+
+fn draw_figure(pen: Pen, crossing: Crossing) {
   (cook, face) = (crossing.cook, mood(crossing))
   costume = if face is none { wardrobe.cooks_back } else { wardrobe.costume(:cook) }
   hurry = min(1.0, cook.velocity.x.hypot(cook.velocity.z))
@@ -29,10 +41,6 @@ pub fn draw(pen: Pen, crossing: Crossing) {
     figure.draw_body(pen, costume, face, cook.velocity.x.clamp(-1.0, 1.0))
     if face is not none { figure.draw_marks(pen, [wardrobe.cooks_mustache]) }
   })
-
-  surge = crossing.surge()
-  pen.at(Spot { y: -208.0, angle: 0.06 * surge }, () => draw_pan(pen, crossing.soup.pan, surge))
-  if cook.bump is not none { draw_stars(pen, crossing.tick) }
 }
 
 // He leans into a run from the hips, while the pan stays over his feet.

@@ -10,7 +10,8 @@ const outline = 2.6
 // A place on the canvas, and how much to enlarge and turn what's drawn there.
 pub data Spot { x: F64 = 0.0, y: F64 = 0.0, scale: F64 = 1.0, angle: F64 = 0.0 }
 
-pub data Pen { context: CanvasRenderingContext2D }
+// With less `solidity`, shapes and limbs are see-through, and a shape keeps its outline.
+pub data Pen { context: CanvasRenderingContext2D, solidity: F64 = 1.0 }
 
 pub fn gray(tone: Int) -> Text { "hsl(0 0% {tone}%)" }
 
@@ -32,6 +33,15 @@ pub fn Pen.faintly(self, opacity: F64, draw: fn()) {
   @context.restore()
 }
 
+// As `clearness` goes from 0 to 1, a drawing thins to little more than its outlines and its soup.
+pub fn Pen.like_glass(self, clearness: F64, draw: fn(Pen)) {
+  @faintly(1.0 - 0.4 * clearness, () => draw(Pen { ..self, solidity: 1.0 - 0.88 * clearness }))
+}
+
+fn Pen.thinly(self, draw: fn()) {
+  if @solidity < 1.0 { @faintly(@solidity, draw) } else { draw() }
+}
+
 pub fn Pen.dip(self, width: F64, tone: Int) {
   @context.line_width = width
   @context.stroke_style = gray(tone)
@@ -39,14 +49,14 @@ pub fn Pen.dip(self, width: F64, tone: Int) {
 
 pub fn Pen.fill(self, tone: Int) {
   @context.fill_style = gray(tone)
-  @context.fill()
+  @thinly(() => @context.fill())
 }
 
 // Fills an SVG path, and inks its edge.
 pub fn Pen.shape(self, path: Str, tone: Int) {
   edge = Path2D(path)
   @context.fill_style = gray(tone)
-  @context.fill(edge)
+  @thinly(() => @context.fill(edge))
   @dip(outline, black)
   @context.stroke(edge)
 }
@@ -63,8 +73,10 @@ pub fn Pen.line(self, path: Str, width: F64 = outline, tone: Int = black) {
 
 // An arm or a leg, which bends like a rubber hose.
 pub fn Pen.limb(self, path: Str, width: F64, tone: Int) {
-  @line(path, width: width + 2.0 * outline)
-  @line(path, width: width, tone: tone)
+  @thinly(() => {
+    @line(path, width: width + 2.0 * outline)
+    @line(path, width: width, tone: tone)
+  })
 }
 
 pub fn Pen.dot(self, x: F64, y: F64, across: F64, down: F64, tone: Int) {

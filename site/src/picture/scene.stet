@@ -14,6 +14,7 @@ import ./hero
 import ./pen { Pen, Spot, black }
 import ./people { Pose }
 import ./sea
+import ./sightline { Eclipse }
 import ./tint
 
 pub fn draw(pen: Pen, camera: Camera, crossing: Crossing, aim: Aim?) {
@@ -25,10 +26,13 @@ pub fn draw(pen: Pen, camera: Camera, crossing: Crossing, aim: Aim?) {
   ferry.draw_rigging(pen, camera, crossing.reel, crossing.tick)
 
   bodies = crossing.bodies().filter(body => body.at.z > camera.nearest())
+  eclipse = sightline.eclipse(camera, crossing.cook.at, bodies)
   for body in bodies.sorted_by(body => -body.at.z) {
     // Those astern of the cook fade, so that they never hide him.
     opacity = (body.at.z - camera.z + 3.5) / 2.0
-    pen.faintly(opacity, () => pen.at(camera.place(body.at), () => draw_body(pen, crossing, body)))
+    pen.faintly(opacity, () => {
+      pen.at(camera.place(body.at), () => draw_body(pen, crossing, body, eclipse))
+    })
   }
 
   tint.tongues(pen, camera, crossing.soup.flying)
@@ -39,11 +43,16 @@ pub fn draw(pen: Pen, camera: Camera, crossing: Crossing, aim: Aim?) {
   if crossing.reel == :four { sea.draw_rain(pen, camera, crossing.tick) }
 }
 
-fn draw_body(pen: Pen, crossing: Crossing, body: Body) {
+fn draw_body(pen: Pen, crossing: Crossing, body: Body, eclipse: Eclipse) {
   width = 100.0 * (body.role.radius + body.role.length / 2.0)
   pen.faintly(0.22, () => pen.dot(0.0, 0.0, width + 10.0, 13.0, black))
-  if body.role == :cook { hero.draw(pen, crossing) } else { draw_passenger(pen, crossing, body) }
-  draw_stains(pen, crossing, body.role)
+  if body.role == :cook {
+    hero.draw(pen, crossing, eclipse: eclipse)
+    pen.like_glass(eclipse.figure, glass => draw_stains(glass, crossing, :cook))
+  } else {
+    draw_passenger(pen, crossing, body)
+    draw_stains(pen, crossing, body.role)
+  }
 }
 
 // A stain's place is on someone who's standing still, so it has to follow their pose.
