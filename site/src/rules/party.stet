@@ -9,6 +9,9 @@ import ./swell { Swell }
 pub const bowl_height = 0.9
 const arm_length = 0.9
 
+// A waltz's oval is this long for each meter that it's wide.
+pub const oval_depth = 0.75
+
 pub type Routine =
   | stands
   // Goes round an oval in this many bars of the waltz, and the other way if they're negative.
@@ -20,6 +23,10 @@ pub type Routine =
 
 pub data Member { role: Role, home: Point, routine: Routine }
 
+pub fn place(role: Role, x: F64, z: F64, routine: Routine = :stands) -> Member {
+  Member { role, home: Point { x, z }, routine }
+}
+
 // A member of the party at one moment.
 pub data Body { role: Role, at: Point }
 
@@ -27,7 +34,7 @@ pub fn Member.body(self, swell: Swell, tick: Int) -> Body {
   offset = match @routine {
     :stands => Point {}
     :waltzes(radius, bars) =>
-      Point { x: turn(tick, bars).cos(), z: 0.75 * turn(tick, bars).sin() } * radius
+      Point { x: turn(tick, bars).cos(), z: oval_depth * turn(tick, bars).sin() } * radius
     :slides(reach) => Point { x: reach * swell.drift(tick) }
     :paces(reach, bars) => Point { z: reach * turn(tick, bars).sin() }
   }

@@ -1,6 +1,6 @@
 // The four crossings. After any change here, record the head waiter's tapes again (README.md).
 import ./cast { Role }
-import ./party { Body, Member, Routine }
+import ./party { Body, Member, place }
 import ./space { Point, ticks_per_second }
 import ./swell { Swell }
 
@@ -45,10 +45,6 @@ pub fn Reel.bodies(self, tick: Int) -> List<Body> {
 pub fn Reel.roles(self) -> List<Role> { parties[Int(self)].map(member => member.role) }
 
 pub fn Reel.guests(self) -> List<Role> { @roles().filter(role => role.part == :guest) }
-
-fn place(role: Role, x: F64, z: F64, routine: Routine = :stands) -> Member {
-  Member { role, home: Point { x, z }, routine }
-}
 
 fn couple(reel: Reel) -> List<Member> {
   [place(:bride, -2.2, reel.length + 1.8), place(:groom, 2.2, reel.length + 1.8)]
