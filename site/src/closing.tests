@@ -30,8 +30,8 @@ fn shows_soup(tab: BrowserTab, x: F64, y: F64) -> Bool { is_soup(color_in_print(
 
 // The color at a place on someone in the photograph, in the wardrobe's units.
 fn color_on(tab: BrowserTab, reel: Reel, role: Role, x: F64, y: F64) -> TestColor {
-  sitter =
-    portrait.sitters(reel).first_where(one => one.role == role) else panic("expected a sitter")
+  sitter = portrait.sitters(:reel(reel)).first_where(one => one.role == role)
+    else panic("expected a sitter")
   scale = sitter.scale * role.height / 1.7
   color_in_print(tab, sitter.x + x * scale, sitter.y + y * scale)
 }
@@ -58,10 +58,12 @@ test "the closing card accounts for the soup, and the photograph shows every sta
   expect shows_soup(tab, 235.0, 544.0) and not shows_soup(tab, 338.0, 565.0)
   expect shows_soup(tab, 239.0, 675.0) and not shows_soup(tab, 239.0, 735.0)
 
-  var same = Crossing(:one)
+  var same = Crossing(:reel(:one))
   for keys in tapes.unwind("U102 R30 L24 W90 L30 R24 W90 U1800") { same.step(keys) }
   expect same.soup.stains.size == 30
-  for blot in portrait.blots(:one, same.soup.stains) { expect shows_soup(tab, blot.x, blot.y) }
+  for blot in portrait.blots(:reel(:one), same.soup.stains) {
+    expect shows_soup(tab, blot.x, blot.y)
+  }
 
   tab.click("Save photograph")
 
@@ -93,7 +95,7 @@ test "the photograph shows soup on the sea, the deck and the party, and none on 
   // Each blot is at least a few pixels across.
   stains = crossings.after(:one, keys).soup.stains
   expect stains.size == 185
-  for blot in portrait.blots(:one, stains) {
+  for blot in portrait.blots(:reel(:one), stains) {
     expect shows_soup(tab, blot.x - 2.0, blot.y) and shows_soup(tab, blot.x + 2.0, blot.y)
   }
 

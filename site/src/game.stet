@@ -11,7 +11,7 @@ import ./speaker
 pub type Screen = titles | playing | interval | photograph
 
 pub var screen = Screen.titles
-pub var film = Showing.by_head_waiter(:one)
+pub var film = Showing.by_head_waiter(:reel(:one))
 
 pub fn advance(seconds: F64) {
   match @screen {
@@ -46,17 +46,17 @@ fn cut_to(next: Screen) {
 }
 
 pub fn show_titles() {
-  @film = Showing.by_head_waiter(:one)
+  @film = Showing.by_head_waiter(:reel(:one))
   cut_to(:titles)
 }
 
 pub fn play(reel: Reel) {
-  @film = Showing.for_player(reel)
+  @film = Showing.for_player(:reel(reel))
   cut_to(:playing)
 }
 
 pub fn watch(reel: Reel) {
-  @film = Showing.by_head_waiter(reel)
+  @film = Showing.by_head_waiter(:reel(reel))
   cut_to(:playing)
 }
 

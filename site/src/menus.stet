@@ -5,6 +5,7 @@ import widgets/shortcuts
 import ./game
 import ./records
 import ./rules/reels { Reel }
+import ./rules/wedding { Wedding }
 import ./wording
 
 pub view Titles() {
@@ -27,7 +28,9 @@ pub view Titles() {
             autofocus={reel == :one}
             on.click={game.play(reel)}
           >
-            <small>"{wording.numbered(reel)} · {reel.weather} · {reel.guests().size} guests"</small>
+            <small>
+              "{wording.numbered(reel)} · {reel.weather} · {Wedding.reel(reel).party().guests().size} guests"
+            </small>
             <strong>{reel.title}</strong>
             <span class="best">{wording.stars(records.best_stars(reel))}</span>
           </button>

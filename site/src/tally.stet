@@ -4,7 +4,7 @@ import ./wording
 
 pub view Tally() {
   live reel = game.film.crossing.reel
-  live guests = @reel.guests().size
+  live guests = game.film.crossing.party.guests().size
   live fed = @guests - game.film.crossing.hungry_guests().size
 
   <dl class="tally">

@@ -33,7 +33,7 @@ fn draw_print(pen: Pen, crossing: Crossing) {
   draw_deck(pen)
   draw_deckhouse(pen)
   draw_flags(pen)
-  sitters = portrait.sitters(crossing.reel)
+  sitters = portrait.sitters(crossing.wedding)
   for sitter in sitters {
     pen.at(spot_of(sitter), () => draw_sitter(pen, sitter, crossing))
   }
@@ -43,7 +43,7 @@ fn draw_print(pen: Pen, crossing: Crossing) {
   }
 
   // The stains go on last, so that nothing can hide one.
-  for index, blot in portrait.blots(crossing.reel, crossing.soup.stains) {
+  for index, blot in portrait.blots(crossing.wedding, crossing.soup.stains) {
     if crossing.soup.stains[index].surface is :person(_) {
       tint.dollop(pen, blot.x, blot.y, blot.radius, index)
     } else {

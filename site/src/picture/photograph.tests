@@ -1,5 +1,5 @@
 import ../rules/cast { Role }
-import ../rules/reels { Reel }
+import ../rules/helpers as crossings
 import ./helpers { edges }
 import ./wardrobe { Mark }
 
@@ -24,8 +24,8 @@ fn kept_clear(role: Role) -> F64 {
   half_width(role, if role.part == :newlywed { costume.clothes + costume.trimmings } else { [] })
 }
 
-test "in every reel, nothing of one sitter reaches another's face, or the couple's headwear" {
-  everyone = portrait.sitters(Reel.all[each(0..4)])
+test "at every wedding, nothing of one sitter reaches another's face, or the couple's headwear" {
+  everyone = portrait.sitters(crossings.all_weddings[each(0..404)])
   for one in everyone {
     costume = wardrobe.costume(one.role)
     reach =

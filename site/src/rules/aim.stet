@@ -51,7 +51,7 @@ fn could_feed(throw: Tongue, begun: Crossing) -> Bool {
   var catchers = List<Body>()
   for drop in 0..throw.size {
     landing = throw.landing(drop)
-    catchers += begun.reel.bodies(throw.landing_tick(drop))
+    catchers += begun.party.bodies(throw.landing_tick(drop))
       .filter(body => flight.can_reach(body, landing))
   }
 

@@ -1,4 +1,4 @@
-import ./helpers { after, wild_steering }
+import ./helpers { after, party_of, wild_steering }
 import ./reels { Reel }
 import ./tapes
 
@@ -30,7 +30,7 @@ fn middle(points: [Point]) -> Point {
 
 // Swerves at each cue that these keys bring, on a copy, and returns the guests that it was for.
 fn take_every_cue(reel: Reel, keys: [Steering]) -> Set<Role> {
-  var crossing = Crossing(reel), promised = Set<Role>()
+  var crossing = Crossing(:reel(reel)), promised = Set<Role>()
   for steering in keys {
     crossing.step(steering)
     aim = forecast(crossing, steering) else continue
@@ -48,7 +48,7 @@ fn take_every_cue(reel: Reel, keys: [Steering]) -> Set<Role> {
 
 test "along each tape, every guest gets a cue, and a swerve on any cue feeds them" {
   reel = Reel.all[each(0..4)]
-  expect take_every_cue(reel, tapes.performance(reel)).size == reel.guests().size
+  expect take_every_cue(reel, tapes.performance(:reel(reel))).size == party_of(reel).guests().size
 }
 
 test "however wild the steering, a swerve on the cue feeds the guest" {
@@ -62,7 +62,7 @@ test "however wild the steering, a swerve on the cue feeds the guest" {
 }
 
 test "however wild the steering, a held swerve that nobody blocks comes down in the ring" {
-  var crossing = Crossing(Reel.all[each(0..4)]), misses = 0
+  var crossing = Crossing(:reel(Reel.all[each(0..4)])), misses = 0
   for steering in wild_steering(each(0..3), 1200) {
     crossing.step(steering)
     if crossing.tick % 3 != 0 { continue }
@@ -81,7 +81,7 @@ test "a held swerve that's only partly caught comes down around the ring" {
   reel = Reel.all[each(0..4)]
   var tastes = 0
   for seed in 0..12 {
-    var crossing = Crossing(reel)
+    var crossing = Crossing(:reel(reel))
     for steering in wild_steering(seed, 1500) {
       crossing.step(steering)
       aim = forecast(crossing, steering) else continue
@@ -121,8 +121,8 @@ test "a serving is caught over the ring" {
 
 test "at each moment of each tape, a swerve throws the tongue that was forecast" {
   reel = Reel.all[each(0..4)]
-  var crossing = Crossing(reel)
-  for steering in tapes.performance(reel) {
+  var crossing = Crossing(:reel(reel))
+  for steering in tapes.performance(:reel(reel)) {
     crossing.step(steering)
     aim = forecast(crossing, steering) else continue
     var trial = copy crossing
@@ -148,5 +148,5 @@ test "there's no second cue for a cook who has just swerved, and would run under
 }
 
 test "there's nothing to aim while the cook isn't running across the deck" {
-  expect forecast(Crossing(:one), Steering { pace: :ahead }) is none
+  expect forecast(Crossing(:reel(:one)), Steering { pace: :ahead }) is none
 }

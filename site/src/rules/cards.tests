@@ -1,8 +1,7 @@
 import random
 
 import ./cast { Role }
-import ./helpers { apologises_for_a_miss, expect_thanks, is_an_apology, runs }
-import ./reels { Reel }
+import ./helpers { apologises_for_a_miss, expect_thanks, is_an_apology, party_of, runs }
 
 test "one spill gets one apology, and the next gets another" {
   var cards = Cards()
@@ -51,7 +50,7 @@ test "a person's apology comes before the deck's, and stays until it's been read
 
 test "a miss replaces the opening card at once, but waits for the advice about a low pan" {
   var cards = Cards()
-  cards.react(:began(:one), 1)
+  cards.react(:began(:reel(:one)), 1)
   cards.react(:splashed(:sea), 2)
   expect cards.words(2) == "We apologise to the herring."
   cards.react(:pan_is_low, 10)
@@ -62,9 +61,9 @@ test "a miss replaces the opening card at once, but waits for the advice about a
 // What happens at each tick of a crossing in which every guest is fed and everything else happens
 // too, in any order and up to `longest_gap` ticks apart. It ends with a quiet minute.
 fn busy_crossing(seed: Int, longest_gap: Int) -> List<List<Happening>> {
-  var rng = random.new(seed), ticks: List<List<Happening>> = [[:began(:four)]]
+  var rng = random.new(seed), ticks: List<List<Happening>> = [[:began(:reel(:four))]]
   var events: List<Happening> = [:pan_is_low, :pan_is_short, :ended(:at_the_bow)]
-  for guest in Reel.four.guests() {
+  for guest in party_of(:four).guests() {
     others: List<Happening> = [
       :splashed(:deck),
       :splashed(:person(guest)),
@@ -143,4 +142,4 @@ test "a warning that had to wait isn't shown once the cook has reached the coupl
     == ["The happy couple! Hold still for the photograph."]
 }
 
-expect Set.of(Reel.four.guests().map(guest => script.line(:fed(guest), 0))).size == 9
+expect Set.of(party_of(:four).guests().map(guest => script.line(:fed(guest), 0))).size == 9

@@ -45,10 +45,6 @@ pub data Cook {
 // Everything outside the cook that bears on him during one tick.
 pub data Surroundings { reel: Reel, tick: Int, bodies: List<Body> }
 
-pub fn Surroundings.new(reel: Reel, tick: Int) -> Surroundings {
-  Surroundings { reel, tick, bodies: reel.bodies(tick) }
-}
-
 spec fn Cook.has_just_collided(self, tick: Int) -> Bool {
   @bump is some((_, recovery)) and recovery == tick + dazed_ticks
 }

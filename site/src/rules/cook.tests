@@ -1,3 +1,5 @@
+import ./helpers { party_of }
+
 // Steers across an empty deck, and returns the tongues that leave the pan.
 fn tongues(
   moves: [(Helm, Int)],
@@ -55,7 +57,7 @@ test "no steering takes the cook off the deck" (reel: Reel, moves: List<(Steerin
   for (steering, ticks) in moves {
     for _ in 0..ticks {
       tick += 1
-      cook.step(steering, Surroundings(reel, tick), 360)
+      cook.step(steering, Surroundings { reel, tick, bodies: party_of(reel).bodies(tick) }, 360)
       expect cook.at.x.abs() < reel.half_width(cook.at.z) and 0.0 < cook.at.z <= reel.length
     }
   }

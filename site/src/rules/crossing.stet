@@ -2,24 +2,30 @@
 import ./cast { Role }
 import ./cook { Cook, Steering, Surroundings }
 import ./flight
-import ./party { Body }
+import ./party { Body, Party }
 import ./reels { Reel }
 import ./slosh { rim }
 import ./soup { Soup, follows }
+import ./wedding { Wedding }
 
 // The cook is steered until he reaches the couple or the ferry docks. Then the last drops come
 // down.
 pub type Stage = under_way | at_the_bow | docked
 
 pub type Crossing {
+  pub readonly wedding: Wedding,
+  // These two are the wedding's, and are kept because every tick needs them.
   pub readonly reel: Reel,
+  pub readonly party: Party,
   pub readonly tick: Int = 0,
   pub readonly stage: Stage = :under_way,
   pub readonly cook: Cook = Cook {},
   pub readonly soup: Soup = Soup(),
 }
 
-pub fn Crossing.new(reel: Reel) -> Crossing { Crossing { reel } }
+pub fn Crossing.new(wedding: Wedding) -> Crossing {
+  Crossing { wedding, reel: wedding.setting(), party: wedding.party() }
+}
 
 pub fn Crossing.roll(self) -> F64 { @reel.swell().roll(@tick) }
 
@@ -29,7 +35,7 @@ pub fn Crossing.surge(self) -> F64 { (@cook.slosh.height / rim(@soup.pan)).clamp
 pub fn Crossing.calming_side(self) -> F64 { @cook.slosh.calming_side(@roll()) }
 
 pub fn Crossing.hungry_guests(self) -> List<Role> {
-  @reel.guests().filter(guest => not @soup.has_fed(guest))
+  @party.guests().filter(guest => not @soup.has_fed(guest))
 }
 
 pub fn Crossing.newlywed_being_served(self) -> Role? {
@@ -43,7 +49,7 @@ pub fn Crossing.newlywed_being_served(self) -> Role? {
 }
 
 pub fn Crossing.bodies(self) -> List<Body> {
-  @reel.bodies(@tick) + [Body { role: :cook, at: @cook.at }]
+  @party.bodies(@tick) + [Body { role: :cook, at: @cook.at }]
 }
 
 pub fn Crossing.is_over(self) -> Bool {
@@ -105,7 +111,8 @@ fn Crossing.steer(edit self, steering: Steering) {
   // Each drop of a jolt is marked as jolted, and no drop of a wave is.
   claim if @cook.tongue is some(leaving) { @soup.flying.last()?.is_jolted == leaving.is_jolt() }
 
-  @cook.step(steering, Surroundings(@reel, @tick), @soup.pan)
+  around = Surroundings { reel: @reel, tick: @tick, bodies: @party.bodies(@tick) }
+  @cook.step(steering, around, @soup.pan)
   if @cook.tongue is some(leaving) { @soup.throw(leaving.next_drop(@cook.at)) }
   if @tick >= @reel.docking_tick() { @stage = :docked }
   if @cook.at.z >= @reel.length { @stage = :at_the_bow }

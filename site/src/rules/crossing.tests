@@ -6,7 +6,7 @@ fn hold(edit crossing: Crossing, ticks: Int, helm: Helm = :steady, pace: Pace = 
 }
 
 test "drawing level with the vicar and swerving feeds him, and spills nothing" {
-  var crossing = Crossing(:one)
+  var crossing = Crossing(:reel(:one))
   hold(edit crossing, 100, pace: :ahead)
   hold(edit crossing, each(24..=36), helm: :starboard)
   hold(edit crossing, 26, helm: :port)
@@ -16,14 +16,14 @@ test "drawing level with the vicar and swerving feeds him, and spills nothing" {
 }
 
 test "the couple get a serving each when the cook reaches them" {
-  var crossing = Crossing(:one)
+  var crossing = Crossing(:reel(:one))
   while not crossing.is_over() { hold(edit crossing, 1, pace: :ahead) }
   expect crossing.stage == :at_the_bow
   expect crossing.soup.bowl(:bride) == 20 and crossing.soup.bowl(:groom) == 20
 }
 
 test "if the ferry docks first, soup in the air still lands, and the couple get none" {
-  var crossing = Crossing(:one)
+  var crossing = Crossing(:reel(:one))
   hold(edit crossing, 180 * 60 - 60)
   hold(edit crossing, 30, helm: :starboard)
   hold(edit crossing, 30, helm: :port)
@@ -33,7 +33,7 @@ test "if the ferry docks first, soup in the air still lands, and the couple get 
 }
 
 test "the same steering gives the same crossing" (reel: Reel, moves: List<(Steering, u8)>) {
-  var first = Crossing(reel), second = Crossing(reel)
+  var first = Crossing(:reel(reel)), second = Crossing(:reel(reel))
   for (steering, ticks) in moves {
     hold(edit first, ticks / 4, helm: steering.helm, pace: steering.pace)
     hold(edit second, ticks / 4, helm: steering.helm, pace: steering.pace)
@@ -85,4 +85,12 @@ test "a wave is caught whole, though the cook bumps the accordionist while it's 
   expect bumped.bump is some((:accordionist, _)) and bumped.tongue?.side == -1.0
   drops = after(:one, "U245 W20 L40 R12 L28 W120").soup
   expect drops.bowl(:grandmother) == 25 and drops.pan == 335
+}
+
+test "charter 39 has a heavy swell and four minutes, and a cook who stays put spills nothing" {
+  crossing = Crossing(:charter(39)).played_out()
+  expect crossing.reel.weather == "A heavy swell" and crossing.party.guests().size is 7 | 8
+  expect crossing.stage == :docked and crossing.tick == 4 * 3600
+  expect crossing.soup.pan == 360 and crossing.soup.stains.is_empty()
+  expect crossing.cook.at == Cook {}.at
 }

@@ -1,3 +1,4 @@
+import ./helpers { party_of }
 import ./cast { Role }
 import ./soup { Surface }
 import ./tongue { Tongue }
@@ -52,7 +53,8 @@ test "whatever comes down beyond the rail is lost at sea" (
   z = (reel.length + 3.0) * F64(along) / 255.0
   x = each(-1.0, 1.0) * (reel.half_width(z) + 0.01 * F64(out))
   drop = Drop { at: Point { x, y: 0.01, z }, velocity: Point { y: -5.0 }, tongue: 0 }
-  :splashes(stain) = fate(drop, reel.bodies(tick), reel, tick, 0) else panic("expected a splash")
+  :splashes(stain) =
+    fate(drop, party_of(reel).bodies(tick), reel, tick, 0) else panic("expected a splash")
   expect stain.surface == :sea and stain.at.x.abs() >= reel.half_width(stain.at.z)
   expect stain.at.distance_to(drop.at) < 0.6
 }

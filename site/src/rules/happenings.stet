@@ -2,8 +2,8 @@
 import ./cast { Role }
 import ./cook { Steering }
 import ./crossing { Crossing, Stage }
-import ./reels { Reel }
 import ./soup { Surface, serving }
+import ./wedding { Wedding }
 
 // Someone who's this near the couple is reminded of any guests that they've passed.
 const last_chance = 4.0
@@ -12,7 +12,7 @@ const last_chance = 4.0
 const low_pan = 13 * serving
 
 pub type Happening =
-  | began(Reel)
+  | began(Wedding)
   | sloshed
   | threw
   | fed(Role)
@@ -32,7 +32,7 @@ pub fn during_step(edit crossing: Crossing, steering: Steering) -> List<Happenin
   }
 
   // Nor does any guest's serving.
-  claim every guest in crossing.reel.guests() {
+  claim every guest in crossing.party.guests() {
     if crossing.soup.has_fed(guest) and not (old crossing).soup.has_fed(guest) {
       result.has(:fed(guest))
     }
@@ -45,7 +45,7 @@ pub fn during_step(edit crossing: Crossing, steering: Steering) -> List<Happenin
 
 fn to_cook(before: Crossing, after: Crossing) -> List<Happening> {
   var seen = List<Happening>()
-  if after.tick == 1 { seen.push(:began(after.reel)) }
+  if after.tick == 1 { seen.push(:began(after.wedding)) }
   if before.calming_side() == 0.0 and after.calming_side() != 0.0 { seen.push(:sloshed) }
 
   if after.cook.tongue?.start == after.tick { seen.push(:threw) }
@@ -92,7 +92,7 @@ fn to_soup(before: Crossing, after: Crossing) -> List<Happening> {
 // A warning has to allow for the soup that's on its way to a bowl.
 fn leaves_a_guest_hungry(crossing: Crossing) -> Bool {
   landed = crossing.soup_once_landed()
-  crossing.reel.guests().any(guest => not landed.has_fed(guest))
+  crossing.party.guests().any(guest => not landed.has_fed(guest))
 }
 
 fn has_enough_for_the_couple(crossing: Crossing) -> Bool {

@@ -1,5 +1,6 @@
 import ./helpers { after, wild_steering }
 import ./tapes
+import ./reels { Reel }
 
 fn watch(take crossing: Crossing, keys: [Steering]) -> List<Happening> {
   var seen = List<Happening>()
@@ -8,24 +9,25 @@ fn watch(take crossing: Crossing, keys: [Steering]) -> List<Happening> {
 }
 
 test "a clean crossing reports each guest once, and has nothing to apologise for" {
-  seen = watch(Crossing(:one), tapes.performance(:one)).filter(it => not (it is :threw | :sloshed))
+  seen = watch(Crossing(:reel(:one)), tapes.performance(:reel(:one)))
+    .filter(it => not (it is :threw | :sloshed))
   expect seen == [
-    :began(:one), :fed(:vicar), :fed(:grandmother), :fed(:aunt), :fed(:captain),
+    :began(:reel(:one)), :fed(:vicar), :fed(:grandmother), :fed(:aunt), :fed(:captain),
     :ended(:at_the_bow),
   ]
 }
 
 test "walking past everyone brings a reminder" {
-  expect watch(Crossing(:one), tapes.unwind("U1200")).has(:left_guests_hungry)
+  expect watch(Crossing(:reel(:one)), tapes.unwind("U1200")).has(:left_guests_hungry)
 }
 
 test "emptying the pan brings one warning when it's low, and one when the couple's share goes" {
-  seen = watch(Crossing(:one), tapes.unwind("L40 R40 ".repeat(40)))
+  seen = watch(Crossing(:reel(:one)), tapes.unwind("L40 R40 ".repeat(40)))
   expect seen.filter(it => it is :pan_is_low | :pan_is_short) == [:pan_is_low, :pan_is_short]
 }
 
 test "the couple's share is mourned just as the pan drops under two servings" {
-  var crossing = Crossing(:one), pans = List<Int>()
+  var crossing = Crossing(:reel(:one)), pans = List<Int>()
   for steering in tapes.unwind("L40 R40 ".repeat(40)) {
     if during_step(edit crossing, steering).has(:pan_is_short) { pans.push(crossing.soup.pan) }
   }
@@ -38,14 +40,14 @@ test "a taste that spills nothing is still reported, and leaves the guest hungry
   crossing = after(:one, keys)
   expect 0 < crossing.soup.bowl(:vicar) < 20 and crossing.soup.stains.is_empty()
   expect crossing.hungry_guests().has(:vicar)
-  expect watch(Crossing(:one), tapes.unwind(keys)).count(it => it == :half_fed) == 1
+  expect watch(Crossing(:reel(:one)), tapes.unwind(keys)).count(it => it == :half_fed) == 1
 }
 
 // This feeds three guests, and stops on the captain's line.
 const to_the_captain = "U100 W20 R34 L28 W85 U149 W20 L42 R28 W100 U201 W20 R34 L28 W85 U150 W20"
 
 test "a cook who serves the captain and hurries on isn't told to go back" {
-  seen = watch(Crossing(:one), tapes.unwind("{to_the_captain} L34 R28 U200"))
+  seen = watch(Crossing(:reel(:one)), tapes.unwind("{to_the_captain} L34 R28 U200"))
   expect seen.has(:fed(:captain)) and not seen.has(:left_guests_hungry)
 }
 
@@ -85,13 +87,15 @@ test "whatever the bride has caught, the couple are mourned just when the pan ca
 }
 
 test "a cook who stands in the cousins' way is bumped twice, and both are reported" {
-  expect watch(Crossing(:one), tapes.unwind("U320 W300")).count(it => it == :bumped(:cousins)) == 2
+  expect watch(Crossing(:reel(:one)), tapes.unwind("U320 W300"))
+      .count(it => it == :bumped(:cousins))
+    == 2
 }
 
 test "however wild the steering, soup is only knocked out by a bump that's reported" {
-  var crossing = Crossing(Reel.all[each(0..4)]), jolts = 0
+  var crossing = Crossing(:reel(Reel.all[each(0..4)])), jolts = 0
   for seed in 0..30 {
-    crossing = Crossing(crossing.reel)
+    crossing = Crossing(crossing.wedding)
     for steering in wild_steering(seed, 1500) {
       seen = during_step(edit crossing, steering)
       if seen.has(:threw) and crossing.cook.tongue?.side == 0.0 {

@@ -4,13 +4,20 @@ import random
 import ./cast { Role }
 import ./cook { Helm, Pace, Steering }
 import ./crossing { Crossing }
+import ./party { Party }
 import ./reels { Reel }
 import ./script
 import ./tapes
+import ./wedding { Wedding }
+
+pub const all_charters: List<Wedding> = List.filled_by(400, index => Wedding.charter(index + 1))
+pub const all_weddings: List<Wedding> = Reel.all.map(reel => Wedding.reel(reel)) + all_charters
+
+pub fn party_of(reel: Reel) -> Party { Wedding.reel(reel).party() }
 
 // The crossing that these words of a tape lead to.
 pub fn after(reel: Reel, words: Str) -> Crossing {
-  var crossing = Crossing(reel)
+  var crossing = Crossing(:reel(reel))
   for steering in tapes.unwind(words) { crossing.step(steering) }
   crossing
 }

@@ -6,7 +6,10 @@ pub type Lesson = walk | go_back | run(is_to_starboard: Bool) | calm
 
 pub fn next(crossing: Crossing) -> Lesson? {
   hungry = crossing.hungry_guests()
-  if crossing.reel != :one or crossing.stage != :under_way or hungry.size <= 2 { return none }
+  if crossing.wedding != :reel(:one) or crossing.stage != :under_way or hungry.size <= 2 {
+    return none
+  }
+
   if not crossing.soup.flying.is_empty() { return :calm }
 
   cook = crossing.cook.at

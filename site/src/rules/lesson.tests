@@ -10,3 +10,5 @@ test lesson_after {
   "U100 W20 R34 L28 W85 U149"                 => :run(false)
   "U100 W20 R34 L28 W85 U149 W20 L42 R28 W85" => none
 }
+
+test "a charter in light airs has no lessons" { expect next(Crossing(:charter(1))) is none }

@@ -1,5 +1,5 @@
 import ./cast { Role }
-import ./helpers { wild_steering }
+import ./helpers { party_of, wild_steering }
 import ./reels { Reel }
 import ./showing { Showing }
 import ./tapes
@@ -16,7 +16,7 @@ fn signs(take showing: Showing, keys: [Steering]) -> List<Sign?> {
 }
 
 fn sign_after(keys: Str) -> Sign? {
-  try signs(Showing.for_player(:one), tapes.unwind("U100 W20 {keys}")).last()
+  try signs(Showing.for_player(:reel(:one)), tapes.unwind("U100 W20 {keys}")).last()
 }
 
 test sign_after {
@@ -32,7 +32,7 @@ test sign_after {
 test "each of the head waiter's throws is counted down for the 18 ticks before its first cue" {
   var countdowns = 0
   for reel in Reel.all {
-    var showing = Showing.by_head_waiter(reel), shown = List<Sign?>(), cued = Set<Role>()
+    var showing = Showing.by_head_waiter(:reel(reel)), shown = List<Sign?>(), cued = Set<Role>()
     while not showing.has_ended() {
       _ = showing.advance(1.0 / 60.0, Steering {})
       if showing.aim()?.feeds is some(guest) and not cued.has(guest) {
@@ -64,8 +64,8 @@ fn plain_sign(take crossing: Crossing, steering: Steering) -> Sign? {
 
 // Returns the number of ticks at which "Ready…" showed.
 fn compare_with_plain(reel: Reel, keys: [Steering]) -> Int {
-  var crossing = Crossing(reel)
-  shown = signs(Showing.for_player(reel), keys)
+  var crossing = Crossing(:reel(reel))
+  shown = signs(Showing.for_player(:reel(reel)), keys)
   for tick, steering in keys {
     crossing.step(steering)
     expect shown[tick] == plain_sign(crossing, steering)
@@ -77,7 +77,8 @@ fn compare_with_plain(reel: Reel, keys: [Steering]) -> Int {
 test "at every tick, the sign is the one that keeping the steering calls for" {
   set_time_limit(3m)
   reel = Reel.all[each(0..4)]
-  expect compare_with_plain(reel, tapes.performance(reel)) >= 18 * reel.guests().size
+  expect compare_with_plain(reel, tapes.performance(:reel(reel)))
+    >= 18 * party_of(reel).guests().size
 
   var warnings = 0
   for seed in 0..12 {
@@ -92,7 +93,7 @@ test "however wild the steering, no throw that would feed a guest is given up as
   reel = Reel.all[each(0..4)]
   var cues = 0
   for seed in 0..40 {
-    var crossing = Crossing(reel)
+    var crossing = Crossing(:reel(reel))
     for steering in wild_steering(seed, 2500) {
       crossing.step(steering)
       feeds = aim.forecast(crossing, steering)?.feeds is not none

@@ -44,6 +44,21 @@ pub fn Member.body(self, swell: Swell, tick: Int) -> Body {
 
 fn turn(tick: Int, bars: Int) -> F64 { tau * F64(tick) / F64(bars * swing_ticks) }
 
+// Everyone aboard but the cook. A crossing is copied for each forecast, and the copies share these.
+pub type Party { members: Frozen<List<Member>>, swell: Swell }
+
+pub fn Party.new(take members: List<Member>, swell: Swell) -> Party {
+  Party { members: Frozen.of(members), swell }
+}
+
+pub fn Party.bodies(self, tick: Int) -> List<Body> {
+  @members.value.map(member => member.body(@swell, tick))
+}
+
+pub fn Party.roles(self) -> List<Role> { @members.value.map(member => member.role) }
+
+pub fn Party.guests(self) -> List<Role> { @roles().filter(role => role.part == :guest) }
+
 // Bowls are held out toward the middle of the deck.
 pub fn Body.bowl(self) -> Point {
   Point { x: @at.x - arm_length * @at.x.sign(), y: bowl_height, z: @at.z }

@@ -2,6 +2,7 @@
 import ./cast { Role }
 import ./reels { Reel, half_beam, prow }
 import ./soup { Stain }
+import ./wedding { Wedding }
 
 pub const width = 1200.0
 pub const height = 760.0
@@ -18,21 +19,23 @@ pub data Sitter { role: Role, x: F64, y: F64, scale: F64 }
 pub data Blot { x: F64, y: F64, radius: F64, squash: F64 }
 
 // The band and the dancers stand on the deckhouse roof, and the guests flank the couple in front.
-pub fn sitters(reel: Reel) -> List<Sitter> {
+pub fn sitters(wedding: Wedding) -> List<Sitter> {
   claim every sitter in result { sitter.scale >= 1.0 }
 
-  guests = reel.guests()
+  party = wedding.party()
+  guests = party.guests()
   middle = (guests.size + 1) / 2
   front = guests[..middle] + [Role.bride, Role.groom, Role.cook] + guests[middle..]
-  back = reel.roles().filter(role => role.part == :bystander)
-  row(back, roof, 1.05) + row(front, front_row, front_scale(reel))
+  back = party.roles().filter(role => role.part == :bystander)
+  row(back, roof, 1.05) + row(front, front_row, front_scale(guests.size))
 }
 
 // The photographer steps back to fit a larger party in.
-table front_scale(reel: Reel) -> F64 {
-  :one or :two => 1.3
-  :three       => 1.22
-  :four        => 1.05
+table front_scale(guests: Size) -> F64 {
+  0..=6 => 1.3
+  7     => 1.22
+  8     => 1.13
+  else  => 1.05
 }
 
 fn row(roles: [Role], y: F64, scale: F64) -> List<Sitter> {
@@ -69,13 +72,13 @@ table headroom(role: Role) -> F64 {
   else                               => 28.0
 }
 
-pub fn blots(reel: Reel, stains: [Stain]) -> List<Blot> {
+pub fn blots(wedding: Wedding, stains: [Stain]) -> List<Blot> {
   claim result.size == stains.size
 
   // Each is large enough to see.
   claim every one in result { one.radius >= 5.0 and one.squash >= 0.4 }
 
-  everyone = sitters(reel)
+  (reel, everyone) = (wedding.setting(), sitters(wedding))
   stains.map(stain => blot(stain, reel, everyone))
 }
 

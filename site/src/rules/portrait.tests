@@ -2,61 +2,75 @@ import random
 
 import ./cook { Helm, Pace, Steering }
 import ./crossing { Crossing }
-import ./helpers { after, wild_steering }
+import ./helpers { after, all_weddings, party_of, wild_steering }
 import ./soup { Drop, Soup }
 import ./space { Point }
 
 test "everyone who can be splashed is in the photograph, once" {
-  reel = Reel.all[each(0..4)]
-  aboard = Crossing(reel).bodies().map(body => body.role).filter(role => role != :bench)
-  expect sitters(reel).map(sitter => Int(sitter.role)).sorted()
+  wedding = all_weddings[each(0..404)]
+  aboard = Crossing(wedding).bodies().map(body => body.role).filter(role => role != :bench)
+  expect sitters(wedding).map(sitter => Int(sitter.role)).sorted()
     == aboard.map(role => Int(role)).sorted()
 }
 
 test "a stain on the groom is drawn on the groom" {
   // In the first reel he stands at 588, and a meter is 130 pixels.
   stain = Stain { surface: :person(:groom), at: Point { x: 0.1, y: 1.0 } }
-  expect blots(:one, [stain]).map(it => (it.x.round(), it.y)) == [(601.0, 510.0)]
+  expect blots(:reel(:one), [stain]).map(it => (it.x.round(), it.y)) == [(601.0, 510.0)]
 }
 
 test "however wild the crossing, every stain is inside the frame" {
   reel = Reel.all[each(0..4)]
-  var rng = random.new(each(0..8)), crossing = Crossing(reel)
+  var rng = random.new(each(0..8)), crossing = Crossing(:reel(reel))
   while not crossing.is_over() {
     steering = Steering { helm: Helm.all[rng.below(3)], pace: Pace.all[min(rng.below(7) / 2, 2)] }
     for _ in 0..rng.between(10, 60) { crossing.step(steering) }
   }
 
   expect crossing.soup.stains.size > 100
-  for it in blots(reel, crossing.soup.stains) {
+  for it in blots(:reel(reel), crossing.soup.stains) {
     expect it.radius < it.x < width - it.radius and it.radius < it.y < height - it.radius
+  }
+}
+
+test "in every charter, a wild crossing's stains are inside the frame, each in a place of its own" {
+  set_time_limit(3m)
+  for number in 1..=400 {
+    var crossing = Crossing(:charter(number))
+    for steering in wild_steering(number, 2000) { crossing.step(steering) }
+    marks = blots(crossing.wedding, crossing.soup.stains)
+    expect marks.size > 20 and none_is_hidden(marks)
+    for it in marks {
+      expect it.radius < it.x < width - it.radius and it.radius < it.y < height - it.radius
+    }
   }
 }
 
 test "soup that was thrown astern of the start is in the frame" {
   stains =
     List.filled_by(50, i => Stain { surface: :deck, at: Point { x: F64(i) / 10.0, z: -1.5 } })
-  expect blots(:one, stains).all(it => it.x > it.radius)
+  expect blots(:reel(:one), stains).all(it => it.x > it.radius)
 }
 
 test "each blot is on what its drop hit: the planks, the open water on that side, or the person" {
   reel = Reel.all[each(0..4)]
   var stains = List<Stain>()
   for seed in 0..8 {
-    var crossing = Crossing(reel)
+    var crossing = Crossing(:reel(reel))
     for steering in wild_steering(seed, 4000) { crossing.step(steering) }
     stains += crossing.soup.stains
   }
 
   expect stains.any(it => it.surface == :deck) and stains.any(it => it.surface == :sea)
   expect stains.any(it => it.surface is :person(_))
-  for index, it in blots(reel, stains) {
+  for index, it in blots(:reel(reel), stains) {
     stain = stains[index]
     expect match stain.surface {
       // The front row stands at 640, and the deckhouse is between 206 and 994.
       :deck => 640.0 < it.y < 760.0
       :sea => 190.0 < it.y < 368.0 and if stain.at.x > 0.0 { it.x > 994.0 } else { it.x < 206.0 }
-      :person(role) => sitters(reel).any(sitter => sitter.role == role and covers(sitter, it))
+      :person(role) =>
+        sitters(:reel(reel)).any(sitter => sitter.role == role and covers(sitter, it))
     }
   }
 }
@@ -72,7 +86,7 @@ fn covers(sitter: Sitter, mark: Blot) -> Bool {
 test "ten drops that run over the vicar's bowl are ten blots on him" {
   stains = after(:one, "U100 W20 R34 L28 W200 R30 L28 W200").soup.stains
   expect stains.size == 10 and stains.all(stain => stain.surface == :person(:vicar))
-  expect Set.of(blots(:one, stains).map(it => "{it.x.round()} {it.y.round()}")).size == 10
+  expect Set.of(blots(:reel(:one), stains).map(it => "{it.x.round()} {it.y.round()}")).size == 10
 }
 
 fn none_is_hidden(marks: [Blot]) -> Bool {
@@ -82,14 +96,14 @@ fn none_is_hidden(marks: [Blot]) -> Bool {
 test "however wild the crossing, every stain has a place of its own" {
   reel = Reel.all[each(0..4)]
   for seed in 0..60 {
-    var crossing = Crossing(reel)
+    var crossing = Crossing(:reel(reel))
     for steering in wild_steering(seed, 3000) { crossing.step(steering) }
-    expect none_is_hidden(blots(reel, crossing.soup.stains))
+    expect none_is_hidden(blots(:reel(reel), crossing.soup.stains))
   }
 }
 
 test "whoever's bowl runs over, more drops stain more of them" {
-  holders = Reel.four.roles().filter(role => role.has_bowl())
+  holders = party_of(:four).roles().filter(role => role.has_bowl())
   (role, spilled) = (holders[each(0..holders.size)], each(2, 10, 30))
   var drops = Soup()
   for _ in 0..40 + spilled {
@@ -98,7 +112,7 @@ test "whoever's bowl runs over, more drops stain more of them" {
   }
 
   // These squares are about as wide as half a blot.
-  marks = blots(:four, drops.stains)
+  marks = blots(:reel(:four), drops.stains)
   squares = Set.of(marks.map(it => "{(it.x / 6.0).floor()} {(it.y / 6.0).floor()}"))
   expect none_is_hidden(marks) and squares.size > spilled / 2
 }

@@ -1,6 +1,5 @@
 // The four crossings. After any change here, record the head waiter's tapes again (README.md).
-import ./cast { Role }
-import ./party { Body, Member, place }
+import ./party { Member, place }
 import ./space { Point, ticks_per_second }
 import ./swell { Swell }
 
@@ -38,21 +37,8 @@ pub fn Reel.swell(self) -> Swell {
   }
 }
 
-pub fn Reel.bodies(self, tick: Int) -> List<Body> {
-  parties[Int(self)].map(member => member.body(@swell(), tick))
-}
-
-pub fn Reel.roles(self) -> List<Role> { parties[Int(self)].map(member => member.role) }
-
-pub fn Reel.guests(self) -> List<Role> { @roles().filter(role => role.part == :guest) }
-
-fn couple(reel: Reel) -> List<Member> {
-  [place(:bride, -2.2, reel.length + 1.8), place(:groom, 2.2, reel.length + 1.8)]
-}
-
-const parties: List<List<Member>> = Reel.all.map(reel => passengers(reel) + couple(reel))
-
-fn passengers(reel: Reel) -> List<Member> {
+// Everyone but the couple, from stern to bow.
+pub fn passengers(reel: Reel) -> List<Member> {
   match reel {
     :one => [
       place(:vicar, 4.7, 6.0),

@@ -1,6 +1,7 @@
 // The search that records the head waiter's tapes. It tries keys on copies of the real crossing.
 import ./cast { Role }
 import ./crossing { Crossing }
+import ./helpers { party_of }
 import ./reels { Reel }
 import ./tapes
 import ./verdict
@@ -55,8 +56,8 @@ fn Rehearsal.approach(self, z: F64, finish: fn(Rehearsal) -> Rehearsal?) -> Rehe
 }
 
 pub fn record(reel: Reel) -> Text? {
-  var rehearsal = Rehearsal { crossing: Crossing(reel) }
-  for body in reel.bodies(0).filter(body => body.role.part == :guest) {
+  var rehearsal = Rehearsal { crossing: Crossing(:reel(reel)) }
+  for body in party_of(reel).bodies(0).filter(body => body.role.part == :guest) {
     rehearsal = try rehearsal.approach(body.at.z, there => there.swerve_at(body.role, body.at.x))
   }
 
@@ -64,7 +65,7 @@ pub fn record(reel: Reel) -> Text? {
 }
 
 test "the search still finds a way to win the first reel" {
-  var crossing = Crossing(:one)
+  var crossing = Crossing(:reel(:one))
   for steering in tapes.unwind("{record(:one) else ""} W60") { crossing.step(steering) }
   expect verdict.stars(crossing) == 3
 }

@@ -6,10 +6,11 @@ import ./happenings { Happening }
 pub fn line(happening: Happening, turn: Int) -> Text {
   match happening {
     :threw | :sloshed | :ended(:under_way) => ""
-    :began(:one) => "“Ladle overboard!”"
-    :began(:two) => "Somebody, unforgivably, has asked for a waltz."
-    :began(:three) => "Nobody had thought to bolt down the benches. Or the cake."
-    :began(:four) => "The captain describes it as a little fresh."
+    :began(:reel(:one)) => "“Ladle overboard!”"
+    :began(:reel(:two)) => "Somebody, unforgivably, has asked for a waltz."
+    :began(:reel(:three)) => "Nobody had thought to bolt down the benches. Or the cake."
+    :began(:reel(:four)) => "The captain describes it as a little fresh."
+    :began(charter) => "{charter.numbered()}: {charter.title()}"
     :fed(role) => thanks(role)
     :half_fed => "Sorry, that was only a taste. A serving takes a harder swerve."
     :splashed(:deck) => to_the_deck[turn.floor_mod(to_the_deck.size)]

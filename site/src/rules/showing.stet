@@ -5,11 +5,11 @@ import ./cook { Steering }
 import ./crossing { Crossing }
 import ./happenings { Happening }
 import ./lookout { Lookout, Sign }
-import ./reels { Reel }
 import ./script
 import ./slosh { swing_ticks }
 import ./space { tick_seconds }
 import ./tapes
+import ./wedding { Wedding }
 
 // A longer gap between frames is a stall, and the film doesn't try to make it up.
 const longest_frame = 0.25
@@ -33,16 +33,16 @@ pub type Showing {
 }
   claim if @ticks_since_over > 0 { @crossing.is_over() and @cards.owes_nothing() }
   claim @lookout.is_watching(@crossing)
-  claim every guest in @crossing.reel.guests() {
+  claim every guest in @crossing.party.guests() {
     if @crossing.soup.has_fed(guest) { @cards.fed.has(guest) }
   }
 
-pub fn Showing.for_player(reel: Reel) -> Showing {
-  Showing { crossing: Crossing(reel), lookout: Lookout(Crossing(reel), Steering {}) }
+pub fn Showing.for_player(wedding: Wedding) -> Showing {
+  Showing { crossing: Crossing(wedding), lookout: Lookout(Crossing(wedding), Steering {}) }
 }
 
-pub fn Showing.by_head_waiter(reel: Reel) -> Showing {
-  Showing { ..Showing.for_player(reel), tape: tapes.performance(reel) }
+pub fn Showing.by_head_waiter(wedding: Wedding) -> Showing {
+  Showing { ..Showing.for_player(wedding), tape: tapes.performance(wedding) }
 }
 
 pub fn Showing.advance(edit self, seconds: F64, steering: Steering) -> List<Happening> {
@@ -101,7 +101,7 @@ pub fn Showing.has_ended(self) -> Bool {
   claim if result { @crossing.is_over() and not @cards.owes_an_apology() }
 
   // It also waits until every guest who has a serving has had their thanks read.
-  claim every guest in @crossing.reel.guests() {
+  claim every guest in @crossing.party.guests() {
     if result and @crossing.soup.bowl(guest) >= 20 { @cards.fed[..@cards.thanked].has(guest) }
   }
 

@@ -1,9 +1,10 @@
 import ./cast { Role }
 import ./helpers { Run, apologises_for_a_miss, expect_thanks, is_an_apology, runs, wild_steering }
 import ./verdict
+import ./reels { Reel }
 
 fn swerve_at(frames_a_second: Int) -> Crossing {
-  var showing = Showing.for_player(:four)
+  var showing = Showing.for_player(:reel(:four))
   for steering in [
     Steering { helm: :starboard },
     Steering { helm: :port },
@@ -25,7 +26,7 @@ test "every drop lands in the same place at any frame rate" {
 
 test "at any frame rate, a minute of wild steering gives just what the rules give tick by tick" {
   (reel, frames_a_second) = (Reel.all[each(0..4)], each(4, 24, 60, 144))
-  var showing = Showing.for_player(reel), expected = Crossing(reel)
+  var showing = Showing.for_player(:reel(reel)), expected = Crossing(:reel(reel))
   keys = wild_steering(1, 3600)
   for tick in 0..3600 by 30 {
     for _ in 0..30 { expected.step(keys[tick]) }
@@ -36,20 +37,20 @@ test "at any frame rate, a minute of wild steering gives just what the rules giv
 }
 
 test "a stall counts as a quarter of a second" {
-  var showing = Showing.for_player(:one)
+  var showing = Showing.for_player(:reel(:one))
   _ = showing.advance(30.0, Steering {})
   expect showing.crossing.tick == 15
 }
 
 test "the head waiter takes no notice of the player's keys" {
-  var showing = Showing.by_head_waiter(:one)
+  var showing = Showing.by_head_waiter(:reel(:one))
   for _ in 0..20 { _ = showing.advance(0.25, Steering { helm: :port }) }
   expect showing.crossing.soup.has_fed(:vicar)
 }
 
 // The cards that go up during the first reel, after the opening one.
 fn cards_during(words: Str) -> List<Text> {
-  var showing = Showing.for_player(:one), shown = List<Text>()
+  var showing = Showing.for_player(:reel(:one)), shown = List<Text>()
   for steering in tapes.unwind(words) {
     _ = showing.advance(1.0 / 60.0, steering)
     if showing.card() is some(card) and shown.last() != card { shown.push(card) }
@@ -83,7 +84,7 @@ test "a miss that lands as the ferry docks gets its apology" {
 }
 
 test "however wild the crossing, each stain soon gets an apology that there's time to read" {
-  var showing = Showing.for_player(Reel.all[each(0..4)])
+  var showing = Showing.for_player(:reel(Reel.all[each(0..4)]))
   var apologised_for = 0
   var reading = 0
   var waiting = 0
@@ -101,13 +102,13 @@ test "however wild the crossing, each stain soon gets an apology that there's ti
 }
 
 test "the head waiter's showing of each reel ends with three stars" {
-  var showing = Showing.by_head_waiter(Reel.all[each(0..4)])
+  var showing = Showing.by_head_waiter(:reel(Reel.all[each(0..4)]))
   for _ in 0..400 { _ = showing.advance(0.25, Steering {}) }
   expect showing.has_ended() and verdict.stars(showing.crossing) == 3
 }
 
 test "the film ends two seconds after the ferry docks" {
-  var showing = Showing.for_player(:one)
+  var showing = Showing.for_player(:reel(:one))
   for quarter in 1..=182 * 4 {
     _ = showing.advance(0.25, Steering {})
     expect showing.has_ended() == (quarter == 182 * 4)
@@ -130,7 +131,7 @@ fn watch_to_the_end(edit showing: Showing, keys: [Steering]) -> (List<Run>, List
 test "every guest thanks the head waiter, who's still advised about a low pan" {
   (reel, guests, pan) =
     each((Reel.one, 4, 220), (Reel.two, 6, 170), (Reel.three, 7, 150), (Reel.four, 9, 95))
-  var showing = Showing.by_head_waiter(reel)
+  var showing = Showing.by_head_waiter(:reel(reel))
   (seen, fed) = watch_to_the_end(edit showing, [])
   expect fed.size == guests
   expect_thanks(seen, fed)
@@ -141,7 +142,7 @@ test "every guest thanks the head waiter, who's still advised about a low pan" {
 }
 
 test "the photograph waits for the thanks of a guest who's fed as the ferry docks" {
-  var showing = Showing.for_player(:one)
+  var showing = Showing.for_player(:reel(:one))
   keys = tapes.unwind("U100 W{each(10560, 10600, 10630)} R34 L28")
   (seen, fed) = watch_to_the_end(edit showing, keys)
   expect fed == [:vicar] and seen.any(run => run.words.contains("has arrived") and run.ticks >= 90)
@@ -153,7 +154,7 @@ test "however wild the crossing, everyone who's fed is thanked before the photog
   reel = Reel.all[each(0..4)]
   var servings = 0
   for seed in 0..40 {
-    var showing = Showing.for_player(reel)
+    var showing = Showing.for_player(:reel(reel))
     (seen, fed) = watch_to_the_end(edit showing, wild_steering(seed, 15000))
     expect_thanks(seen, fed)
     servings += fed.size
@@ -164,7 +165,7 @@ test "however wild the crossing, everyone who's fed is thanked before the photog
 
 // The ticks of the first reel at which something is so.
 fn ticks_when(words: Str, is_so: fn(Showing) -> Bool) -> List<Int> {
-  var showing = Showing.for_player(:one), ticks = List<Int>()
+  var showing = Showing.for_player(:reel(:one)), ticks = List<Int>()
   for steering in tapes.unwind(words) {
     _ = showing.advance(1.0 / 60.0, steering)
     if is_so(showing) { ticks.push(showing.crossing.tick) }
@@ -185,4 +186,10 @@ test "the reminder shows at once beside the captain's thanks, until the cook rea
 test "a cook who turns back has time to read the reminder, and gets another when he returns" {
   keys = "W120 U600 W20 L34 R28 W30 U53 D30 W200 U40 W200"
   expect ticks_when(keys, it => it.reminder() is not none) == span(885, 150) + span(1139, 150)
+}
+
+test "a charter's opening card gives its number and title" {
+  var showing = Showing.for_player(:charter(1))
+  _ = showing.advance(0.1, Steering {})
+  expect showing.card() == "Charter 1: Mabel Weds Horace"
 }

@@ -2,6 +2,7 @@
 // won, and the page can play them. rehearsal.tests found them.
 import ./cook { Steering }
 import ./reels { Reel }
+import ./wedding { Wedding }
 
 // Each word is a key and the ticks for which it's held: Up, Down, Left, Right, or W to wait.
 fn tape(reel: Reel) -> Str {
@@ -45,4 +46,7 @@ pub fn unwind(words: Str) -> List<Steering> {
   ticks
 }
 
-pub fn performance(reel: Reel) -> List<Steering> { unwind(tape(reel)) }
+pub fn performance(wedding: Wedding) -> List<Steering> {
+  :reel(reel) = wedding else panic("no charter has been rehearsed yet")
+  unwind(tape(reel))
+}

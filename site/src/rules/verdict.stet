@@ -9,7 +9,7 @@ pub table Star  | title: Str {
 }
 
 spec fn feeds_the_guests(crossing: Crossing) -> Bool {
-  every guest in crossing.reel.guests() { crossing.soup.bowl(guest) >= 20 }
+  every guest in crossing.party.guests() { crossing.soup.bowl(guest) >= 20 }
 }
 
 spec fn feeds_the_couple(crossing: Crossing) -> Bool {
@@ -25,7 +25,7 @@ pub fn has_earned(crossing: Crossing, star: Star) -> Bool {
   claim if star == :couple_served { result == feeds_the_couple(crossing) }
   claim if star == :tidy { result == is_a_triumph(crossing) }
 
-  guests_ate = crossing.reel.guests().all(guest => crossing.soup.has_fed(guest))
+  guests_ate = crossing.party.guests().all(guest => crossing.soup.has_fed(guest))
   couple_ate = crossing.soup.has_fed(:bride) and crossing.soup.has_fed(:groom)
   match star {
     :everyone_fed => guests_ate
