@@ -92,7 +92,12 @@ In site/src, rules/ is the game, with no vars or views: start at soup.stet and c
 
 After changing the physics or a reel, record the head waiter again, and paste the result into rules/tapes.stet:
 
-    stet eval site/src/rules/rehearsal.tests 'record(Reel.all[each(0..4)])'
+    stet eval site/src/rules/rehearsal.tests 'record(:reel(each(:one, :two, :three, :four)))'
+
+The charters' tapes have a file of their own, which this writes:
+
+    stet eval site/src/rules/rehearsal.tests -v --for 5m 'n = each(1..=400); (n, record(:charter(n)))' |
+      sed -n 's/.*some("\(.*\)").*/\1/p' > tmp/tapes && mv tmp/tapes site/src/rules/charter_tapes.txt
 
 Some tests play keys of their own in the same notation, and those may need choosing again too.
 

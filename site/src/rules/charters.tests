@@ -1,3 +1,5 @@
+import crc
+
 import ./party { Routine }
 
 const numbers: List<Charter> = List.filled_by(400, index => index + 1)
@@ -107,4 +109,18 @@ test "in no charter can anyone reach the rail, anybody else, or a cook who stays
       }
     }
   }
+}
+
+// Saved stars and times would belong to another wedding if this changed.
+test "every number still gives the charter that it always has" {
+  expect crc.crc32(0, numbers.map(charter => manifest(charter)).join("\n")) == 350725331
+}
+
+fn manifest(charter: Charter) -> Text {
+  places = passengers(charter).map(member => {
+    at = member.body(reel(charter).swell(), 100).at
+    "{member.role.name} {at.x.to_fixed(3)} {at.z.to_fixed(3)}"
+  })
+
+  "{title(charter)}: {places.join(", ")}"
 }

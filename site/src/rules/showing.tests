@@ -1,5 +1,7 @@
 import ./cast { Role }
-import ./helpers { Run, apologises_for_a_miss, expect_thanks, is_an_apology, runs, wild_steering }
+import ./helpers {
+  Run, all_charters, apologises_for_a_miss, expect_thanks, is_an_apology, runs, wild_steering,
+}
 import ./verdict
 import ./reels { Reel }
 
@@ -192,4 +194,30 @@ test "a charter's opening card gives its number and title" {
   var showing = Showing.for_player(:charter(1))
   _ = showing.advance(0.1, Steering {})
   expect showing.card() == "Charter 1: Mabel Weds Horace"
+}
+
+// Watches the head waiter up to the photograph.
+fn expect_a_faultless_showing(wedding: Wedding) {
+  var showing = Showing.by_head_waiter(wedding)
+  var screens = List<Text?>(), signs = List<Sign?>(), cued = List<Role>()
+  while not showing.has_ended() {
+    _ = showing.advance(1.0 / 60.0, Steering {})
+    expect showing.reminder() is none and showing.crossing.cook.bump is none
+    is_new_cue = showing.sign() == :swerve and signs.last() != some(some(:swerve))
+    if is_new_cue and showing.aim()?.feeds is some(guest) and not cued.has(guest) {
+      for ticks in 1..=18 { expect signs[signs.size - ticks] == :ready(ticks) }
+      cued.push(guest)
+    }
+
+    screens.push(showing.card())
+    signs.push(showing.sign())
+  }
+
+  expect cued == wedding.party().guests() and verdict.stars(showing.crossing) == 3
+  expect_thanks(runs(screens), cued)
+}
+
+test "in every charter, the head waiter gets both signs and thanks at each guest, and three stars" {
+  set_time_limit(10m)
+  for wedding in all_charters { expect_a_faultless_showing(wedding) }
 }

@@ -1,4 +1,4 @@
-// The head waiter's crossings, recorded as the keys that he held. They show that each reel can be
+// The head waiter's crossings, recorded as the keys that he held. They show that each one can be
 // won, and the page can play them. rehearsal.tests found them.
 import ./cook { Steering }
 import ./reels { Reel }
@@ -27,6 +27,9 @@ fn tape(reel: Reel) -> Str {
   }
 }
 
+// Line n is charter n's tape. Some take seconds to find, so the page can't search as it starts.
+const charter_tapes: Str = embed "charter_tapes.txt"
+
 table steering(key: u8) -> Steering {
   'U'  => Steering { pace: :ahead }
   'D'  => Steering { pace: :astern }
@@ -47,6 +50,8 @@ pub fn unwind(words: Str) -> List<Steering> {
 }
 
 pub fn performance(wedding: Wedding) -> List<Steering> {
-  :reel(reel) = wedding else panic("no charter has been rehearsed yet")
-  unwind(tape(reel))
+  match wedding {
+    :reel(reel) => unwind(tape(reel))
+    :charter(number) => unwind(charter_tapes.lines()[number - 1])
+  }
 }

@@ -1,20 +1,29 @@
-import ./helpers { party_of }
+import ./helpers { all_weddings }
 import ./crossing { Crossing }
 
 expect unwind("L2 W1") == [Steering { helm: :port }, Steering { helm: :port }, Steering {}]
 
 test "every crossing lets you feed everyone, and bring two servings to the couple" {
-  for reel in Reel.all {
-    var crossing = Crossing(:reel(reel))
-    for keys in performance(:reel(reel)) { crossing.step(keys) }
+  set_time_limit(3m)
+  for wedding in all_weddings {
+    var crossing = Crossing(wedding)
+    for keys in performance(wedding) { crossing.step(keys) }
     expect crossing.stage == :at_the_bow
     while not crossing.is_over() { crossing.step(Steering {}) }
-    for role in party_of(reel).roles().filter(role => role.has_bowl()) {
+    for role in crossing.party.roles().filter(role => role.has_bowl()) {
       expect crossing.soup.bowl(role) >= 20
     }
 
     // A person needs room for mistakes: four whole servings, and half of the time.
-    expect crossing.soup.pan >= 80 and crossing.tick < reel.docking_tick() / 2
+    expect crossing.soup.pan >= 80 and crossing.tick < crossing.reel.docking_tick() / 2
     expect crossing.soup.stains.is_empty()
+  }
+}
+
+test "the head waiter holds one key at a time, and keeps to each for a sixth of a second" {
+  words = (Reel.all.map(reel => Text(tape(reel))).join(" ") + " " + charter_tapes)
+  expect charter_tapes.lines().size == 400
+  for word in words.words() {
+    expect word[0] is 'U' | 'L' | 'R' | 'W' and word[1..].to_int() is some(ticks) and ticks >= 10
   }
 }
