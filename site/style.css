@@ -93,7 +93,7 @@ h2 { font-size: 2rem; line-height: 1.15 }
 
 .programme button {
   display: grid;
-  grid-template-columns: 1fr auto;
+  grid-template-columns: 1fr auto auto;
   align-items: center;
   gap: 0;
   width: 100%;
@@ -105,6 +105,7 @@ h2 { font-size: 2rem; line-height: 1.15 }
 .programme button:is(:hover, :focus) { border-color: var(--paper); background: #2b2b2b }
 .programme small { grid-column: 1 / -1; letter-spacing: 0.06em }
 .programme strong { font-size: 1.2rem; font-style: italic; font-weight: normal }
+.programme .best-time { margin-inline: 0.3rem; font-size: 0.85rem; font-variant-numeric: lining-nums }
 
 /* Under way. */
 
@@ -197,7 +198,12 @@ h2 { font-size: 2rem; line-height: 1.15 }
 .verdict h2 { margin-top: 0.3rem; font-size: 1.8rem }
 .stars { margin: 0; padding: 0; color: #949494; font-size: 1.1rem; list-style: none; text-align: left }
 .stars .earned { color: var(--paper) }
-.hungry { font-style: italic }
+.hungry, .faster { font-style: italic }
+.faster { font-size: 1.2rem }
+
+.race { display: flex; justify-content: space-around; gap: 0.6rem; margin: 0 }
+.race div { display: block }
+.race dd { margin: 0; font-size: 1.3rem; font-variant-numeric: lining-nums tabular-nums }
 
 .account { display: grid; grid-template-columns: 1fr auto; gap: 0.2rem 0; margin: 0; font-size: 1rem; text-align: left }
 .account dt, .advice dt { font-size: inherit }

@@ -4,6 +4,8 @@ import browser
 import ./game
 import ./picture/pen { Pen, Spot }
 import ./picture/photograph
+import ./records
+import ./rules/race { Tenths }
 import ./rules/verdict { Star }
 import ./wording
 
@@ -41,6 +43,7 @@ pub view Closing() {
     ></canvas>
     <div class="ornate verdict">
       <Verdict/>
+      if race.time(game.film.crossing) is some(time) { <Race time={time}/> }
       <Account/>
       <Choices/>
     </div>
@@ -79,6 +82,22 @@ view Verdict() {
     }
   </ul>
   if not @hungry.is_empty() { <p class="hungry">"Still hungry: {@hungry}"</p> }
+}
+
+view Race(time: Tenths) {
+  live wedding = game.film.crossing.wedding
+  live to_beat = race.head_waiters_time(@wedding)
+
+  <dl class="race">
+    if not game.film.is_taped() {
+      <div><dt>"Your time"</dt><dd>{wording.time(time)}</dd></div>
+      if records.best.time(@wedding) is some(best) {
+        <div><dt>"Your best"</dt><dd>{wording.time(best)}</dd></div>
+      }
+    }
+    <div><dt>"Head waiter"</dt><dd>{wording.time(@to_beat)}</dd></div>
+  </dl>
+  if time < @to_beat { <p class="faster">"Faster than the head waiter!"</p> }
 }
 
 view Account() {

@@ -112,6 +112,7 @@ test "the head waiter earns all three stars, but not for you" {
   wait(28s)
   expect tab.is_visible("A Triumph of Catering") and tab.count(css(".earned")) == 3
   expect tab.texts(css(".account dd")) == ["7.00", "11.00", "0.00", "0.00", "0.00", "18.00"]
+  expect race_card(tab) == ["Head waiter", "24.0 s"] and tab.stored(:local, "wedding-ferry") is none
   tab.click("All reels")
   expect tab.texts(css(".best"))[0] == "☆☆☆"
 }
@@ -119,9 +120,11 @@ test "the head waiter earns all three stars, but not for you" {
 test "a worse crossing doesn't replace your best" {
   set_time_limit(3m)
   tab = start()
-  tab.store(:local, "wedding-ferry", `{"best":{"one":3,"two":2}}`)
+  tab.store(:local, "wedding-ferry", `{"best":{"one":3,"two":2},"times":{"one":231}}`)
   cross_badly(tab)
+  expect race_card(tab).is_empty()
   tab.click("All reels")
+  expect tab.texts(css(".best-time")) == ["23.1 s"]
   expect tab.texts(css(".best")) == ["★★★", "★★☆", "☆☆☆", "☆☆☆"]
 }
 
@@ -191,4 +194,44 @@ test "the head waiter's photograph of reel four shows the groom's whole top hat 
       expect (color_on(tab, :four, :groom, side * x, y).r - tone).abs() <= 1
     }
   }
+}
+
+fn race_card(tab: BrowserTab) -> List<Text> { tab.texts(css(".race dt, .race dd, .faster")) }
+
+// Feeds everyone in the first reel, waits for so many ticks, and walks up to the couple.
+fn run_the_race(tab: BrowserTab, ticks: Int, pause: Duration = 0s) -> List<Text> {
+  play(tab, "{crossings.feed_all} W15")
+  if pause > 0s {
+    tab.press("p")
+    wait(pause)
+    tab.press("p")
+  }
+
+  play(tab, "W{ticks - 15} U156 W180")
+  tab.texts(css(".race dd, .faster"))
+}
+
+test "four races in the first reel: a best time only falls, and a tie isn't faster" {
+  set_time_limit(10m)
+  tab = start(frames_a_second: 60)
+  tab.resize(64, 40)
+  expect run_the_race(tab, 385) == ["29.0 s", "29.0 s", "24.0 s"]
+  expect tab.texts(css(".race dt")) == ["Your time", "Your best", "Head waiter"]
+  tab.press_in("Cross again", "enter")
+  expect run_the_race(tab, 83) == ["24.0 s", "24.0 s", "24.0 s"]
+  tab.press_in("Cross again", "enter")
+  expect run_the_race(tab, 30, pause: 10s)
+    == ["23.1 s", "23.1 s", "24.0 s", "Faster than the head waiter!"]
+  tab.press_in("Cross again", "enter")
+  expect run_the_race(tab, 385) == ["29.0 s", "23.1 s", "24.0 s"]
+  tab.reload()
+  expect tab.texts(css(".best-time")) == ["23.1 s"]
+}
+
+test "records from before the race keep their stars and muting, and have no times" {
+  tab = start()
+  tab.store(:local, "wedding-ferry", `{"best":{"one":3,"three":2},"is_muted":true}`)
+  tab.reload()
+  expect tab.texts(css(".best")) == ["★★★", "☆☆☆", "★★☆", "☆☆☆"]
+  expect tab.attribute("Mute", "aria-pressed") == "true" and tab.count(css(".best-time")) == 0
 }

@@ -4,7 +4,6 @@ import ./controls
 import ./records
 import ./rules/reels { Reel }
 import ./rules/showing { Showing }
-import ./rules/verdict
 import ./speaker
 
 // Behind the opening titles, the head waiter plays the first reel over and over.
@@ -33,10 +32,10 @@ pub fn advance(seconds: F64) {
   }
 }
 
-// The stars are settled once the steering ends, and the player may not stay for the photograph.
+// Stars and time are settled once the steering ends, and the player may not stay for the photograph.
 fn award_stars() {
   if @film.is_taped() { return }
-  records.award(@film.crossing.reel, verdict.stars(@film.crossing.played_out()))
+  records.award(@film.crossing.played_out())
 }
 
 fn cut_to(next: Screen) {

@@ -19,26 +19,30 @@ pub view Titles() {
       "well-aimed spills, and bring two servings to the couple at the bow."
     </p>
     <ol class="programme">
-      for reel in Reel.all {
-        <li>
-          <button
-            class="plain"
-            aria-label={wording.numbered(reel)}
-            aria-description="{reel.title}. Best: {records.best_stars(reel)} of 3 stars."
-            autofocus={reel == :one}
-            on.click={game.play(reel)}
-          >
-            <small>
-              "{wording.numbered(reel)} · {reel.weather} · {Wedding.reel(reel).party().guests().size} guests"
-            </small>
-            <strong>{reel.title}</strong>
-            <span class="best">{wording.stars(records.best_stars(reel))}</span>
-          </button>
-        </li>
-      }
+      for reel in Reel.all { <li><Billing wedding={:reel(reel)}/></li> }
     </ol>
     <button class="link" on.click={game.watch(:one)}>"Watch the head waiter"</button>
   </section>
+}
+
+view Billing(wedding: Wedding) {
+  live guests = wedding.party().guests().size
+  live stars = records.best.stars(wedding)
+  live time = records.best.time(wedding).map(tenths => wording.time(tenths))
+  live and_time = @time.map(time => ", in {time}") else ""
+
+  <button
+    class="plain"
+    aria-label={wedding.numbered()}
+    aria-description="{wedding.title()}. Best: {@stars} of 3 stars{@and_time}."
+    autofocus={wedding == :reel(:one)}
+    on.click={game.play(wedding.setting())}
+  >
+    <small>"{wedding.numbered()} · {wedding.setting().weather} · {@guests} guests"</small>
+    <strong>{wedding.title()}</strong>
+    if @time is some(time) { <span class="best-time">{time}</span> }
+    <span class="best">{wording.stars(@stars)}</span>
+  </button>
 }
 
 // A key never leaves a dialog, so the page's shortcuts don't hear it.

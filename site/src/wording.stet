@@ -13,9 +13,12 @@ pub fn countdown(ticks: Int) -> Text {
   "{seconds / 60}:{(seconds % 60).zero_pad(2)}"
 }
 
+pub fn time(tenths: Int) -> Text { "{tenths / 10}.{tenths % 10} s" }
+
 pub fn stars(earned: Int) -> Text { "★".repeat(earned) + "☆".repeat(3 - earned) }
 
 pub fn numbered(reel: Reel) -> Text { "Reel {reel.name}" }
 
 expect [360, 40, 39, 0].map(servings) == ["18.0", "2.0", "1.9", "0.0"]
 expect [10800, 3899, 1, -90].map(countdown) == ["3:00", "1:05", "0:01", "0:00"]
+expect [231, 430, 1005].map(time) == ["23.1 s", "43.0 s", "100.5 s"]

@@ -19,9 +19,12 @@ pub type Crossing {
   pub readonly party: Party,
   pub readonly tick: Int = 0,
   pub readonly stage: Stage = :under_way,
+  // The tick at which the cook reached the couple.
+  pub readonly arrival: Int? = none,
   pub readonly cook: Cook = Cook {},
   pub readonly soup: Soup = Soup(),
 }
+  claim (@arrival is not none) == (@stage == :at_the_bow)
 
 pub fn Crossing.new(wedding: Wedding) -> Crossing {
   Crossing { wedding, reel: wedding.setting(), party: wedding.party() }
@@ -98,6 +101,8 @@ pub fn Crossing.step(edit self, steering: Steering) {
     @stage == if @tick < @reel.minutes * 3600 { Stage.under_way } else { :docked }
   }
 
+  claim @arrival == if @stage != old @stage and @stage == :at_the_bow { some(@tick) } else { old @arrival }
+
   @tick += 1
   if @stage == :under_way { @steer(steering) }
   if @newlywed_being_served() is some(newlywed) { @soup.pour(newlywed) }
@@ -106,6 +111,7 @@ pub fn Crossing.step(edit self, steering: Steering) {
 }
 
 fn Crossing.steer(edit self, steering: Steering) {
+  proved require @stage == :under_way
   claim follows(@soup, old @soup)
 
   // Each drop of a jolt is marked as jolted, and no drop of a wave is.
@@ -115,7 +121,11 @@ fn Crossing.steer(edit self, steering: Steering) {
   @cook.step(steering, around, @soup.pan)
   if @cook.tongue is some(leaving) { @soup.throw(leaving.next_drop(@cook.at)) }
   if @tick >= @reel.docking_tick() { @stage = :docked }
-  if @cook.at.z >= @reel.length { @stage = :at_the_bow }
+  if @cook.at.z >= @reel.length {
+    @stage = :at_the_bow
+    @arrival = @tick
+  }
+
   if @stage != :under_way { @cook = Cook { at: @cook.at } }
 }
 

@@ -1,7 +1,4 @@
-import ./helpers { after }
-
-// This feeds the first reel's four guests without a stain, and stops short of the couple.
-const feed_all = "U100 W20 R34 L28 W85 U149 W20 L42 R28 W100 U201 W20 R34 L28 W85 U150 W20 L34 R28"
+import ./helpers { after, feed_all }
 
 test "just under three servings spilled keeps the third star, and just over loses it" {
   (last_run, spilled, expected) = each((28, 58, 3), (33, 61, 2))
