@@ -87,7 +87,8 @@ h2 { font-size: 2rem; line-height: 1.15 }
 .titles h1 .soup { display: block; font-size: 2.3em; font-weight: bold }
 .titles h1 small { display: block; margin-top: 0.4rem; color: inherit; font-size: 0.5em }
 .titles > p { font-size: 1rem }
-.titles > .link { justify-self: center; color: var(--paper); text-decoration: underline }
+.extras { display: flex; flex-wrap: wrap; align-items: center; justify-content: space-evenly; gap: 0.4rem }
+.extras .link { color: var(--paper); text-decoration: underline }
 
 .programme { display: grid; gap: 0.4rem; margin: 0; padding: 0; list-style: none }
 
@@ -106,6 +107,18 @@ h2 { font-size: 2rem; line-height: 1.15 }
 .programme small { grid-column: 1 / -1; letter-spacing: 0.06em }
 .programme strong { font-size: 1.2rem; font-style: italic; font-weight: normal }
 .programme .best-time { margin-inline: 0.3rem; font-size: 0.85rem; font-variant-numeric: lining-nums }
+
+/* The charters share the titles' frame. */
+
+.chooser { align-content: safe center; font-variant-numeric: lining-nums }
+.stepper { display: grid; grid-template-columns: 3.5rem 6rem 3.5rem; justify-content: center; gap: 0.5rem }
+.stepper > * { width: 100%; height: 44px; touch-action: manipulation }
+.stepper input { font-size: max(1.5rem, 16px); text-align: center }
+
+/* This keeps its height, so that the buttons stay under a finger that's stepping. */
+.particulars { display: grid; align-content: center; gap: 0.5rem; min-height: 8rem }
+.particulars h2 { font-size: 1.5rem }
+.particulars p { margin: 0; font-size: 1rem }
 
 /* Under way. */
 

@@ -1,9 +1,10 @@
-// Soup for the Wedding Ferry: a silent comedy in four reels.
+// Soup for the Wedding Ferry: a silent comedy in four reels, and 400 private charters.
 import icons { Icon }
 import widgets/shortcuts { Command }
 import widgets/tooltips
 
 import ./captions
+import ./chooser { Chooser }
 import ./closing { Closing }
 import ./controls
 import ./game
@@ -40,6 +41,7 @@ view Page() {
     if game.screen != :photograph { <Projector/> }
     match game.screen {
       :titles => <menus.Titles/>
+      :charters => <Chooser/>
       :playing | :interval => <UnderWay/>
       :photograph => <Closing/>
     }
@@ -54,7 +56,7 @@ view UnderWay() {
   <captions.Prompter/>
   <controls.Joystick/>
   if game.film.is_taped() {
-    <button class="primary take-over" on.click={game.play(game.film.crossing.reel)}>
+    <button class="primary take-over" on.click={game.play(game.film.crossing.wedding)}>
       "Try it yourself"
     </button>
   }

@@ -115,6 +115,10 @@ test "each press of M mutes or unmutes, on every screen" {
   (tab, screen) = (start(frames_a_second: 4), game.Screen.all[each(0..game.Screen.all.size)])
   match screen {
     :titles => tab.reload()
+    :charters => {
+      tab.reload()
+      tab.click("Private charters")
+    }
     :playing => wait(250ms)
     :interval => tab.press("p")
     :photograph => {

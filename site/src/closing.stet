@@ -65,7 +65,7 @@ view Verdict() {
       if game.film.is_taped() {
         "Served by the head waiter"
       } else {
-        "The end of reel {game.film.crossing.reel.name}"
+        "The end of {game.film.crossing.wedding.numbered().lower_ascii()}"
       }
     </p>
     <h2>{headline(verdict.stars(game.film.crossing))}</h2>
@@ -114,18 +114,23 @@ view Account() {
 }
 
 view Choices() {
-  live reel = game.film.crossing.reel
+  live wedding = game.film.crossing.wedding
 
   <div class="choices">
     if game.film.is_taped() {
-      <button class="primary" autofocus on.click={game.play(@reel)}>"Try it yourself"</button>
-    } else if @reel.next() is some(next) {
-      <button class="primary" autofocus on.click={game.play(next)}>"Next reel"</button>
-      <button on.click={game.play(@reel)}>"Cross again"</button>
+      <button class="primary" autofocus on.click={game.play(@wedding)}>"Try it yourself"</button>
+    } else if @wedding.next() is some(next) {
+      <button class="primary" autofocus on.click={game.play(next)}>
+        if next is :reel(_) { "Next reel" } else { "Next charter" }
+      </button>
+      <button on.click={game.play(@wedding)}>"Cross again"</button>
     } else {
-      <button class="primary" autofocus on.click={game.play(@reel)}>"Cross again"</button>
+      <button class="primary" autofocus on.click={game.play(@wedding)}>"Cross again"</button>
     }
     <button on.click={await save_print()}>"Save photograph"</button>
+    if @wedding is :reel(:four) | :charter(_) {
+      <button on.click={game.show_charters()}>"Private charters"</button>
+    }
     <button on.click={game.show_titles()}>"All reels"</button>
   </div>
 }

@@ -1,6 +1,8 @@
 import test_tabs { BrowserTab, TestColor, becomes_true, css, wait }
 
-import ./helpers { figures, hold, is_soup, play, serve_the_vicar, start, swerve }
+import ./helpers {
+  color_in_print, figures, hold, is_soup, play, serve_the_vicar, shows_soup, start, swerve,
+}
 import ./rules/cast { Role }
 import ./rules/crossing { Crossing }
 import ./rules/helpers as crossings
@@ -19,14 +21,6 @@ fn cross_badly(tab: BrowserTab) {
   expect becomes_true(30s, () => tab.count(css("#photograph")) == 1)
   tab.key_up("up")
 }
-
-// The photograph is 1260 wide, with a margin of 30.
-fn color_in_print(tab: BrowserTab, x: F64, y: F64) -> TestColor {
-  scale = tab.bounding_box(css("#photograph")).width / 1260.0
-  tab.color_at(css("#photograph"), (x + 30.0) * scale, (y + 30.0) * scale)
-}
-
-fn shows_soup(tab: BrowserTab, x: F64, y: F64) -> Bool { is_soup(color_in_print(tab, x, y)) }
 
 // The color at a place on someone in the photograph, in the wardrobe's units.
 fn color_on(tab: BrowserTab, reel: Reel, role: Role, x: F64, y: F64) -> TestColor {

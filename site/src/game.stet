@@ -2,21 +2,23 @@
 import ./band
 import ./controls
 import ./records
-import ./rules/reels { Reel }
 import ./rules/showing { Showing }
+import ./rules/wedding { Wedding }
 import ./speaker
 
-// Behind the opening titles, the head waiter plays the first reel over and over.
-pub type Screen = titles | playing | interval | photograph
+// Behind the titles and the charters, the head waiter plays the first reel over and over.
+pub type Screen = titles | charters | playing | interval | photograph
 
 pub var screen = Screen.titles
-pub var film = Showing.by_head_waiter(:reel(:one))
+pub var film = trailer()
+
+fn trailer() -> Showing { Showing.by_head_waiter(:reel(:one)) }
 
 pub fn advance(seconds: F64) {
   match @screen {
-    :titles => {
+    :titles | :charters => {
       _ = @film.advance(seconds, controls.steering)
-      if @film.has_ended() { show_titles() }
+      if @film.has_ended() { @film = trailer() }
     }
     :playing => {
       beats = @film.beats()
@@ -32,7 +34,8 @@ pub fn advance(seconds: F64) {
   }
 }
 
-// Stars and time are settled once the steering ends, and the player may not stay for the photograph.
+// Stars and time are settled once the steering ends, and the player may not stay for the
+// photograph.
 fn award_stars() {
   if @film.is_taped() { return }
   records.award(@film.crossing.played_out())
@@ -45,17 +48,22 @@ fn cut_to(next: Screen) {
 }
 
 pub fn show_titles() {
-  @film = Showing.by_head_waiter(:reel(:one))
+  @film = trailer()
   cut_to(:titles)
 }
 
-pub fn play(reel: Reel) {
-  @film = Showing.for_player(:reel(reel))
+pub fn show_charters() {
+  @film = trailer()
+  cut_to(:charters)
+}
+
+pub fn play(wedding: Wedding) {
+  @film = Showing.for_player(wedding)
   cut_to(:playing)
 }
 
-pub fn watch(reel: Reel) {
-  @film = Showing.by_head_waiter(:reel(reel))
+pub fn watch(wedding: Wedding) {
+  @film = Showing.by_head_waiter(wedding)
   cut_to(:playing)
 }
 

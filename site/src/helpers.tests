@@ -48,3 +48,11 @@ pub fn serve_the_vicar(tab: BrowserTab) {
 pub fn figures(tab: BrowserTab) -> List<Text> { tab.texts(css(".tally dd")) }
 
 pub fn is_soup(color: TestColor) -> Bool { color.r > color.g + 70 }
+
+// The photograph is 1260 wide, with a margin of 30.
+pub fn color_in_print(tab: BrowserTab, x: F64, y: F64) -> TestColor {
+  scale = tab.bounding_box(css("#photograph")).width / 1260.0
+  tab.color_at(css("#photograph"), (x + 30.0) * scale, (y + 30.0) * scale)
+}
+
+pub fn shows_soup(tab: BrowserTab, x: F64, y: F64) -> Bool { is_soup(color_in_print(tab, x, y)) }

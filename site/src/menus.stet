@@ -21,7 +21,10 @@ pub view Titles() {
     <ol class="programme">
       for reel in Reel.all { <li><Billing wedding={:reel(reel)}/></li> }
     </ol>
-    <button class="link" on.click={game.watch(:one)}>"Watch the head waiter"</button>
+    <div class="extras">
+      <button on.click={game.show_charters()}>"Private charters"</button>
+      <button class="link" on.click={game.watch(:reel(:one))}>"Watch the head waiter"</button>
+    </div>
   </section>
 }
 
@@ -36,7 +39,7 @@ view Billing(wedding: Wedding) {
     aria-label={wedding.numbered()}
     aria-description="{wedding.title()}. Best: {@stars} of 3 stars{@and_time}."
     autofocus={wedding == :reel(:one)}
-    on.click={game.play(wedding.setting())}
+    on.click={game.play(wedding)}
   >
     <small>"{wedding.numbered()} · {wedding.setting().weather} · {@guests} guests"</small>
     <strong>{wedding.title()}</strong>
@@ -56,7 +59,7 @@ fn press_key(event: KeyEvent) {
 }
 
 pub view Interval() {
-  live reel = game.film.crossing.reel
+  live wedding = game.film.crossing.wedding
 
   <dialog.Dialog
     class="ornate"
@@ -64,7 +67,7 @@ pub view Interval() {
     on.close={game.resume()}
     on.keydown={press_key(event)}
   >
-    <hgroup><p>"{wording.numbered(@reel)} · {@reel.title}"</p><h2>"Interval"</h2></hgroup>
+    <hgroup><p>"{@wedding.numbered()} · {@wedding.title()}"</p><h2>"Interval"</h2></hgroup>
     <dl class="advice">
       <dt>"Steer"</dt>
       <dd>"with the arrow keys or WASD, or drag anywhere."</dd>
@@ -77,8 +80,11 @@ pub view Interval() {
     </dl>
     <div class="choices">
       <button class="primary" autofocus on.click={game.resume()}>"Carry on"</button>
-      <button on.click={game.play(@reel)}>"Start again"</button>
-      <button on.click={game.watch(@reel)}>"Watch the head waiter"</button>
+      <button on.click={game.play(@wedding)}>"Start again"</button>
+      <button on.click={game.watch(@wedding)}>"Watch the head waiter"</button>
+      if @wedding is :charter(_) {
+        <button on.click={game.show_charters()}>"Private charters"</button>
+      }
       <button on.click={game.show_titles()}>"All reels"</button>
     </div>
   </dialog.Dialog>

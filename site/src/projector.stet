@@ -49,7 +49,7 @@ fn draw(canvas: HTMLCanvasElement, pen: Pen) {
   pen.at(Spot { scale }, () => {
     scene.draw(pen, camera, crossing, game.film.aim())
     if game.film.sign() is some(sign) { guides.draw_sign(pen, camera, sign) }
-    if game.screen != :titles { guides.draw_gauge(pen, camera, crossing) }
+    if game.screen is :playing | :interval { guides.draw_gauge(pen, camera, crossing) }
     if not Window.matches_media("(prefers-reduced-motion: reduce)") {
       celluloid.draw_wear(pen, camera, crossing.tick)
       celluloid.draw_iris(

@@ -1,5 +1,4 @@
 // How the page words its numbers.
-import ./rules/reels { Reel }
 import ./rules/soup { serving }
 import ./rules/space { ticks_per_second }
 
@@ -16,8 +15,6 @@ pub fn countdown(ticks: Int) -> Text {
 pub fn time(tenths: Int) -> Text { "{tenths / 10}.{tenths % 10} s" }
 
 pub fn stars(earned: Int) -> Text { "★".repeat(earned) + "☆".repeat(3 - earned) }
-
-pub fn numbered(reel: Reel) -> Text { "Reel {reel.name}" }
 
 expect [360, 40, 39, 0].map(servings) == ["18.0", "2.0", "1.9", "0.0"]
 expect [10800, 3899, 1, -90].map(countdown) == ["3:00", "1:05", "0:01", "0:00"]

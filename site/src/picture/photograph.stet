@@ -2,6 +2,7 @@
 import ../rules/crossing { Crossing }
 import ../rules/portrait { Sitter, horizon, roof }
 import ../rules/soup { Soup }
+import ../rules/wedding { Wedding }
 import ./ferry
 import ./figure
 import ./hero
@@ -18,14 +19,15 @@ pub fn draw(pen: Pen, crossing: Crossing) {
   (right, bottom) = (portrait.width, portrait.height)
   frame = [Spot {}, Spot { x: right }, Spot { x: right, y: bottom }, Spot { y: bottom }]
   pen.shade(width, 0.0, height, 97, 90)
-  pen.write(
-    "The happiest day of our lives  ~  {crossing.reel.title}",
-    width / 2.0,
-    height - 34.0,
-    34,
-    20,
-  )
+  pen.write(caption(crossing.wedding), width / 2.0, height - 34.0, 34, 20)
   pen.at(Spot { x: margin, y: margin }, () => pen.inside(frame, () => draw_print(pen, crossing)))
+}
+
+fn caption(wedding: Wedding) -> Text {
+  match wedding {
+    :reel(_) => "The happiest day of our lives  ~  {wedding.title()}"
+    :charter(_) => "{wedding.numbered()}  ~  {wedding.title()}"
+  }
 }
 
 fn draw_print(pen: Pen, crossing: Crossing) {

@@ -13,6 +13,8 @@ const seed = 1927
 
 pub type Charter = Int where 1 <= it <= count
 
+pub fn parse(entry: Str) -> Charter? { Charter.of(try entry.trim().parse_digits(10)) }
+
 pub fn reel(charter: Charter) -> Reel {
   claim (result == :one) == (charter % 4 == 1) and (result == :two) == (charter % 4 == 2)
   claim (result == :three) == (charter % 4 == 3)

@@ -124,3 +124,18 @@ fn manifest(charter: Charter) -> Text {
 
   "{title(charter)}: {places.join(", ")}"
 }
+
+test parse {
+  "1"                    => 1
+  " 400 "                => 400
+  "039"                  => 39
+  "0"                    => none
+  "401"                  => none
+  "-3"                   => none
+  "2.5"                  => none
+  "1e2"                  => none
+  "3 9"                  => none
+  "soup"                 => none
+  ""                     => none
+  "18446744073709551617" => none
+}

@@ -101,7 +101,8 @@ pub fn Crossing.step(edit self, steering: Steering) {
     @stage == if @tick < @reel.minutes * 3600 { Stage.under_way } else { :docked }
   }
 
-  claim @arrival == if @stage != old @stage and @stage == :at_the_bow { some(@tick) } else { old @arrival }
+  claim @arrival
+    == if @stage != old @stage and @stage == :at_the_bow { some(@tick) } else { old @arrival }
 
   @tick += 1
   if @stage == :under_way { @steer(steering) }

@@ -16,7 +16,8 @@ pub const all_weddings: List<Wedding> = Reel.all.map(reel => Wedding.reel(reel))
 pub fn party_of(reel: Reel) -> Party { Wedding.reel(reel).party() }
 
 // This feeds the first reel's four guests without a stain, and stops short of the couple.
-pub const feed_all = "U100 W20 R34 L28 W85 U149 W20 L42 R28 W100 U201 W20 R34 L28 W85 U150 W20 L34 R28"
+pub const feed_all =
+  "U100 W20 R34 L28 W85 U149 W20 L42 R28 W100 U201 W20 R34 L28 W85 U150 W20 L34 R28"
 
 // The crossing that these words of a tape lead to.
 pub fn after(reel: Reel, words: Str) -> Crossing {
