@@ -205,7 +205,8 @@ h2 { font-size: 2rem; line-height: 1.15 }
   background: radial-gradient(#3a3a3a, #111);
 }
 
-#photograph { justify-self: center; width: min(100%, 125vh); box-shadow: 0 12px 40px #000 }
+/* It sticks, so that a card that is taller than the window leaves it in sight. */
+#photograph { position: sticky; bottom: 0; justify-self: center; width: min(100%, 125vh); box-shadow: 0 12px 40px #000 }
 
 .verdict { display: grid; gap: 1.1rem; padding-inline: 1.7rem }
 .verdict h2 { margin-top: 0.3rem; font-size: 1.8rem }

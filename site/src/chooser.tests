@@ -3,10 +3,13 @@ import test_tabs { BrowserTab, becomes_true, css, wait }
 import ./helpers { figures, play, shows_soup, start }
 import ./rules/crossing { Crossing }
 import ./rules/portrait
+import ./rules/race
 import ./rules/tapes
 import ./rules/verdict
 
 with test_tabs
+
+const charter_tapes: Str = embed "rules/charter_tapes.txt"
 
 fn open_charters(frames_a_second: Int = 4) -> BrowserTab {
   start(reel: "Private charters", frames_a_second: frames_a_second)
@@ -207,4 +210,36 @@ test "two tabs that cross at once each keep their star, and neither spoils a bet
     second.type("Charter number", number)
     expect offer(second)[4] == best
   }
+}
+
+// Starts a charter in a window that's quick to draw, and plays its tape on the keyboard.
+fn copy_the_head_waiter(number: Int) -> BrowserTab {
+  tab = open_charters(frames_a_second: 60)
+  sail(tab, number)
+  tab.resize(64, 40)
+  play(tab, charter_tapes.lines()[number - 1])
+  tab
+}
+
+test "a player can win a charter by the keys, and its time is saved as the couple are reached" {
+  set_time_limit(5m)
+  tab = copy_the_head_waiter(1)
+  expect tab.count(css("#photograph")) == 0
+  tab.resize(640, 400)
+  tab.reload()
+  tab.click("Private charters")
+  expect offer(tab)[..2] == ["2", "1 of 400 with three stars"]
+  tab.press("left")
+  expect offer(tab)[4] == "★★★ · Best time {wording.time(race.head_waiters_time(:charter(1)))}"
+}
+
+test "in a low window, a closing card with times doesn't push the photograph out of sight" {
+  set_time_limit(5m)
+  tab = copy_the_head_waiter(9)
+  tab.set_frame_rate(4)
+  tab.resize(1280, 540)
+  await_the_photograph(tab)
+  wait(500ms)
+  box = tab.bounding_box(css("#photograph"))
+  expect tab.count(css(".race dd")) == 3 and box.y >= 0.0 and box.y + box.height <= 540.0
 }
