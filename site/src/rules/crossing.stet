@@ -25,6 +25,7 @@ pub type Crossing {
   pub readonly soup: Soup = Soup(),
 }
   claim (@arrival is not none) == (@stage == :at_the_bow)
+  claim 0 <= (@arrival else 0) <= @tick
 
 pub fn Crossing.new(wedding: Wedding) -> Crossing {
   Crossing { wedding, reel: wedding.setting(), party: wedding.party() }
@@ -79,6 +80,9 @@ spec fn for_the_couple(drops: Soup) -> Int { drops.pan + drops.bowl(:bride) + dr
 
 pub fn Crossing.step(edit self, steering: Steering) {
   claim follows(@soup, old @soup)
+
+  // Nothing that happens changes whose wedding it is.
+  claim @wedding == old @wedding and @reel == old @reel and identical(@party, old @party)
 
   // Once the steering is out of your hands, soup can only leave the pan for the couple's bowls.
   claim if old @stage != :under_way { for_the_couple(@soup) >= for_the_couple(old @soup) }
