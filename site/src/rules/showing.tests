@@ -203,7 +203,7 @@ fn expect_a_faultless_showing(wedding: Wedding) {
   while not showing.has_ended() {
     _ = showing.advance(1.0 / 60.0, Steering {})
     expect showing.reminder() is none and showing.crossing.cook.bump is none
-    is_new_cue = showing.sign() == :swerve and signs.last() != some(some(:swerve))
+    is_new_cue = showing.sign() == :swerve and signs[signs.size - 1] != :swerve
     if is_new_cue and showing.aim()?.feeds is some(guest) and not cued.has(guest) {
       for ticks in 1..=18 { expect signs[signs.size - ticks] == :ready(ticks) }
       cued.push(guest)
