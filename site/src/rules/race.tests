@@ -31,6 +31,13 @@ test time_with_ending {
   "W30"       => none
 }
 
+expect after(:one, "{feed_all} W83 U156").arrival == 1444 - 2
+
+test "a charter that's left alone has no star and no time" {
+  crossing = Crossing(:charter(39)).played_out()
+  expect verdict.stars(crossing) == 0 and time(crossing) is none
+}
+
 test "a crossing with one star has no time, however quick" {
   crossing = after(:one, "W120 U600 W20 L34 R28 W30 U200").played_out()
   expect crossing.arrival == 985 and verdict.stars(crossing) == 1 and time(crossing) is none
