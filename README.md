@@ -33,7 +33,7 @@ A crossing gives a star for feeding the guests, one for the couple, and a third 
 
 ### The race
 
-A crossing with three stars has a time, from its start until the cook reaches the couple. It leaves out pauses, and is rounded down to tenths of a second. The closing card shows it beside your best and the head waiter's, and you're faster only if the figure shown is less than his. Watching him earns nothing, and his closing card has no time but his own.
+A crossing with three stars has a time, from its start until the cook reaches the couple. It leaves out pauses, and is rounded down to tenths of a second. The closing card shows it beside your best and the head waiter's, and you're faster only if the figure shown is less than his. Watching him earns nothing, and his closing card has no time but his own. If you throw the couple their soup and never reach them, you can have three stars and no time.
 
 ### The charters
 
@@ -48,7 +48,7 @@ Each takes its weather, swell, time limit and length of deck from a reel, in rot
 | 3, 7, 11… | three | 7–8 | 3 |
 | 4, 8, 12… | four | 8–9 | 4 |
 
-Each has its own title and its own line-up of guests, with at least one waltzing pair, one sliding bench, and one guest behind a musician. Nobody is aboard twice, and nothing passes through anything else or the rail, or touches a cook who stays at the start. The head waiter can be watched in every one.
+Each has its own title and its own line-up of guests, with at least one waltzing pair, one sliding bench, and one guest behind a musician. Waltzers and pacing guests each have their own rhythm, and whatever slides follows the swell. Nobody is aboard twice, and nothing passes through anything else or the rail, or touches a cook who stays at the start. The head waiter can be watched in every one.
 
 ## The rules that it keeps
 
@@ -66,21 +66,27 @@ The pan starts with 360 drops, and 20 make a serving. Every charter can be won w
 - A title card is up whenever a drop splashes. A splash, a bump or a short serving that's reported to the cards brings up its own, unless another is still showing. Reporting bumps and short servings, which card wins, and that the words apologise are only tested.
 - Each splash leaves an apology owed, until a card about a miss has been up for a second and a half, and the film doesn't end while one is owed. From eight and a half seconds after the splash, one is on the screen for as long as it's owed.
 - The film doesn't end until every guest who has a serving has had their own thanks up for a second and a half, and no card cuts that short. That each comes just once, and in the order of serving, is only tested.
+- Once the reminder to go back is called for, it's up in the same tick, and stays for at least a second and a half unless the steering ends. When it's called for is only tested.
+- A crossing has a time just when it has three stars and the cook has reached the couple. That's the tick at which he reached them, rounded down to tenths. That pauses don't count, and who's called faster, are only tested.
+- Recording a result never lowers any best stars, and never raises or loses a best time. That reel or charter keeps the better of each, and the other records and the muting don't change. Which results are recorded, and that the browser keeps them, are only tested.
+- The charter on offer is the lowest without three stars, or 1 if none is left. Charters take their reels in rotation.
 - While the steering is kept, "Ready…" counts down from at most 18 ticks, which is 0.3 seconds, and then becomes "Swerve!". There's one sign at a time, and "Swerve!" only shows when the forecast feeds a guest. That each shows whenever it should is only tested.
 - The photograph's layout has as many blots as there are stains, each at least 10 pixels wide and 4 high. Where they go, and that no two have the same place, is only tested. Neighbors do overlap.
 
 **Only tested:**
 
-- Each of the four crossings can be won. A recording of keys feeds everyone and the couple without a stain, with four servings and half of the time to spare.
+- Each of the four reels and 400 charters can be won. A recording of keys feeds everyone and the couple without a stain, with four servings and half of the time to spare. It holds one key at a time, for at least a sixth of a second, and gets "Ready…", "Swerve!" and thanks at every guest. Two charters' recordings are also played on the page's keyboard.
+- All 400 charters keep the rules above about their parties and titles. The whole of the deck that each passenger could cover is clear of the others', so that holds at every tick. A checksum of all 400 fails if a number ever gives another charter.
+- The cook and the pan turn see-through for whatever stands behind them, in any window and roll. That it can then be made out is read from the canvas for one waltzing pair, in a wide window and an upright one.
 - The soup answers consistently. The rules use no clock or random numbers, and the same steering puts every drop in the same place from 4 to 144 frames a second. A short step, within a third of a second of the arrow lighting, calms it in each reel's swell. A long one can stir it up.
 - The sea and the deck are drawn low on the side that the soup leans to. That's read from the canvas at four moments of one swell.
 - A swerve lands where the ring said. Under random steering with the swerve held, every drop of a miss comes down inside the ring, unless someone is in its way. On deck, its stain can then skid outside, or splash onto someone near, but soup that goes overboard stays there. One serving is checked to be caught over the ring. A tongue that's only partly caught is centered on it, with no drop over 25 cm outside.
-- A swerve feeds the guest whenever "Swerve!" shows, whether it's let go as the soup starts to leave or held for up to a second more. That's tried along the recordings and under random steering. Other keys pressed meanwhile can still spoil it.
-- At every tick of the recordings and of random steering, the sign is the one that a plain search of the next 0.3 seconds gives. The signs lie astern of the cook in any window and roll, and the page leaves them clear in seven sizes of window.
-- In each reel's photograph, no sitter reaches another's face or the couple's headwear. Every place that a stain can take on a person is within their costume. Both are measured from the wardrobe's paths, with arms and props measured by hand. A waltzing couple is one sitter, and poses cheek to cheek.
+- A swerve feeds the guest whenever "Swerve!" shows, whether it's let go as the soup starts to leave or held for up to a second more. That's tried in the reels, along the recordings and under random steering. Other keys pressed meanwhile can still spoil it.
+- At every tick of the reels' recordings and of random steering, the sign is the one that a plain search of the next 0.3 seconds gives. The signs lie astern of the cook in any window and roll, and the page leaves them clear in seven sizes of window.
+- In each reel's and charter's photograph, everyone is inside the frame, and no sitter reaches another's face or the couple's headwear. Every place that a stain can take on a person is within their costume. Both are measured from the wardrobe's paths, with arms and props measured by hand. A waltzing couple is one sitter, and poses cheek to cheek.
 - In a few scenes of the first reel, the canvas shows each drop in the air, and each stain on a person, the deck or the sea. The photograph shows every stain of two crossings, and opens in full view in five sizes of window. The bowls, the pan, the guides, the dancers and a bench are sampled, and so is the rule that only soup is tinted.
 - At the bow the cook pours just what the couple still need once the last throw has landed.
-- Collisions, the dancers' and benches' movement, the lessons, the warnings, saving the stars, the controls, and the figures that the page shows.
+- Collisions, the dancers' and benches' movement, the lessons, the warnings, saving the records, choosing a charter, the controls, and the figures that the page shows.
 
 **Checked as it runs:** the photograph panics if a stain is on someone who isn't in it. A test shows that everyone aboard is.
 
@@ -88,17 +94,17 @@ Tests check which notes the band plays, and that none starts while it's muted. N
 
 ## The code
 
-In site/src, rules/ is the game, with no vars or views: start at soup.stet and crossing.stet. picture/ draws it. The files beside those hold the page's state, views and sound.
+In site/src, rules/ is the game, with no vars or views: start at soup.stet and crossing.stet. A wedding is a reel or a charter, and charters.stet draws up the charters. picture/ draws it. The files beside those hold the page's state, views and sound.
 
 After changing the physics or a reel, record the head waiter again, and paste the result into rules/tapes.stet:
 
     stet eval site/src/rules/rehearsal.tests 'record(:reel(each(:one, :two, :three, :four)))'
 
-The charters' tapes have a file of their own, which this writes:
+The charters' tapes have a file of their own, which this writes. It must come to 400 lines:
 
     stet eval site/src/rules/rehearsal.tests -v --for 5m 'n = each(1..=400); (n, record(:charter(n)))' |
       sed -n 's/.*some("\(.*\)").*/\1/p' > tmp/tapes && mv tmp/tapes site/src/rules/charter_tapes.txt
 
 Some tests play keys of their own in the same notation, and those may need choosing again too.
 
-The page uses Stet's look, icons, dialog, shortcuts and tooltips. It leaves out toasts, because title cards replace one another and follow the film's clock, and extra/gestures, which pans and zooms, where this needs a stick that's held.
+The page uses Stet's look, icons, dialog, shortcuts and tooltips. It leaves out toasts, because title cards replace one another and follow the film's clock, and extra/gestures, which pans and zooms, where this needs a stick that's held. The charter's number is a plain field and not a combobox, since there's no list to search, and a wrong entry has to stay and be answered.
