@@ -19,17 +19,25 @@ It's written in Stet, whose pages are experimental, and has only been tried in C
 
 Only a wave serves anyone. Nobody catches the drops that a collision knocks out, and each becomes a stain. Soup that falls back onto the pan stains the cook.
 
-Title cards come one at a time. Each guest who is fed gets one card of thanks, for at least a second and a half, in the order of serving. One apology may speak for several misses, and comes within ten seconds. The photograph waits for both. Thanks wait for a warning about the pan that's already up, and such a warning or the crossing's last card waits for thanks to be read.
+Title cards come one at a time. Each guest who is fed gets one card of thanks, for at least a second and a half, in the order of serving. One apology may speak for several misses, and comes within ten seconds. The photograph waits for both, unless you ask for it now. Thanks wait for a warning about the pan that's already up, and such a warning or the crossing's last card waits for thanks to be read.
 
 The reminder to go back for a hungry guest isn't a title card. It shows at once, under any card, for two and a half seconds or until the steering ends.
 
 The cook and his pan turn see-through while anyone or anything is behind them. The soup stays red.
 
-In the photograph, nothing covers the couple's faces or headwear, and no neighbor covers a guest's face. Stains on a person are spread over their clothes, and some of the hats, and keep off the face.
+In the photograph, nothing covers the couple's faces or headwear, and no neighbor covers a guest's face. Stains on a person are spread over their clothes, and some of the hats, and keep off the face. Spills on the deck run together into rounded puddles, which grow with the soup in them.
 
 Muting stops any note or effect from starting. One that's already sounding dies away.
 
-A crossing gives a star for feeding the guests, one for the couple, and a third for doing both with under three servings spilled. "Watch the head waiter" shows how. You can save the photograph, and the browser remembers your best stars and time for each reel and charter, from the moment that you reach the couple or the ferry docks. Asking your device for reduced motion turns off the flicker.
+A crossing gives a star for feeding the guests, one for the couple, and a third for doing both with under three servings spilled. "Watch the head waiter" shows how. You can save the photograph, and the browser remembers your best stars and time for each reel and charter, from the moment that you reach the couple, the ferry docks or you choose "Photograph now". Asking your device for reduced motion turns off the flicker.
+
+### Photograph now
+
+The interval of your own crossing always offers "Photograph now", and the head waiter's never does. It ends the crossing where the cook stands, and goes straight to the photograph and the closing card, with no question, title card or closing seconds. Stars go by the usual rules.
+
+As when the ferry docks, soup that's in the air still lands, and counts wherever it does, and no more leaves the pan. A cook who hasn't reached the couple pours them nothing and has no time. One who has finishes pouring, and his time stands.
+
+All of the interval's buttons are in view without scrolling, on a phone as small as 320 by 568, either way up.
 
 ### The race
 
@@ -52,7 +60,7 @@ Each has its own title and its own line-up of guests, with at least one waltzing
 
 ## The rules that it keeps
 
-The pan starts with 360 drops, and 20 make a serving. Every charter can be won with three stars, a number always gives the same charter, best stars never fall, and a best time never rises.
+The pan starts with 360 drops, and 20 make a serving. Every charter can be won with three stars, a number always gives the same charter, best stars never fall, and a best time never rises. A crossing that's ended before the cook reaches the couple has no time.
 
 **Proved,** for any steering. The proofs are about rules/, and none covers what's drawn.
 
