@@ -8,9 +8,9 @@ import ./slosh { rim }
 import ./soup { Soup, follows }
 import ./wedding { Wedding }
 
-// The cook is steered until he reaches the couple or the ferry docks. Then the last drops come
-// down.
-pub type Stage = under_way | at_the_bow | docked
+// The cook is steered until he reaches the couple, the ferry docks or the player cuts the crossing
+// short. Then the last drops come down.
+pub type Stage = under_way | at_the_bow | docked | cut_short
 
 pub type Crossing {
   pub readonly wedding: Wedding,
@@ -70,7 +70,7 @@ pub fn Crossing.is_over(self) -> Bool {
   // Nothing else holds up the end.
   spec both_are_served = @soup.bowl(:bride) >= 20 and @soup.bowl(:groom) >= 20
   spec is_done =
-    @stage == :docked or (@stage == :at_the_bow and (@soup.pan == 0 or both_are_served))
+    @stage is :docked | :cut_short or (@stage == :at_the_bow and (@soup.pan == 0 or both_are_served))
   claim result == (is_done and @soup.flying.is_empty())
 
   @stage != :under_way and @soup.flying.is_empty() and @newlywed_being_served() is none
@@ -132,6 +132,13 @@ fn Crossing.steer(edit self, steering: Steering) {
   }
 
   if @stage != :under_way { @cook = Cook { at: @cook.at } }
+}
+
+// Stops the cook where he stands, if he's still being steered.
+pub fn Crossing.stop(edit self) {
+  if @stage != :under_way { return }
+  @stage = :cut_short
+  @cook = Cook { at: @cook.at }
 }
 
 // How the crossing ends if nobody steers again.

@@ -5,7 +5,7 @@ import ./happenings { Happening }
 // `turn` picks among the lines, where there are several.
 pub fn line(happening: Happening, turn: Int) -> Text {
   match happening {
-    :threw | :sloshed | :ended(:under_way) => ""
+    :threw | :sloshed | :ended(:under_way | :cut_short) => ""
     :began(:reel(:one)) => "“Ladle overboard!”"
     :began(:reel(:two)) => "Somebody, unforgivably, has asked for a waltz."
     :began(:reel(:three)) => "Nobody had thought to bolt down the benches. Or the cake."

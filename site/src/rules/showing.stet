@@ -93,6 +93,14 @@ fn Showing.step(edit self, steering: Steering) -> List<Happening> {
   seen
 }
 
+// Ends the crossing for a photograph that won't wait. The last drops still land, and a cook who has
+// reached the couple still serves them, but none of that is shown.
+pub fn Showing.cut_short(edit self) {
+  @crossing.stop()
+  @lookout = Lookout(@crossing, Steering {})
+  while not @crossing.is_over() { _ = @step(Steering {}) }
+}
+
 // How many beats of the waltz have begun.
 pub fn Showing.beats(self) -> Int { @crossing.tick.ceil_div(swing_ticks / 3) }
 

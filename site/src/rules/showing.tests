@@ -1,7 +1,9 @@
 import ./cast { Role }
 import ./helpers {
-  Run, all_charters, apologises_for_a_miss, expect_thanks, is_an_apology, runs, wild_steering,
+  Run, all_charters, apologises_for_a_miss, expect_thanks, feed_all, is_an_apology, runs,
+  wild_steering,
 }
+import ./race
 import ./verdict
 import ./reels { Reel }
 
@@ -220,4 +222,61 @@ fn expect_a_faultless_showing(wedding: Wedding) {
 test "in every charter, the head waiter gets both signs and thanks at each guest, and three stars" {
   set_time_limit(10m)
   for wedding in all_charters { expect_a_faultless_showing(wedding) }
+}
+
+fn shown(wedding: Wedding, keys: [Steering]) -> Showing {
+  var showing = Showing.for_player(wedding)
+  for steering in keys { _ = showing.advance(1.0 / 60.0, steering) }
+  showing
+}
+
+fn photographed(take showing: Showing) -> Crossing {
+  showing.cut_short()
+  showing.crossing
+}
+
+test "soup that's in the air when a crossing is cut short still feeds the vicar" {
+  showing = shown(:reel(:one), tapes.unwind("U100 W20 R34 L28 W20"))
+  expect showing.crossing.soup.flying.size == 25
+  ended = photographed(showing)
+  expect ended.soup.bowl(:vicar) == 25 and ended.soup.pan == 335
+}
+
+test "the rest of a tongue stays in the pan when a crossing is cut short" {
+  showing = shown(:reel(:one), tapes.unwind("U100 W20 R34 L20"))
+  thrown = showing.crossing.soup.flying.size
+  expect showing.crossing.cook.tongue is not none and 0 < thrown < 20
+  ended = photographed(showing)
+  expect ended.soup.bowl(:vicar) == thrown and ended.soup.pan == 360 - thrown
+}
+
+test "a tick short of the couple there's one star and no time, and a tick later there's all" {
+  keys = tapes.unwind("{feed_all} W30 U156")
+  (ticks, stars, time, in_bowls) = each((1388, 1, none, 100), (1389, 3, some(231), 140))
+  ended = photographed(shown(:reel(:one), keys[..ticks]))
+  expect verdict.stars(ended) == stars and race.time(ended) == time
+  expect ended.soup.in_bowls() == in_bowls
+}
+
+test "once the steering has ended, cutting a crossing short changes nothing about how it ends" {
+  showing = shown(:reel(:one), tapes.unwind(each("U830", "U900", "W10740 R30 L30")))
+  expect showing.crossing.stage != :under_way
+  expect photographed(showing) == showing.crossing.played_out()
+}
+
+test "wherever a wild crossing is cut short, the cook stays put, and only the soup in the air moves" {
+  set_time_limit(3m)
+  wedding: Wedding = each(:reel(:one), :reel(:four), :charter(39), :charter(340))
+  var showing = Showing.for_player(wedding), cuts_in_mid_air = 0
+  for steering in wild_steering(each(0..3), 2000) {
+    _ = showing.advance(1.0 / 60.0, steering)
+    now = showing.crossing
+    if now.stage != :under_way { break }
+    ended = photographed(showing)
+    expect ended.is_over() and race.time(ended) is none
+    expect ended.cook.at == now.cook.at and ended.soup == now.soup_once_landed()
+    if not now.soup.flying.is_empty() { cuts_in_mid_air += 1 }
+  }
+
+  expect cuts_in_mid_air > 100
 }
