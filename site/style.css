@@ -225,8 +225,9 @@ h2 { font-size: 2rem; line-height: 1.15 }
 .account > :nth-last-child(-n + 2) { padding-top: 0.2rem; border-top: 1px solid #777; color: var(--paper) }
 .choices > :last-child:nth-child(odd) { grid-column: 1 / -1 }
 
+/* A photograph that the player has asked for doesn't keep them waiting. */
 @media (prefers-reduced-motion: no-preference) {
-  #photograph { animation: develop 1.4s ease-out }
+  #photograph.fades-in { animation: develop 1.4s ease-out }
 }
 
 @keyframes develop {

@@ -37,6 +37,7 @@ pub view Closing() {
   <section id="closing" class="closing">
     <canvas
       id="photograph"
+      class.fades-in={game.film.has_ended()}
       role="img"
       aria-label="The wedding photograph, with {@stains}"
       on.mount={develop(element)}

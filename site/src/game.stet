@@ -75,6 +75,12 @@ pub fn resume() {
   if @screen == :interval { cut_to(:playing) }
 }
 
+pub fn photograph_now() {
+  @film.cut_short()
+  award_stars()
+  cut_to(:photograph)
+}
+
 // A key that's let go in another window is never reported, and the ferry shouldn't dock unwatched.
 task pause_when_left {
   loop {

@@ -81,6 +81,9 @@ pub view Interval() {
     <div class="choices">
       <button class="primary" autofocus on.click={game.resume()}>"Carry on"</button>
       <button on.click={game.play(@wedding)}>"Start again"</button>
+      if not game.film.is_taped() {
+        <button on.click={game.photograph_now()}>"Photograph now"</button>
+      }
       <button on.click={game.watch(@wedding)}>"Watch the head waiter"</button>
       if @wedding is :charter(_) {
         <button on.click={game.show_charters()}>"Private charters"</button>

@@ -38,4 +38,5 @@ test "at every wedding, nothing of one sitter reaches another's face, or the cou
 }
 
 expect caption(:reel(:one)) == "The happiest day of our lives  ~  A Calm Departure"
+expect caption(:charter(39)) == "Charter 39  ~  Elsie Weds Eustace"
 expect caption(:charter(400)) == "Charter 400  ~  Constance Weds Lionel"

@@ -69,8 +69,8 @@ pub fn Crossing.is_over(self) -> Bool {
 
   // Nothing else holds up the end.
   spec both_are_served = @soup.bowl(:bride) >= 20 and @soup.bowl(:groom) >= 20
-  spec is_done =
-    @stage is :docked | :cut_short or (@stage == :at_the_bow and (@soup.pan == 0 or both_are_served))
+  spec is_done = @stage is :docked | :cut_short
+    or (@stage == :at_the_bow and (@soup.pan == 0 or both_are_served))
   claim result == (is_done and @soup.flying.is_empty())
 
   @stage != :under_way and @soup.flying.is_empty() and @newlywed_being_served() is none

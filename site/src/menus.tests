@@ -1,0 +1,125 @@
+import test_tabs { BrowserTab, css, wait }
+
+import ./helpers { figures, play, serve_the_vicar, start }
+import ./rules/helpers as crossings
+
+with test_tabs
+
+// Returns the account, without its total.
+fn photograph_now(tab: BrowserTab) -> List<Text> {
+  tab.resize(640, 400)
+  tab.press("p")
+  tab.click("Photograph now")
+  expect tab.is_visible(css("#photograph")) and tab.count(css("dialog, .fades-in")) == 0
+  tab.texts(css(".account dd"))[..5]
+}
+
+// These keys need every frame, so they're played in a window that's quick to draw.
+fn feed_the_guests(tab: BrowserTab, then: Str) {
+  tab.resize(64, 40)
+  play(tab, "{crossings.feed_all} {then}")
+}
+
+fn earned(tab: BrowserTab) -> List<Text> { tab.texts(css(".earned, .race dd, .faster")) }
+
+fn start_charter(number: Int) -> BrowserTab {
+  tab = start(reel: "Private charters", frames_a_second: 4)
+  tab.type("Charter number", "{number}")
+  tab.press("enter")
+  tab
+}
+
+test "a photograph at the start has no star and no time, and the reel can be crossed again" {
+  set_time_limit(3m)
+  tab = start()
+  play(tab, "W120")
+  expect photograph_now(tab) == ["0.00", "18.00", "0.00", "0.00", "0.00"]
+  expect earned(tab).is_empty() and tab.is_focused("Next reel")
+  expect tab.is_visible("Still hungry: The vicar · Grandmother · Aunt Augusta · The captain")
+  tab.click("Cross again")
+  expect figures(tab) == ["18.0", "0 of 4", "3:00"]
+  serve_the_vicar(tab)
+  expect figures(tab) == ["16.7", "1 of 4", "2:56"]
+}
+
+test "a photograph short of the couple serves them nothing, and the guests' star is remembered" {
+  set_time_limit(3m)
+  tab = start(frames_a_second: 60)
+  feed_the_guests(tab, "W300")
+  expect photograph_now(tab) == ["5.00", "13.00", "0.00", "0.00", "0.00"]
+  expect earned(tab) == ["★ Every guest fed"]
+  tab.reload()
+  expect tab.texts(css(".best, .best-time")) == ["★☆☆", "☆☆☆", "☆☆☆", "☆☆☆"]
+}
+
+test "a photograph at the bow keeps the time, and a later one short of it spoils no record" {
+  set_time_limit(5m)
+  tab = start(frames_a_second: 60)
+  feed_the_guests(tab, "W30 U156 W60")
+  expect photograph_now(tab) == ["7.00", "11.00", "0.00", "0.00", "0.00"]
+  expect tab.count(css(".earned")) == 3
+  expect earned(tab)[3..] == ["23.1 s", "23.1 s", "24.0 s", "Faster than the head waiter!"]
+
+  tab.click("Cross again")
+  feed_the_guests(tab, "W300")
+  expect photograph_now(tab) == ["5.00", "13.00", "0.00", "0.00", "0.00"]
+  expect earned(tab) == ["★ Every guest fed"]
+  tab.click("All reels")
+  expect tab.texts(css(".best, .best-time"))[..2] == ["23.1 s", "★★★"]
+}
+
+test "a last serving that's still in the air earns its star, and that's remembered" {
+  set_time_limit(3m)
+  tab = start(frames_a_second: 60)
+  feed_the_guests(tab, "W20")
+  expect figures(tab)[1] == "3 of 4"
+  expect photograph_now(tab) == ["5.00", "13.00", "0.00", "0.00", "0.00"]
+  tab.reload()
+  expect tab.texts(css(".best"))[0] == "★☆☆"
+}
+
+test "a cook who empties his pan at the stern can see the photograph from there" {
+  set_time_limit(3m)
+  tab = start(reel: "Reel four")
+  tab.resize(64, 40)
+  play(tab, "L42 R42 ".repeat(22) + "W600")
+  expect photograph_now(tab) == ["0.00", "0.00", "0.60", "15.40", "2.00"]
+  expect earned(tab).is_empty()
+}
+
+test "a charter's photograph can be taken at once too, and leads to the next charter" {
+  set_time_limit(3m)
+  tab = start_charter(39)
+  play(tab, "U105 R30 L30 W90 L45 R45 W600")
+  expect photograph_now(tab) == ["1.25", "15.50", "0.00", "1.25", "0.00"]
+  expect earned(tab).is_empty() and tab.is_visible("The end of charter 39")
+
+  others = Wedding.charter(39).party().guests().filter(guest => guest != :colonel)
+  expect others.size == 7
+  expect tab.is_visible("Still hungry: {others.map(guest => guest.title).join(" · ")}")
+  tab.click("Next charter")
+  wait(250ms)
+  expect tab.texts(css(".title-card p"))[0].starts_with("Charter 40: ")
+}
+
+test "the head waiter's interval has no photograph to offer, and yours still starts at Carry on" {
+  set_time_limit(2m)
+  tab = start(reel: "Watch the head waiter")
+  tab.press("p")
+  expect tab.texts(css(".choices button"))
+    == ["Carry on", "Start again", "Watch the head waiter", "All reels"]
+  tab.click("Start again")
+  tab.press("p")
+  expect tab.texts(css(".choices button"))
+    == ["Carry on", "Start again", "Photograph now", "Watch the head waiter", "All reels"]
+  tab.press("enter")
+  wait(2s)
+  expect tab.count(css("dialog")) == 0 and figures(tab)[2] == "2:58"
+}
+
+test "a film that runs to its end still fades into the photograph" {
+  set_time_limit(3m)
+  tab = start(frames_a_second: 4)
+  play(tab, "U900 W300")
+  expect tab.count(css("#photograph.fades-in")) == 1
+}
