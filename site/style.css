@@ -155,6 +155,11 @@ h2 { font-size: 2rem; line-height: 1.15 }
 
 .joystick div { width: 40px; height: 40px; border-radius: 50%; background: var(--paper) }
 
+/* If the interval runs out of room, it's the advice that scrolls, and never the buttons. */
+.interval[open] { display: flex; flex-direction: column }
+.interval hgroup { margin-bottom: 0 }
+.interval .advice { overflow-y: auto }
+
 .advice { display: grid; grid-template-columns: auto 1fr; gap: 0.5rem 0.8rem; margin: 1.2rem 0; font-size: 1rem; text-align: left }
 .advice dt { color: inherit; font-style: italic; font-weight: bold }
 .advice dd { margin: 0 }
@@ -262,6 +267,11 @@ h2 { font-size: 2rem; line-height: 1.15 }
   .prompter kbd { padding-block: 0; line-height: 1.1 }
 }
 
+@media (max-width: 420px), (max-height: 500px) {
+  .interval { padding: 22px }
+  .interval .advice { gap: 0.3rem 0.6rem; margin-block: 0.7rem; line-height: 1.25 }
+}
+
 @media (max-width: 350px) {
   .toolbar { flex-direction: column }
 }
@@ -278,6 +288,9 @@ h2 { font-size: 2rem; line-height: 1.15 }
   :root { font-size: 75% }
   .title-card { top: 1rem; right: 8.5rem; left: auto; width: min(30rem, 100% - 29rem); translate: none }
   #photograph { align-self: start }
+  .interval { width: 44rem }
+  .interval .choices { display: flex; flex-wrap: wrap }
+  .interval .choices button { flex: 1 0 30% }
   .titles { gap: 0.3rem; padding-block: 0.8rem }
   .titles h1 :is(.soup, small) { display: inline; font-size: 1em }
 }

@@ -62,7 +62,7 @@ pub view Interval() {
   live wedding = game.film.crossing.wedding
 
   <dialog.Dialog
-    class="ornate"
+    class="ornate interval"
     aria-label="Interval"
     on.close={game.resume()}
     on.keydown={press_key(event)}

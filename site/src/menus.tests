@@ -1,4 +1,4 @@
-import test_tabs { BrowserTab, css, wait }
+import test_tabs { BrowserTab, css, open_blank_tab, wait }
 
 import ./helpers { figures, play, serve_the_vicar, start }
 import ./rules/helpers as crossings
@@ -122,4 +122,33 @@ test "a film that runs to its end still fades into the photograph" {
   tab = start(frames_a_second: 4)
   play(tab, "U900 W300")
   expect tab.count(css("#photograph.fades-in")) == 1
+}
+
+test "on a small phone, either way up, a charter's interval shows all six buttons and its advice" {
+  set_time_limit(3m)
+  tab = open_blank_tab()
+  if each(false, true) { tab.add_touch_screen() }
+  tab.visit("/")
+  tab.set_frame_rate(4)
+  tab.click("Private charters")
+  tab.type("Charter number", "340")
+  tab.press("enter")
+  tab.press("p")
+  for (width, height) in [(320, 568), (568, 320), (375, 553), (667, 331)] {
+    tab.resize(width, height)
+    wait(500ms)
+    (frame, buttons) = (tab.bounding_box(css("dialog")), tab.bounding_boxes(css("dialog button")))
+    expect buttons.size == 6
+    expect 0.0 <= frame.x and frame.x + frame.width <= F64(width)
+    expect 0.0 <= frame.y and frame.y + frame.height <= F64(height)
+
+    // The frame's border and the studs in its corners take up 22 pixels.
+    for box in buttons + [tab.bounding_box(css("dialog hgroup"))] {
+      expect frame.x + 22.0 <= box.x and box.x + box.width <= frame.x + frame.width - 22.0
+      expect frame.y + 22.0 <= box.y and box.y + box.height <= frame.y + frame.height - 22.0
+    }
+
+    last_line = tab.bounding_box(css(".advice dd:last-child"))
+    expect last_line.y + last_line.height < buttons[0].y
+  }
 }
