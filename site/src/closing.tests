@@ -50,7 +50,7 @@ test "the closing card accounts for the soup, and the photograph shows every sta
 
   // These are the vicar's bowl and Grandmother's, and the deck to port and to starboard.
   expect shows_soup(tab, 235.0, 544.0) and not shows_soup(tab, 338.0, 565.0)
-  expect shows_soup(tab, 239.0, 675.0) and not shows_soup(tab, 239.0, 735.0)
+  expect shows_soup(tab, 287.0, 675.0) and not shows_soup(tab, 287.0, 735.0)
 
   var same = Crossing(:reel(:one))
   for keys in tapes.unwind("U102 R30 L24 W90 L30 R24 W90 U1800") { same.step(keys) }

@@ -1,6 +1,6 @@
 import test_tabs { BrowserTab, css, open_blank_tab, wait }
 
-import ./helpers { figures, play, serve_the_vicar, start }
+import ./helpers { figures, play, serve_the_vicar, shows_soup, start }
 import ./rules/helpers as crossings
 
 with test_tabs
@@ -85,6 +85,14 @@ test "a cook who empties his pan at the stern can see the photograph from there"
   play(tab, "L42 R42 ".repeat(22) + "W600")
   expect photograph_now(tab) == ["0.00", "0.00", "0.60", "15.40", "2.00"]
   expect earned(tab).is_empty()
+
+  // Each puddle is long through its middle, and has no corner at its far edge or its near one.
+  tab.resize(1280, 800)
+  for (middle, edge) in [(672.0, 654.0), (722.0, 742.0)] {
+    expect [55.0, 128.0, 200.0].all(x => shows_soup(tab, x, middle))
+      and shows_soup(tab, 160.0, edge)
+    expect not [55.0, 200.0].any(x => shows_soup(tab, x, edge))
+  }
 }
 
 test "a charter's photograph can be taken at once too, and leads to the next charter" {

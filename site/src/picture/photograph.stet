@@ -1,6 +1,6 @@
 // The closing wedding photograph, on its mount.
 import ../rules/crossing { Crossing }
-import ../rules/portrait { Sitter, horizon, roof }
+import ../rules/portrait { Blot, Sitter, horizon, roof }
 import ../rules/soup { Soup }
 import ../rules/wedding { Wedding }
 import ./ferry
@@ -45,13 +45,16 @@ fn draw_print(pen: Pen, crossing: Crossing) {
   }
 
   // The stains go on last, so that nothing can hide one.
+  var on_deck = List<Blot>()
   for index, blot in portrait.blots(crossing.wedding, crossing.soup.stains) {
-    if crossing.soup.stains[index].surface is :person(_) {
-      tint.dollop(pen, blot.x, blot.y, blot.radius, index)
-    } else {
-      tint.splat(pen, blot.x, blot.y, blot.radius, blot.squash, index)
+    match crossing.soup.stains[index].surface {
+      :person(_) => tint.dollop(pen, blot.x, blot.y, blot.radius, index)
+      :sea => tint.splat(pen, blot.x, blot.y, blot.radius, blot.squash, index)
+      :deck => on_deck.push(blot)
     }
   }
+
+  tint.puddles(pen, on_deck)
 }
 
 fn spot_of(sitter: Sitter) -> Spot { Spot { x: sitter.x, y: sitter.y, scale: sitter.scale } }

@@ -2,6 +2,7 @@
 import browser
 import math { tau }
 
+import ../rules/portrait { Blot }
 import ../rules/soup { Drop, Stain, serving }
 import ../rules/space { Point, scatter }
 import ./camera { Camera }
@@ -34,6 +35,21 @@ pub fn splat(pen: Pen, x: F64, y: F64, radius: F64, squash: F64, seed: Int) {
 
   pen.context.fill_style = tomato
   pen.context.fill()
+}
+
+// Blots that touch are drawn as one pool, with one edge and a glint here and there.
+pub fn puddles(pen: Pen, blots: [Blot]) {
+  ovals = blots.map(blot => {
+    arc = "a{blot.radius} {blot.radius * blot.squash} 0 0 1"
+    "M{blot.x - blot.radius} {blot.y}{arc} {2.0 * blot.radius} 0{arc} {-2.0 * blot.radius} 0Z"
+  })
+
+  pool(pen, ovals.join(""))
+  pen.context.stroke_style = gleam
+  pen.context.line_width = 2.5
+  for index in 4..blots.size by 59 {
+    pen.context.stroke(Path2D("M{blots[index].x - 8.0} {blots[index].y}q7-3 16-1"))
+  }
 }
 
 // The mark that one drop leaves on a person: a smear, with a dribble and a fleck. It keeps within

@@ -1,5 +1,6 @@
 // Where everybody, and every stain, goes in the wedding photograph. Lengths here are its pixels.
 import ./cast { Role }
+import ./puddles { Drip, Floor }
 import ./reels { Reel, half_beam, prow }
 import ./soup { Stain }
 import ./wedding { Wedding }
@@ -9,6 +10,14 @@ pub const height = 760.0
 pub const horizon = 190.0
 pub const roof = 330.0
 const front_row = 640.0
+
+// The planks between the front row's feet and the frame, less a blot's own size.
+const foreground = Floor {
+  left: 20.0,
+  right: width - 20.0,
+  back: front_row + 14.0,
+  front: height - 14.0,
+}
 
 // A cook who runs backward can throw soup almost this many meters astern of where the reel begins.
 const astern = 2.0
@@ -79,7 +88,19 @@ pub fn blots(wedding: Wedding, stains: [Stain]) -> List<Blot> {
   claim every one in result { one.radius >= 5.0 and one.squash >= 0.4 }
 
   (reel, everyone) = (wedding.setting(), sitters(wedding))
-  stains.map(stain => blot(stain, reel, everyone))
+  var marks = stains.map(stain => blot(stain, reel, everyone))
+  var on_deck = List<Drip>()
+  for number, stain in stains {
+    if stain.surface != :deck { continue }
+    Blot { x, y, .. } = marks[number]
+    on_deck.push(Drip { number, x, y, is_to_port: stain.at.x < 0.0 })
+  }
+
+  for drip in puddles.run_together(on_deck, foreground) {
+    marks[drip.number] = Blot { ..marks[drip.number], x: drip.x, y: drip.y }
+  }
+
+  marks
 }
 
 // The whole deck is laid out at the party's feet, with the stern on the left. Soup that went
@@ -89,17 +110,11 @@ fn blot(stain: Stain, reel: Reel, everyone: [Sitter]) -> Blot {
 
   along = (stain.at.z + astern) / (astern + reel.length + prow)
   across = stain.at.x / half_beam
-
-  // The drops of one spill are fanned out, or at this scale they would hide each other.
-  fan = 34.0 * (stain.at.z * 977.0).sin() * (stain.at.x * 613.0).sin()
   match stain.surface {
-    :deck => Blot {
-      x: 60.0 + 1090.0 * along + fan,
-      y: 702.0 + 42.0 * across,
-      radius: 13.0,
-      squash: 0.55,
-    }
+    :deck => Blot { x: 60.0 + 1090.0 * along, y: 702.0 + 42.0 * across, radius: 13.0, squash: 0.55 }
     :sea => {
+      // The drops of one spill are fanned out, or at this scale they would hide each other.
+      fan = 34.0 * (stain.at.z * 977.0).sin() * (stain.at.x * 613.0).sin()
       x = width / 2.0 + across.sign() * (410.0 + 140.0 * (across.abs() - 0.5).tanh()) + fan
       Blot { x, y: 310.0 - 100.0 * along, radius: 11.0, squash: 0.4 }
     }

@@ -125,3 +125,24 @@ test "ten drops that run over the vicar's bowl lie on both sides of him, and cle
   // His chin is at 1.25 m and his brows at 1.63, and a stain is 0.07 in radius.
   expect not places.any(at => 1.18 < at.y < 1.7)
 }
+
+test "a pan that's emptied at the stern leaves two puddles, which taper where a brick wouldn't" {
+  stains = after(:four, "L42 R42 ".repeat(22) + "W600").soup.stains
+  is_to_port = each(true, false)
+  var puddle = List<Blot>()
+  for index, it in blots(:reel(:four), stains) {
+    if stains[index].surface == :deck and (stains[index].at.x < 0.0) == is_to_port {
+      puddle.push(it)
+    }
+  }
+
+  // An oval just touches the sides of the box around it, at 1, and a box's corners are at 1.41.
+  (across, down) = (puddle.map(it => it.x).sorted(), puddle.map(it => it.y).sorted())
+  expect puddle.size > 100
+  expect puddle.all(it => from_the_middle(it.x, across).hypot(from_the_middle(it.y, down)) < 1.2)
+}
+
+// This is -1 at the first of the sorted values, and 1 at the last.
+fn from_the_middle(value: F64, sorted: [F64]) -> F64 {
+  2.0 * (value - sorted[0]) / (sorted[sorted.size - 1] - sorted[0]) - 1.0
+}
