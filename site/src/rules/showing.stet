@@ -5,8 +5,10 @@ import ./cook { Steering }
 import ./crossing { Crossing }
 import ./happenings { Happening }
 import ./lookout { Lookout, Sign }
+import ./race
 import ./script
 import ./slosh { swing_ticks }
+import ./soup { follows }
 import ./space { tick_seconds }
 import ./tapes
 import ./wedding { Wedding }
@@ -96,9 +98,28 @@ fn Showing.step(edit self, steering: Steering) -> List<Happening> {
 // Ends the crossing for a photograph that won't wait. The last drops still land, and a cook who has
 // reached the couple still serves them, but none of that is shown.
 pub fn Showing.cut_short(edit self) {
+  claim @crossing.is_over() and @crossing.wedding == old @crossing.wedding
+  claim follows(@crossing.soup, old @crossing.soup)
+
+  // The cook is taken nowhere, and if he had reached the couple, that moment stands.
+  claim identical(@crossing.cook.at, old @crossing.cook.at)
+  claim @crossing.arrival == old @crossing.arrival
+
+  // If he hadn't, he pours them nothing and has no time.
+  claim if old @crossing.stage != :at_the_bow {
+    @crossing.soup.pan == old @crossing.soup.pan and race.time(@crossing) is none
+  }
+
   @crossing.stop()
   @lookout = Lookout(@crossing, Steering {})
-  while not @crossing.is_over() { _ = @step(Steering {}) }
+  spec stopped = @crossing
+  while not @crossing.is_over() {
+    invariant @crossing.stage == stopped.stage and @crossing.arrival == stopped.arrival
+    invariant identical(@crossing.cook.at, stopped.cook.at)
+    invariant if stopped.stage != :at_the_bow { @crossing.soup.pan == stopped.soup.pan }
+
+    _ = @step(Steering {})
+  }
 }
 
 // How many beats of the waltz have begun.
