@@ -33,7 +33,7 @@ A crossing gives a star for feeding the guests, one for the couple, and a third 
 
 ### Photograph now
 
-The interval of your own crossing always offers "Photograph now", and the head waiter's never does. It ends the crossing where the cook stands, and goes straight to the photograph and the closing card, with no question, title card or closing seconds. Stars go by the usual rules.
+The interval of your own crossing always offers "Photograph now", and the head waiter's never does. It ends the crossing where the cook stands, and goes straight to the photograph and the closing card, with no question, title card, closing seconds or fading in. Stars go by the usual rules.
 
 As when the ferry docks, soup that's in the air still lands, and counts wherever it does, and no more leaves the pan. A cook who hasn't reached the couple pours them nothing and has no time. One who has finishes pouring, and his time stands.
 
@@ -69,13 +69,14 @@ The pan starts with 360 drops, and 20 make a serving. Every charter can be won w
 - While you steer, soup only leaves the pan in a tongue. A tongue only starts with a collision, or with a wave at the rim on that side, and an emptier pan has a higher rim. That a swerve makes such a wave is only tested.
 - A tongue that no wave started is a collision's, and none of its drops is ever caught. That a wave is still caught after a bump is only tested.
 - Only a guest or a newlywed catches a drop, and it goes into no other bowl. How near it has to come is only tested.
-- You steer until you reach the couple or the time is up. Once you reach them, the soup in the pan and their two bowls never gets less, and the crossing is over just when nothing is in the air, and each has a serving or the pan is empty.
+- You steer until you reach the couple, the time is up or you choose "Photograph now". Once you reach them, the soup in the pan and their two bowls never gets less, and the crossing is over just when nothing is in the air, and each has a serving or the pan is empty.
 - The first star is earned just when every guest has a serving, the second when both of the couple do, and the third when you have both and fewer than 60 stains. Who the guests are is only tested.
 - A title card is up whenever a drop splashes. A splash, a bump or a short serving that's reported to the cards brings up its own, unless another is still showing. Reporting bumps and short servings, which card wins, and that the words apologise are only tested.
-- Each splash leaves an apology owed, until a card about a miss has been up for a second and a half, and the film doesn't end while one is owed. From eight and a half seconds after the splash, one is on the screen for as long as it's owed.
-- The film doesn't end until every guest who has a serving has had their own thanks up for a second and a half, and no card cuts that short. That each comes just once, and in the order of serving, is only tested.
+- Each splash leaves an apology owed, until a card about a miss has been up for a second and a half, and the film doesn't end by itself while one is owed. From eight and a half seconds after the splash, one is on the screen for as long as it's owed.
+- The film doesn't end by itself until every guest who has a serving has had their own thanks up for a second and a half, and no card cuts that short. That each comes just once, and in the order of serving, is only tested.
 - Once the reminder to go back is called for, it's up in the same tick, and stays for at least a second and a half unless the steering ends. When it's called for is only tested.
 - A crossing has a time just when it has three stars and the cook has reached the couple. That's the tick at which he reached them, rounded down to tenths. That pauses don't count, and who's called faster, are only tested.
+- "Photograph now" leaves nothing in the air and the cook where he stood. If he hadn't reached the couple, no more soup leaves the pan and there's no time. If he had, the tick at which he did stands. Where the last drops land, when the button is offered, and that its stars are recorded are only tested.
 - Recording a result never lowers any best stars, and never raises or loses a best time. That reel or charter keeps the better of each, and the other records and the muting don't change. Which results are recorded, and that the browser keeps them, are only tested.
 - The charter on offer is the lowest without three stars, or 1 if none is left. Charters take their reels in rotation.
 - While the steering is kept, "Ready…" counts down from at most 18 ticks, which is 0.3 seconds, and then becomes "Swerve!". There's one sign at a time, and "Swerve!" only shows when the forecast feeds a guest. That each shows whenever it should is only tested.
@@ -93,6 +94,8 @@ The pan starts with 360 drops, and 20 make a serving. Every charter can be won w
 - At every tick of the reels' recordings and of random steering, the sign is the one that a plain search of the next 0.3 seconds gives. The signs lie astern of the cook in any window and roll, and the page leaves them clear in seven sizes of window.
 - In each reel's and charter's photograph, everyone is inside the frame, and no sitter reaches another's face or the couple's headwear. Every place that a stain can take on a person is within their costume. Both are measured from the wardrobe's paths, with arms and props measured by hand. A waltzing couple is one sitter, and poses cheek to cheek.
 - In a few scenes of the first reel, the canvas shows each drop in the air, and each stain on a person, the deck or the sea. The photograph shows every stain of two crossings, and opens in full view in five sizes of window. The bowls, the pan, the guides, the dancers and a bench are sampled, and so is the rule that only soup is tinted.
+- Spills on the deck make puddles that grow with their soup and stay on the planks. That they taper, with no square corner, is measured and read from the canvas for one pan that's emptied at the stern.
+- A charter's interval shows all six buttons and its advice in four sizes of phone, with and without a touch screen.
 - At the bow the cook pours just what the couple still need once the last throw has landed.
 - Collisions, the dancers' and benches' movement, the lessons, the warnings, saving the records, choosing a charter, the controls, and the figures that the page shows.
 
