@@ -62,25 +62,35 @@ Each has its own title and its own line-up of guests, with at least one waltzing
 
 The pan starts with 360 drops, and 20 make a serving. Every charter can be won with three stars, a number always gives the same charter, best stars never fall, and a best time never rises. A crossing that's ended before the cook reaches the couple has no time.
 
-**Proved,** for any steering. The proofs are about rules/, and none covers what's drawn.
+**Proved,** for any steering. The proofs are about the game's rules, in rules/. How the page reads your keys, calls those rules and draws their answers is only tested. So is that the drops come down, and the film ends, at all.
 
-- Every drop is in the pan, in the air, in a bowl or a stain. The film doesn't end while any is in the air. Each of the five counts behind the closing card is right, and they add up to 360.
+The soup:
+
+- Every drop is in the pan, in the air, in a bowl or a stain. The film doesn't end while any is in the air. The closing card's five counts are right, and add up to 360.
 - No soup returns to the pan, no bowl loses any or holds over two servings, and no stain is changed or removed. What runs over stains whoever holds the bowl.
-- While you steer, soup only leaves the pan in a tongue. A tongue only starts with a collision, or with a wave at the rim on that side, and an emptier pan has a higher rim. That a swerve makes such a wave is only tested.
-- A tongue that no wave started is a collision's, and none of its drops is ever caught. That a wave is still caught after a bump is only tested.
+- While you steer, soup only starts to leave the pan after a collision, or when a wave reaches the rim on that side. An emptier pan needs a higher wave. That a swerve makes such a wave is only tested.
+- Nobody catches a drop that a collision knocked out. That a wave is still caught after a bump is only tested.
 - Only a guest or a newlywed catches a drop, and it goes into no other bowl. How near it has to come is only tested.
-- You steer until you reach the couple, the time is up or you choose "Photograph now". Once you reach them, the soup in the pan and their two bowls never gets less, and the crossing is over just when nothing is in the air, and each has a serving or the pan is empty.
-- The first star is earned just when every guest has a serving, the second when both of the couple do, and the third when you have both and fewer than 60 stains. Who the guests are is only tested.
-- A title card is up whenever a drop splashes. A splash, a bump or a short serving that's reported to the cards brings up its own, unless another is still showing. Reporting bumps and short servings, which card wins, and that the words apologise are only tested.
-- Each splash leaves an apology owed, until a card about a miss has been up for a second and a half, and the film doesn't end by itself while one is owed. From eight and a half seconds after the splash, one is on the screen for as long as it's owed.
-- The film doesn't end by itself until every guest who has a serving has had their own thanks up for a second and a half, and no card cuts that short. That each comes just once, and in the order of serving, is only tested.
-- Once the reminder to go back is called for, it's up in the same tick, and stays for at least a second and a half unless the steering ends. When it's called for is only tested.
-- A crossing has a time just when it has three stars and the cook has reached the couple. That's the tick at which he reached them, rounded down to tenths. That pauses don't count, and who's called faster, are only tested.
-- "Photograph now" leaves nothing in the air and the cook where he stood. If he hadn't reached the couple, no more soup leaves the pan and there's no time. If he had, the tick at which he did stands. Where the last drops land, when the button is offered, and that its stars are recorded are only tested.
+
+The ending, the stars and the records:
+
+- You steer until you reach the couple, the time is up or you choose "Photograph now".
+- Once you reach the couple, soup leaves the pan only for their bowls. The crossing is then over just when nothing is in the air, and either both have a serving or the pan is empty.
+- The first star is earned just when every guest has a serving, the second when both of the couple do, and the third when you have both stars and fewer than 60 stains. Who the guests are is only tested.
+- A crossing has a time just when it has three stars and the cook has reached the couple. It's the moment that he reached them, rounded down to tenths. That pauses don't count, and who's called faster, are only tested.
+- "Photograph now" leaves nothing in the air and the cook where he stood. If he hadn't reached the couple, no more soup leaves the pan and there's no time. If he had, the moment that he did stands. Where the last drops land is only tested.
 - Recording a result never lowers any best stars, and never raises or loses a best time. That reel or charter keeps the better of each, and the other records and the muting don't change. Which results are recorded, and that the browser keeps them, are only tested.
 - The charter on offer is the lowest without three stars, or 1 if none is left. Charters take their reels in rotation.
-- While the steering is kept, "Ready…" counts down from at most 18 ticks, which is 0.3 seconds, and then becomes "Swerve!". There's one sign at a time, and "Swerve!" only shows when the forecast feeds a guest. That each shows whenever it should is only tested.
-- The photograph's layout has as many blots as there are stains, each at least 10 pixels wide and 4 high. Where they go, and that no two have the same place, is only tested. Neighbors do overlap.
+- The photograph's layout has a blot for each stain, at least 10 by 4 pixels in a picture 1200 wide. That each is in sight is only tested, and blots can overlap.
+
+The cards and signs, which "Photograph now" doesn't wait for:
+
+- Some title card is up whenever a drop splashes. Which card it is, what it says, and that a bump or a short serving brings one up are only tested.
+- After a splash, the film doesn't end until an apology has been up for a second and a half. That may be one that was already showing for another miss. If the wait lasts eight and a half seconds, an apology is on the screen from then until it has had its time.
+- The film doesn't end until every guest who has a serving has had their own thanks up for a second and a half, and no card cuts that short. That each comes just once, and in the order of serving, is only tested.
+- The reminder to go back goes up as soon as it's called for, and stays for at least a second and a half unless the steering ends. When it's called for is only tested.
+- While you keep your steering, "Ready…" counts down for at most 0.3 seconds, and then becomes "Swerve!". There's one sign at a time.
+- "Swerve!" only shows when the game predicts that a swerve would feed a guest. That the prediction comes true is only tested. It doesn't show for every swerve that would work, and never while soup is in the air.
 
 **Only tested:**
 
