@@ -41,3 +41,41 @@ In the rules alone:
 - A whole film of random steering in each charter, also cut short every few seconds. Thanks came once to each guest who was fed, the accounts added up, and every blot's middle was inside the photograph.
 
 I didn't listen to the sound, or try a real phone or another browser.
+
+## 2027-01-08, at dfbdc90
+
+A second review, of what the first didn't try. It found one small bug, and no lost record, wrong account or panic. The code hasn't changed, so the first review's bugs and gaps still stand.
+
+### The bug
+
+**A cook who walks along the rail near the bow can't steer away from it.**
+
+- Input: reel one, `W120 U640 W20 R160 W100 U50`, which leaves him at the starboard rail, 2.5 m short of the couple. Then `UL50`.
+- Right: README.md says that the arrow keys steer, and nothing is in his way. Begun 20 ticks earlier, `UL50` takes him 1.4 m clear of the rail.
+- Seen: Left does nothing, to him or to the soup. Endings of `UL50`, `U50` and `UR50` give the same picture in Chromium, pixel for pixel. It happens in about the last 3 m, and letting go of Up frees him. I found no way for it to cost a star.
+
+### For the owner to decide
+
+README.md mentions neither of these. Both may be meant, since tests ask that a second finger doesn't disturb the first, and that the interval forgets held keys.
+
+- **A swerve with two thumbs is lost if they overlap.** In reel one, after `U100 W20`, drag right for 34 ticks, and then drag left with the other thumb. If the first lifts before the second lands, the vicar is fed. If it lifts just after, the second thumb doesn't steer at all, and he gets 0.45 of a serving. Keys may overlap in a swerve.
+- **A key that's already down doesn't steer when a crossing starts.** Hold Up, and press Enter on "Cross again" or "Start again". The cook stands still while the race's clock runs, until Up is pressed afresh.
+
+### What I tried, and found right
+
+In the built page:
+
+- The ticket's case 6. Pausing with Caps Lock, on a Dvorak keyboard and by a double click, and steering after "Try it yourself". Two mouse buttons at once, and letting go of a drag over Pause or in the interval.
+- Storage that's blocked, and storage that fails and then recovers. Leaving a crossing and coming back by the Back button, after another tab had saved a record.
+- The sound's level while a whole pan was spilled, in real time. It never clipped, and fell silent in the interval and when muted.
+- 95 sizes of window from 320 to 1920 wide, with and without a touch screen. The interval's buttons and the photograph were always in view. On a touch screen under 360 wide, the buttons overlap the edge of the figures or the title card.
+- Forced colors, 61 crossings in a row with no page elements left behind, and starting again while the photograph was being saved.
+
+In the rules alone:
+
+- Swerves with a gap between the two keys, at each "Swerve!" in the recordings of reels one and four. With gaps of up to 0.15 seconds, every one fed its guest.
+- The lesson's run from mid-deck, at the vicar and at Grandmother, from 60 places and moments each. "Swerve!" always came, for at least 14 ticks.
+- Walking into a guest along the rail, and random steering in 60 charters. The cook was never shoved far, or deep into anyone.
+- 100 whole films of random steering, and 300 with wild steering at the bow. The 100 all showed their last card, and the 300 ended with the soup just as it was reckoned for the records. No card wrongly said that the couple must live on love.
+
+I didn't listen to the sound, or try a real phone or another browser.
