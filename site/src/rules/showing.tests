@@ -74,6 +74,14 @@ test "the stains of a bump into a guest get their apology" {
   expect cards_during("U100 W20 R104 L8 W300") == ["Beg pardon. Service is best from a distance."]
 }
 
+test "a cook who runs under his own throw wears it, and the vicar stays hungry" {
+  keys = "U100 W20 R36 L12 R48 W200"
+  drops = shown(:reel(:one), tapes.unwind(keys)).crossing.soup
+  expect not drops.has_fed(:vicar) and drops.pan == 335
+  expect drops.stains.size >= 18 and drops.stains.all(stain => stain.surface == :person(:cook))
+  expect cards_during(keys).has("The cook apologises to the cook.")
+}
+
 test "a miss that lands during the advice about a low pan gets its apology afterward" {
   [.., advice, apology] =
     cards_during("R30 L30 W300 ".repeat(5) + "W60") else panic("expected cards")
