@@ -27,6 +27,11 @@ pub fn fate(drop: Drop, bodies: [Body], reel: Reel, tick: Int, stains_so_far: In
     role.part != :furniture and bodies.any(body => body.role == role)
   }
 
+  // No drop falls on from inside the pan, which is 1.2 m across and lies from 1.7 m up to 2.
+  claim if result is :flies(next) and next.velocity.y < 0.0 and 1.7 < next.at.y <= 2.0 {
+    not bodies.any(body => body.role == :cook and body.at.distance_to(next.at) <= 0.6)
+  }
+
   velocity = drop.velocity - Point { y: gravity * tick_seconds }
   at = drop.at + (drop.velocity + velocity) * (tick_seconds / 2.0)
   moved = Drop { ..drop, at, velocity }

@@ -74,3 +74,32 @@ test "a jolted drop that falls on anyone's bowl is a stain, where a wave's is ca
   while outcome is :flies(drop) { outcome = fate(drop, [body], :one, 1, 0) }
   expect if is_jolted { outcome is :splashes(_) } else { outcome == :caught(body.role) }
 }
+
+test "soup that comes down anywhere on the pan stains the cook, and soup beside it flies on" (
+  bearing: u8,
+  out: u8,
+  height: u8,
+  is_jolted: Bool,
+) {
+  // He stands where Grandmother would catch all of it.
+  cook = Body { role: :cook, at: Point { x: 3.9, z: 10.0 } }
+  (angle, is_over_the_pan) = (F64(bearing) / 40.0, each(true, false))
+  distance = if is_over_the_pan { 0.599 - F64(out) / 426.0 } else { 0.601 + F64(out) / 2000.0 }
+  at = cook.at + Point { x: angle.cos(), z: angle.sin() } * distance
+  var outcome = Fate.flies(Drop {
+    at: Point { ..at, y: 2.01 + F64(height) / 200.0 },
+    velocity: Point {},
+    tongue: 0,
+    is_jolted,
+  })
+
+  while outcome is :flies(drop) and drop.at.y > 1.7 {
+    outcome = fate(drop, bodies + [cook], :one, 1, 0)
+  }
+
+  expect if is_over_the_pan {
+    outcome is :splashes(stain) and stain.surface == :person(:cook)
+  } else {
+    outcome is :flies(_)
+  }
+}
