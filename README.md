@@ -17,7 +17,7 @@ It's written in Stet, whose pages are experimental, and has only been tried in C
 
 "Swerve!" shows while a swerve would feed a guest. "Ready…" counts down to it, whenever keeping your steering would bring it up within 0.3 seconds. Both are drawn astern of the cook, where they hide nothing that's ahead: under his feet on an upright screen, and otherwise beside the gauge.
 
-Only a wave serves anyone. Nobody catches the drops that a collision knocks out, and each becomes a stain. Soup that falls back onto the pan stains the cook.
+Only a wave serves anyone. Nobody catches the drops that a collision knocks out, and each becomes a stain. Soup that comes down anywhere on the pan, or against its side, stains the cook.
 
 Title cards come one at a time. Each guest who is fed gets one card of thanks, for at least a second and a half, in the order of serving. One apology may speak for several misses, and comes within ten seconds. The photograph waits for both, unless you ask for it now. Thanks wait for a warning about the pan that's already up, and such a warning or the crossing's last card waits for thanks to be read.
 
@@ -71,6 +71,7 @@ The soup:
 - While you steer, soup only starts to leave the pan after a collision, or when a wave reaches the rim on that side. An emptier pan needs a higher wave. That a swerve makes such a wave is only tested.
 - Nobody catches a drop that a collision knocked out. That a wave is still caught after a bump is only tested.
 - Only a guest or a newlywed catches a drop, and it goes into no other bowl. How near it has to come is only tested.
+- No falling drop flies on from inside the pan. That it becomes a stain on the cook is only tested.
 
 The ending, the stars and the records:
 

@@ -143,7 +143,7 @@ test "there's no second cue for a cook who has just swerved, and would run under
   (crossing, running) = (after(:one, "U100 W20 R34 L12"), Steering { helm: :port })
   aim = forecast(crossing, running) else panic("expected a ring")
   expect swerve(crossing, running, aim, 0).soup.bowl(:vicar) == aim.throw.size
-  expect swerve(crossing, running, aim, 60).soup.bowl(:vicar) == 3
+  expect swerve(crossing, running, aim, 60).soup.bowl(:vicar) == 0
   expect aim.feeds is none
 }
 

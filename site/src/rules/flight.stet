@@ -3,7 +3,7 @@ import ./party { Body, bowl_height }
 import ./reels { Reel }
 import ./soup { Drop, Fate, Stain }
 import ./space { Point, scatter, tick_seconds }
-import ./tongue { gravity }
+import ./tongue { gravity, pan_height, pan_radius }
 
 // People lunge for soup that comes down within this distance of their bowls.
 pub const reach = 0.85
@@ -39,6 +39,10 @@ pub fn fate(drop: Drop, bodies: [Body], reel: Reel, tick: Int, stains_so_far: In
     return :caught(body.role)
   }
 
+  if velocity.y < 0.0 and bodies.any(body => is_on_the_pan(body, at)) {
+    return :splashes(Stain.on_person(:cook, stains_so_far))
+  }
+
   if velocity.y < 0.0 and bodies.first_where(body => is_hit(body, moved)) is some(body) {
     return :splashes(Stain.on_person(body.role, stains_so_far))
   }
@@ -72,6 +76,13 @@ pub fn can_catch(body: Body, drop: Drop) -> Bool { not drop.is_jolted and can_re
 
 // Whether the cook is comfortably in line with a bowl, for a throw straight across the deck.
 pub fn is_level(body: Body, cook: Point) -> Bool { (cook.z - body.at.z).abs() < 0.6 * reach }
+
+// The cook holds the pan over his head, and it's wider than he is.
+fn is_on_the_pan(body: Body, at: Point) -> Bool {
+  body.role == :cook
+    and body.role.height < at.y <= pan_height
+    and body.at.distance_to(at) <= pan_radius
+}
 
 // People lean out of the way of soup that they can catch.
 fn is_hit(body: Body, drop: Drop) -> Bool {
