@@ -143,6 +143,14 @@ test "a run at the vicar puts the ring under his bowl, and piles the soup up to 
   expect pixel(tab, 533, 329).r > 230
 }
 
+test "the sign and the ring are drawn while earlier soup is in the air" {
+  set_time_limit(2m)
+  (tab, same) = film("U102 W18 L30 R54")
+  expect same.soup.flying.size == 25 and pixel(tab, 385, 362).r < 30
+  ring = aim.forecast(same, Steering { helm: :starboard }) else panic("expected a ring")
+  expect color_of(tab, same, ring.landing).r > 230
+}
+
 test "every drop in the air is drawn where it is, and is gone from there once it lands" {
   set_time_limit(2m)
   (tab, same) = film("R30 L42 R42")

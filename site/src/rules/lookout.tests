@@ -1,8 +1,9 @@
 import ./cast { Role }
-import ./helpers { party_of, wild_steering }
+import ./helpers { after, party_of, wild_steering }
 import ./reels { Reel }
 import ./showing { Showing }
 import ./tapes
+import ./verdict { Account }
 
 // The sign after each tick of these keys.
 fn signs(take showing: Showing, keys: [Steering]) -> List<Sign?> {
@@ -27,6 +28,31 @@ test sign_after {
   "R20"    => :ready(1)
   "R21"    => :swerve
   "R10 W1" => none
+}
+
+fn account_after(keys: Str) -> Account { verdict.account(after(:one, keys).soup) }
+
+test "a run at the vicar gets both signs and the ring, while a wind-up's spill is in the air" {
+  keys = "U100 W20 L30 R56"
+  shown = signs(Showing.for_player(:reel(:one)), tapes.unwind(keys))
+  expect shown[150..].any(sign => sign is some(:ready(_))) and shown[205] == :swerve
+
+  crossing = after(:one, keys)
+  ring = aim.forecast(crossing, Steering { helm: :starboard }) else panic("expected a ring")
+  expect crossing.soup.flying.size == 25 and ring.feeds == :vicar
+  expect crossing.bodies()
+    .any(it => it.role == :vicar and it.bowl().distance_to(ring.landing) < 0.85)
+  expect after(:one, "{keys} L28 W150").soup.has_fed(:vicar)
+  expect account_after("{keys} L28 W150")
+    == Account { in_bowls: 25, in_pan: 310, on_people: 0, on_deck: 25, at_sea: 0 }
+}
+
+test "a second run at the vicar gets no sign, while the throw that will feed him is in the air" {
+  keys = "U100 W20 R34 L28 R40"
+  shown = signs(Showing.for_player(:reel(:one)), tapes.unwind(keys))
+  expect shown[182..] == List.filled(40, none)
+  expect account_after("{keys} W150")
+    == Account { in_bowls: 25, in_pan: 335, on_people: 0, on_deck: 0, at_sea: 0 }
 }
 
 test "each of the head waiter's throws is counted down for the 18 ticks before its first cue" {
