@@ -1,3 +1,5 @@
+import random
+
 import ./helpers { after, party_of, wild_steering }
 import ./reels { Reel }
 import ./tapes
@@ -61,8 +63,79 @@ test "however wild the steering, a swerve on the cue feeds the guest" {
   expect promises >= 4
 }
 
+// Stops on the first guest's line, and runs to and fro along it.
+fn to_and_fro(seed: Int) -> List<Steering> {
+  var rng = random.new(seed), keys = tapes.unwind("U100 W20")
+  for run in seed..seed + 6 {
+    keys += tapes.unwind("{if run % 2 == 0 { "L" } else { "R" }}{rng.between(10, 64)}")
+  }
+
+  keys
+}
+
+// Keeps this steering until the tongues that have begun are down, and counts what the guest then
+// has from them and from before.
+fn share_of(take crossing: Crossing, steering: Steering, guest: Role) -> Int {
+  var drops = crossing.soup.bowl(guest)
+  now = crossing.tick
+  loop {
+    flying = crossing.soup.flying.filter(drop => drop.tongue <= now)
+    if flying.is_empty() { return drops }
+    crossing.step(steering)
+    (bodies, reel, tick) = (crossing.bodies(), crossing.reel, crossing.tick)
+    drops += flying.count(drop => flight.fate(drop, bodies, reel, tick, 0) == :caught(guest))
+  }
+}
+
+// Plays a swerve, to see whether it throws the way that the cook is running and feeds the guest.
+fn a_swerve_works(take crossing: Crossing, running: Steering, guest: Role) -> Bool {
+  back = Steering { helm: if running.helm == :port { Helm.starboard } else { :port } }
+  for _ in 0..28 {
+    crossing.step(back)
+    if crossing.cook.tongue?.thrown != 0 { continue }
+    return crossing.cook.tongue?.side == running.helm.sign
+      and [back, Steering {}].all(next => share_of(crossing, next, guest) >= 20)
+  }
+
+  false
+}
+
+test "with soup in the air, a swerve that's needed gets its cue, and one that isn't gets none" {
+  set_time_limit(3m)
+  reel = Reel.all[each(0..4)]
+  guest = party_of(reel).guests()[0]
+  var needed = 0, needless = 0
+  for seed in 0..24 {
+    var crossing = Crossing(:reel(reel))
+    for steering in to_and_fro(seed) {
+      crossing.step(steering)
+      if crossing.soup.has_fed(guest) { break }
+      if crossing.soup.flying.is_empty() { continue }
+
+      is_cued = calls_for_a_swerve(crossing, steering)
+      expect is_cued == (forecast(crossing, steering)?.feeds == guest)
+      if not a_swerve_works(crossing, steering, guest) {
+        expect not is_cued
+      } else if [steering, Steering {}].any(next => share_of(crossing, next, guest) >= 20) {
+        expect not is_cued
+        needless += 1
+      } else if not is_under_soup(crossing) {
+        expect is_cued
+        needed += 1
+      }
+    }
+  }
+
+  expect needed >= 20 and needless >= 20
+}
+
+// The pan may or may not stop soup that's about to come down to its height this near.
+fn is_under_soup(crossing: Crossing) -> Bool {
+  crossing.soup.flying.any(drop => flight.touchdown(drop, 2.0).distance_to(crossing.cook.at) < 0.9)
+}
+
 test "however wild the steering, a held swerve that nobody blocks comes down in the ring" {
-  var crossing = Crossing(:reel(Reel.all[each(0..4)])), misses = 0
+  var crossing = Crossing(:reel(Reel.all[each(0..4)])), misses = 0, after_other_soup = 0
   for steering in wild_steering(each(0..3), 1200) {
     crossing.step(steering)
     if crossing.tick % 3 != 0 { continue }
@@ -70,11 +143,12 @@ test "however wild the steering, a held swerve that nobody blocks comes down in 
     landings = swerve(crossing, steering, aim, 28).landings
     if landings.any(point => point.y > 0.15) { continue }
     misses += 1
+    if not crossing.soup.flying.is_empty() { after_other_soup += 1 }
     expect middle(landings).distance_to(aim.landing) < 0.1
     for point in landings { expect point.distance_to(aim.landing) < aim.radius() <= 0.5 }
   }
 
-  expect misses >= 20
+  expect misses >= 20 and after_other_soup >= 10
 }
 
 test "a held swerve that's only partly caught comes down around the ring" {
