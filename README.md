@@ -17,6 +17,8 @@ It's written in Stet, whose pages are experimental, and has only been tried in C
 
 "Swerve!" shows while a swerve would feed a guest. "Ready…" counts down to it, whenever keeping your steering would bring it up within 0.3 seconds. Both are drawn astern of the cook, where they hide nothing that's ahead: under his feet on an upright screen, and otherwise beside the gauge.
 
+The signs and the ring show with or without soup in the air, and the ring is for the new throw alone. Soup in the air counts toward a guest's serving, but neither sign calls for a swerve at a guest whom it's about to feed by itself. That includes the rest of a tongue that's leaving, and soup that the cook is running under, until it has come down on him. "Ready…" takes it that he'll keep running.
+
 Only a wave serves anyone. Nobody catches the drops that a collision knocks out, and each becomes a stain. Soup that comes down anywhere on the pan, or against its side, stains the cook.
 
 Title cards come one at a time. Each guest who is fed gets one card of thanks, for at least a second and a half, in the order of serving. One apology may speak for several misses, and comes within ten seconds. The photograph waits for both, unless you ask for it now. Thanks wait for a warning about the pan that's already up, and such a warning or the crossing's last card waits for thanks to be read.
@@ -91,7 +93,7 @@ The cards and signs, which "Photograph now" doesn't wait for:
 - The film doesn't end until every guest who has a serving has had their own thanks up for a second and a half, and no card cuts that short. That each comes just once, and in the order of serving, is only tested.
 - The reminder to go back goes up as soon as it's called for, and stays for at least a second and a half unless the steering ends. When it's called for is only tested.
 - While you keep your steering, "Ready…" counts down for at most 0.3 seconds, and then becomes "Swerve!". There's one sign at a time.
-- "Swerve!" only shows when the game predicts that a swerve would feed a guest. That the prediction comes true is only tested. It doesn't show for every swerve that would work, and never while soup is in the air.
+- "Swerve!" only shows when the game predicts that a swerve would feed a guest. That the prediction comes true is only tested. It doesn't show for every swerve that would work.
 
 **Only tested:**
 
@@ -101,7 +103,8 @@ The cards and signs, which "Photograph now" doesn't wait for:
 - The soup answers consistently. The rules use no clock or random numbers, and the same steering puts every drop in the same place from 4 to 144 frames a second. A short step, within a third of a second of the arrow lighting, calms it in each reel's swell. A long one can stir it up.
 - The sea and the deck are drawn low on the side that the soup leans to. That's read from the canvas at four moments of one swell.
 - A swerve lands where the ring said. Under random steering with the swerve held, every drop of a miss comes down inside the ring, unless someone is in its way. On deck, its stain can then skid outside, or splash onto someone near, but soup that goes overboard stays there. One serving is checked to be caught over the ring. A tongue that's only partly caught is centered on it, with no drop over 25 cm outside.
-- A swerve feeds the guest whenever "Swerve!" shows, whether it's let go as the soup starts to leave or held for up to a second more. That's tried in the reels, along the recordings and under random steering. Other keys pressed meanwhile can still spoil it.
+- A swerve feeds the guest whenever "Swerve!" shows, whether it's let go as the soup starts to leave or held for up to a second more. That's tried in the reels, along the recordings and under random steering, with and without soup in the air. Other keys pressed meanwhile can still spoil it.
+- With soup in the air, a cook who runs to and fro at each reel's first guest gets "Swerve!" just when a swerve at them works and that soup wouldn't feed them. It may be missing while soup is about to come down on or beside the pan.
 - At every tick of the reels' recordings and of random steering, the sign is the one that a plain search of the next 0.3 seconds gives. The signs lie astern of the cook in any window and roll, and the page leaves them clear in seven sizes of window.
 - In each reel's and charter's photograph, everyone is inside the frame, and no sitter reaches another's face or the couple's headwear. Every place that a stain can take on a person is within their costume. Both are measured from the wardrobe's paths, with arms and props measured by hand. A waltzing couple is one sitter, and poses cheek to cheek.
 - In a few scenes of the first reel, the canvas shows each drop in the air, and each stain on a person, the deck or the sea. The photograph shows every stain of two crossings, and opens in full view in five sizes of window. The bowls, the pan, the guides, the dancers and a bench are sampled, and so is the rule that only soup is tinted.

@@ -150,22 +150,24 @@ pub fn Crossing.played_out(self) -> Crossing {
   trial
 }
 
-// Where the soup would end up if no more of it left the pan.
-pub fn Crossing.soup_once_landed(self) -> Soup {
+// Where the soup would end up if no more of it left the pan. The newest `but_for` drops are left
+// hanging in the air. The cook stays where he is, unless he's to be kept out of its way.
+pub fn Crossing.soup_once_landed(self, but_for: Size = 0, is_cook_aside: Bool = false) -> Soup {
   var trial = copy self
-  while not trial.soup.flying.is_empty() {
+  while trial.soup.flying.size > but_for {
     trial.tick += 1
-    move_drops(edit trial.soup, trial.bodies(), trial.reel, trial.tick)
+    bodies = if is_cook_aside { trial.party.bodies(trial.tick) } else { trial.bodies() }
+    move_drops(edit trial.soup, bodies, trial.reel, trial.tick, but_for: but_for)
   }
 
   trial.soup
 }
 
-fn move_drops(edit account: Soup, bodies: [Body], reel: Reel, tick: Int) {
+fn move_drops(edit account: Soup, bodies: [Body], reel: Reel, tick: Int, but_for: Size = 0) {
   claim follows(account, old account) and account.pan == old account.pan
 
   // Going backward, a drop that lands doesn't shift those that are still to be moved.
-  for index in reverse 0..account.flying.size {
+  for index in reverse 0..account.flying.size - but_for {
     fate = flight.fate(account.flying[index], bodies, reel, tick, account.stains.size)
     account.settle(index, fate)
   }
