@@ -1,4 +1,5 @@
 // Where a drop in the air goes next.
+import ./cast { Role }
 import ./party { Body, bowl_height }
 import ./reels { Reel }
 import ./soup { Drop, Fate, Stain }
@@ -39,7 +40,7 @@ pub fn fate(drop: Drop, bodies: [Body], reel: Reel, tick: Int, stains_so_far: In
     return :caught(body.role)
   }
 
-  if velocity.y < 0.0 and bodies.any(body => is_on_the_pan(body, at)) {
+  if velocity.y < 0.0 and is_on_the_pan(bodies, at) {
     return :splashes(Stain.on_person(:cook, stains_so_far))
   }
 
@@ -78,10 +79,9 @@ pub fn can_catch(body: Body, drop: Drop) -> Bool { not drop.is_jolted and can_re
 pub fn is_level(body: Body, cook: Point) -> Bool { (cook.z - body.at.z).abs() < 0.6 * reach }
 
 // The cook holds the pan over his head, and it's wider than he is.
-fn is_on_the_pan(body: Body, at: Point) -> Bool {
-  body.role == :cook
-    and body.role.height < at.y <= pan_height
-    and body.at.distance_to(at) <= pan_radius
+fn is_on_the_pan(bodies: [Body], at: Point) -> Bool {
+  Role.cook.height < at.y <= pan_height
+    and bodies.any(body => body.role == :cook and body.at.distance_to(at) <= pan_radius)
 }
 
 // People lean out of the way of soup that they can catch.
