@@ -6,8 +6,8 @@ import ./rules/helpers as crossings
 with test_tabs
 
 // Returns the account, without its total.
-fn photograph_now(tab: BrowserTab) -> List<Text> {
-  tab.resize(640, 400)
+fn photograph_now(tab: BrowserTab, width: Int = 640, height: Int = 400) -> List<Text> {
+  tab.resize(width, height)
   tab.press("p")
   tab.click("Photograph now")
   expect tab.is_visible(css("#photograph")) and tab.count(css("dialog, .fades-in")) == 0
@@ -21,6 +21,9 @@ fn feed_the_guests(tab: BrowserTab, then: Str) {
 }
 
 fn earned(tab: BrowserTab) -> List<Text> { tab.texts(css(".earned, .race dd, .faster")) }
+
+// The closing card's thanks and apology.
+fn dues(tab: BrowserTab) -> List<Text> { tab.texts(css(".verdict .dues p")) }
 
 fn start_charter(number: Int) -> BrowserTab {
   tab = start(reel: "Private charters", frames_a_second: 4)
@@ -47,7 +50,7 @@ test "a photograph short of the couple serves them nothing, and the guests' star
   tab = start(frames_a_second: 60)
   feed_the_guests(tab, "W300")
   expect photograph_now(tab) == ["5.00", "13.00", "0.00", "0.00", "0.00"]
-  expect earned(tab) == ["★ Every guest fed"]
+  expect earned(tab) == ["★ Every guest fed"] and dues(tab).is_empty()
   tab.reload()
   expect tab.texts(css(".best, .best-time")) == ["★☆☆", "☆☆☆", "☆☆☆", "☆☆☆"]
 }
@@ -68,14 +71,30 @@ test "a photograph at the bow keeps the time, and a later one short of it spoils
   expect tab.texts(css(".best, .best-time"))[..2] == ["23.1 s", "★★★"]
 }
 
-test "a last serving that's still in the air earns its star, and that's remembered" {
+test "a last serving that's still in the air is thanked for, and its star is remembered" {
   set_time_limit(3m)
   tab = start(frames_a_second: 60)
   feed_the_guests(tab, "W20")
   expect figures(tab)[1] == "3 of 4"
   expect photograph_now(tab) == ["5.00", "13.00", "0.00", "0.00", "0.00"]
+  expect dues(tab) == ["The captain dines. Nobody asks who is steering."]
+  expect earned(tab) == ["★ Every guest fed"]
   tab.reload()
   expect tab.texts(css(".best"))[0] == "★☆☆"
+}
+
+test "a miss that's still in the air gets its apology, and the photograph still opens in full view" {
+  set_time_limit(3m)
+  (width, height) = each((1280, 760), (320, 568))
+  tab = start(frames_a_second: 60)
+  feed_the_guests(tab, "W300 L42 R42")
+  expect photograph_now(tab, width, height) == ["5.75", "11.75", "0.50", "0.00", "0.00"]
+  expect dues(tab) == ["Sorry, Captain. Red is correct only on the port side."]
+
+  wait(250ms)
+  box = tab.bounding_box(css("#photograph"))
+  expect box.x >= 0.0 and box.x + box.width <= F64(width) and box.width >= 280.0
+  expect box.y >= 0.0 and box.y + box.height <= F64(height)
 }
 
 test "a cook who empties his pan at the stern can see the photograph from there" {
@@ -125,11 +144,12 @@ test "the head waiter's interval has no photograph to offer, and yours still sta
   expect tab.count(css("dialog")) == 0 and figures(tab)[2] == "2:58"
 }
 
-test "a film that runs to its end still fades into the photograph" {
+test "a film that runs to its end still fades into the photograph, and owes nothing" {
   set_time_limit(3m)
   tab = start(frames_a_second: 4)
   play(tab, "U900 W300")
   expect tab.count(css("#photograph.fades-in")) == 1
+  expect tab.name_of(css("#photograph")).ends_with("5 stains") and dues(tab).is_empty()
 }
 
 test "on a small phone, either way up, a charter's interval shows all six buttons and its advice" {
