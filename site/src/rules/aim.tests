@@ -1,6 +1,4 @@
-import random
-
-import ./helpers { after, party_of, wild_steering }
+import ./helpers { after, party_of, to_and_fro, wild_steering }
 import ./reels { Reel }
 import ./tapes
 
@@ -61,16 +59,6 @@ test "however wild the steering, a swerve on the cue feeds the guest" {
   }
 
   expect promises >= 4
-}
-
-// Stops on the first guest's line, and runs to and fro along it.
-fn to_and_fro(seed: Int) -> List<Steering> {
-  var rng = random.new(seed), keys = tapes.unwind("U100 W20")
-  for run in seed..seed + 6 {
-    keys += tapes.unwind("{if run % 2 == 0 { "L" } else { "R" }}{rng.between(10, 64)}")
-  }
-
-  keys
 }
 
 // Keeps this steering until the tongues that have begun are down, and counts what the guest then

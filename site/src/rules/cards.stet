@@ -17,6 +17,15 @@ data Card { about: Happening, words: Text, since: Int }
 // What's been splashed since an apology was last read, and the tick of the first splash.
 data Debt { worst: Surface, since: Int }
 
+// What a film that was cut short still has to say. The guests are in the order that they were fed.
+pub data Dues { thanks: List<Role> = [], apology: Text? = none }
+
+pub fn Dues.lines(self) -> List<Text> {
+  var lines = @thanks.map(guest => script.line(:fed(guest), 0))
+  if @apology is some(words) { lines.push(words) }
+  lines
+}
+
 pub type Cards {
   current: Card? = none,
   apologies: Int = 0,
@@ -55,6 +64,12 @@ pub fn Cards.words(self, tick: Int) -> Text? {
 pub fn Cards.owes_an_apology(self) -> Bool { @owed is not none }
 
 pub fn Cards.owes_nothing(self) -> Bool { @thanked == @fed.size and not @owes_an_apology() }
+
+// The guest's own words have been up for a second and a half.
+pub spec fn Cards.has_thanked(self, guest: Role, tick: Int) -> Bool {
+  @fed[..@thanked].has(guest)
+    or (@current is some(card) and card.about == :fed(guest) and tick - card.since >= 90)
+}
 
 // Call this at each tick, with whatever happened in it.
 pub fn Cards.step(edit self, seen: [Happening], tick: Int) {

@@ -37,6 +37,16 @@ pub fn wild_steering(seed: Int, ticks: Int) -> List<Steering> {
   keys
 }
 
+// Stops on the first guest's line, and runs to and fro along it.
+pub fn to_and_fro(seed: Int) -> List<Steering> {
+  var rng = random.new(seed), keys = tapes.unwind("U100 W20")
+  for run in seed..seed + 6 {
+    keys += tapes.unwind("{if run % 2 == 0 { "L" } else { "R" }}{rng.between(10, 64)}")
+  }
+
+  keys
+}
+
 pub fn is_an_apology(card: Text?) -> Bool {
   words = (card else "").lower_ascii()
   ["apolog", "sorry", "regret", "pardon", "forgive", "excuse"].any(word => words.contains(word))

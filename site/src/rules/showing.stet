@@ -1,6 +1,6 @@
 // A crossing as the page plays it. Frames come at any rate, and this turns them into whole ticks.
 import ./aim { Aim }
-import ./cards { Cards }
+import ./cards { Cards, Dues }
 import ./cook { Steering }
 import ./crossing { Crossing }
 import ./happenings { Happening }
@@ -28,6 +28,7 @@ pub type Showing {
   // The head waiter's steering, if it's he who has the pan.
   tape: List<Steering>? = none,
   cards: Cards = Cards(),
+  pub readonly dues: Dues = Dues {},
   reminder_ticks_left: Int = 0,
   spare_seconds: F64 = 0.0,
   ticks_since_over: Int = 0,
@@ -109,6 +110,16 @@ pub fn Showing.cut_short(edit self) {
   claim if old @crossing.stage != :at_the_bow {
     @crossing.soup.pan == old @crossing.soup.pan and race.time(@crossing) is none
   }
+
+  // No card is seen from here on, so only the closing card can give the thanks that are still due,
+  // or apologise for what's still to land.
+  claim every guest in @crossing.party.guests() {
+    if @crossing.soup.bowl(guest) >= 20 {
+      (old @cards).has_thanked(guest, old @crossing.tick) or @dues.thanks.has(guest)
+    }
+  }
+
+  claim if @crossing.soup.stains.size > old @crossing.soup.stains.size { @dues.apology is not none }
 
   @crossing.stop()
   @lookout = Lookout(@crossing, Steering {})

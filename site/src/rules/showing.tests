@@ -1,7 +1,7 @@
 import ./cast { Role }
 import ./helpers {
   Run, all_charters, apologises_for_a_miss, expect_thanks, feed_all, is_an_apology, runs,
-  wild_steering,
+  to_and_fro, wild_steering,
 }
 import ./race
 import ./verdict
@@ -287,4 +287,57 @@ test "wherever a wild crossing is cut short, the cook stays put, and only the so
   }
 
   expect cuts_in_mid_air > 100
+}
+
+// What someone who's watching has been told. `age` is how long the card on the screen has been up.
+data Viewer { age: Int = 0, thanked: Set<Role> = Set(), stains_excused: Int = 0 }
+
+fn Viewer.watch(edit self, edit showing: Showing, steering: Steering) {
+  (card, stains) = (showing.card(), showing.crossing.soup.stains.size)
+  seen = showing.advance(1.0 / 60.0, steering)
+  @age += 1
+  if @age >= 90 {
+    if apologises_for_a_miss(card) { @stains_excused = stains }
+    for guest in showing.crossing.party.guests() {
+      if card == script.line(:fed(guest), 0) { @thanked.add(guest) }
+    }
+  }
+
+  // A new miss can put the same words up again.
+  is_missed = seen.any(it => it is :splashed(_) | :bumped(_) | :half_fed)
+  is_renewed = is_missed and @age >= 100 and apologises_for_a_miss(card)
+  if showing.card() != card or is_renewed { @age = 0 }
+}
+
+test "wherever a crossing is cut short, the closing card says just what the title cards didn't" {
+  set_time_limit(3m)
+  wedding: Wedding = each(:reel(:one), :reel(:four), :charter(39))
+  var thanks = 0, apologies = 0, silences = 0
+  for seed in 0..8 {
+    var showing = Showing.for_player(wedding), viewer = Viewer {}
+    for steering in to_and_fro(seed) + tapes.unwind("W300") + wild_steering(seed, 300) {
+      viewer.watch(edit showing, steering)
+      var ended = copy showing
+      ended.cut_short()
+      (now, last, guests) = (showing.crossing.soup, ended.crossing.soup, wedding.party().guests())
+      expect Set.of(ended.dues.thanks).size == ended.dues.thanks.size
+      for guest in guests {
+        is_due = last.has_fed(guest) and not viewer.thanked.has(guest)
+        expect ended.dues.thanks.has(guest) == is_due
+      }
+
+      is_cut_off = apologises_for_a_miss(showing.card()) and viewer.age < 90
+      if last.stains.size > viewer.stains_excused or is_cut_off {
+        expect apologises_for_a_miss(ended.dues.apology)
+        apologies += 1
+      } else if guests.all(guest => last.has_fed(guest) or last.bowl(guest) == now.bowl(guest)) {
+        expect ended.dues.apology is none
+        silences += 1
+      }
+
+      thanks += ended.dues.thanks.size
+    }
+  }
+
+  expect thanks > 100 and apologies > 100 and silences > 100
 }
