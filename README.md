@@ -21,7 +21,7 @@ The signs and the ring show with or without soup in the air, and the ring is for
 
 Only a wave serves anyone. Nobody catches the drops that a collision knocks out, and each becomes a stain. Soup that comes down anywhere on the pan, or against its side, stains the cook.
 
-Title cards come one at a time. Each guest who is fed gets one card of thanks, for at least a second and a half, in the order of serving. One apology may speak for several misses, and comes within ten seconds. The photograph waits for both, unless you ask for it now. Thanks wait for a warning about the pan that's already up, and such a warning or the crossing's last card waits for thanks to be read.
+Title cards come one at a time. Each guest who is fed gets one card of thanks, for at least a second and a half, in the order of serving. One apology may speak for several misses, and comes within ten seconds. The photograph waits for both, and if you ask for it now, the closing card gives whatever is still owed. So every fed guest is thanked once, and every miss that leaves a stain gets an apology, however the crossing ends. A bump or a short serving that stains nothing gets one too, unless another card is in its way. Thanks wait for a warning about the pan that's already up, and such a warning or the crossing's last card waits for thanks to be read.
 
 The reminder to go back for a hungry guest isn't a title card. It shows at once, under any card, for two and a half seconds or until the steering ends.
 
@@ -38,6 +38,8 @@ A crossing gives a star for feeding the guests, one for the couple, and a third 
 The interval of your own crossing always offers "Photograph now", and the head waiter's never does. It ends the crossing where the cook stands, and goes straight to the photograph and the closing card, with no question, title card, closing seconds or fading in. Stars go by the usual rules.
 
 As when the ferry docks, soup that's in the air still lands, and counts wherever it does, and no more leaves the pan. A cook who hasn't reached the couple pours them nothing and has no time. One who has finishes pouring, and his time stands.
+
+The closing card then says what the title cards still owed, in their words: each guest's thanks in the order of serving, and then one apology for all the misses. Whatever has had its second and a half isn't repeated. A bump or a short serving counts as a miss if its card was cut off, or if it comes with the last drops. As on the screen, any of those or a stain on a person comes before a spill on the deck or at sea. A film that ends by itself owes nothing.
 
 All of the interval's buttons are in view without scrolling, on a phone as small as 320 by 568, either way up.
 
@@ -86,11 +88,12 @@ The ending, the stars and the records:
 - The charter on offer is the lowest without three stars, or 1 if none is left. Charters take their reels in rotation.
 - The photograph's layout has a blot for each stain, at least 10 by 4 pixels in a picture 1200 wide. That each is in sight is only tested, and blots can overlap.
 
-The cards and signs, which "Photograph now" doesn't wait for:
+The cards and signs:
 
 - Some title card is up whenever a drop splashes. Which card it is, what it says, and that a bump or a short serving brings one up are only tested.
-- After a splash, the film doesn't end until an apology has been up for a second and a half. That may be one that was already showing for another miss. If the wait lasts eight and a half seconds, an apology is on the screen from then until it has had its time.
-- The film doesn't end until every guest who has a serving has had their own thanks up for a second and a half, and no card cuts that short. That each comes just once, and in the order of serving, is only tested.
+- After a splash, the film doesn't end by itself until an apology has been up for a second and a half. That may be one that was already showing for another miss. If the wait lasts eight and a half seconds, an apology is on the screen from then until it has had its time.
+- The film doesn't end by itself until every guest who has a serving has had their own thanks up for a second and a half, and no card cuts that short. That each comes just once, and in the order of serving, is only tested.
+- After "Photograph now", every guest who has a serving has either had their thanks up for a second and a half, or is due them on the closing card. An apology is due there if a drop splashes afterward, or if none has had its second and a half since the last splash. The words, their order, that nothing is repeated, and the apology for a bump or a short serving are only tested.
 - The reminder to go back goes up as soon as it's called for, and stays for at least a second and a half unless the steering ends. When it's called for is only tested.
 - While you keep your steering, "Ready…" counts down for at most 0.3 seconds, and then becomes "Swerve!". There's one sign at a time.
 - "Swerve!" only shows when the game predicts that a swerve would feed a guest. That the prediction comes true is only tested. It doesn't show for every swerve that would work.

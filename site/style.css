@@ -220,6 +220,9 @@ h2 { font-size: 2rem; line-height: 1.15 }
 .hungry, .faster { font-style: italic }
 .faster { font-size: 1.2rem }
 
+.dues { display: grid; gap: 0.5rem; padding-block: 0.6rem; border-block: 1px solid #777 }
+.dues p { margin: 0; font-style: italic; line-height: 1.25; text-wrap: balance }
+
 .race { display: flex; justify-content: space-around; gap: 0.6rem; margin: 0 }
 .race div { display: block }
 .race dd { margin: 0; font-size: 1.3rem; font-variant-numeric: lining-nums tabular-nums }

@@ -44,6 +44,7 @@ pub view Closing() {
     ></canvas>
     <div class="ornate verdict">
       <Verdict/>
+      <Dues/>
       if race.time(game.film.crossing) is some(time) { <Race time={time}/> }
       <Account/>
       <Choices/>
@@ -83,6 +84,17 @@ view Verdict() {
     }
   </ul>
   if not @hungry.is_empty() { <p class="hungry">"Still hungry: {@hungry}"</p> }
+}
+
+// The thanks and the apology that "Photograph now" left no time for.
+view Dues() {
+  live lines = game.film.dues.lines()
+
+  if not @lines.is_empty() {
+    <div class="dues">
+      for line in @lines { <p>{line}</p> }
+    </div>
+  }
 }
 
 view Race(time: Tenths) {

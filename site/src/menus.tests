@@ -97,6 +97,17 @@ test "a miss that's still in the air gets its apology, and the photograph still 
   expect box.y >= 0.0 and box.y + box.height <= F64(height)
 }
 
+test "the closing card gives thanks before its apology, and the next crossing owes neither" {
+  set_time_limit(3m)
+  tab = start()
+  play(tab, "U102 W18 L30 R54 L42")
+  expect photograph_now(tab) == ["1.25", "15.50", "0.00", "1.25", "0.00"]
+  expect dues(tab)
+    == ["“For what we have just received, at speed…”", "The management apologises to the deck."]
+  tab.click("Cross again")
+  expect photograph_now(tab)[1] == "18.00" and dues(tab).is_empty()
+}
+
 test "a cook who empties his pan at the stern can see the photograph from there" {
   set_time_limit(3m)
   tab = start(reel: "Reel four")

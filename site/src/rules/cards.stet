@@ -6,6 +6,9 @@ import ./soup { Surface }
 
 const showing_ticks = 210
 
+// A card that's been up this long has had its due, and the closing card doesn't repeat it.
+const due_ticks = 90
+
 // A card that's been up this long has been read, and makes way for any other.
 const reading_ticks = 100
 
@@ -30,6 +33,8 @@ pub type Cards {
   current: Card? = none,
   apologies: Int = 0,
   owed: Debt? = none,
+  // The worst that's been splashed since an apology had its due, which is before it's been read.
+  unexcused: Surface? = none,
   // The guests in the order that they were fed, and how many of them have had their thanks read.
   pub readonly fed: List<Role> = [],
   pub readonly thanked: Int = 0,
@@ -71,6 +76,42 @@ pub spec fn Cards.has_thanked(self, guest: Role, tick: Int) -> Bool {
     or (@current is some(card) and card.about == :fed(guest) and tick - card.since >= 90)
 }
 
+pub spec fn Cards.has_a_splash_to_excuse(self) -> Bool { @unexcused is not none }
+
+// What's left to say if no card is seen after `tick`, and `unseen` then happens.
+pub fn Cards.dues(self, tick: Int, unseen: [Happening]) -> Dues {
+  claim every guest: Role {
+    if @fed.has(guest) or unseen.has(:fed(guest)) {
+      @has_thanked(guest, tick) or result.thanks.has(guest)
+    }
+  }
+
+  claim if @has_a_splash_to_excuse() or unseen.any(it => it is :splashed(_)) {
+    result.apology is not none
+  }
+
+  guests =
+    @fed[@thanked..] + unseen.filter_map(it => if it is :fed(guest) { some(guest) } else { none })
+  thanks = guests.filter(guest => {
+    not (@current is some(card) and card.about == :fed(guest) and card.has_had_its_due(tick))
+  })
+
+  Dues { thanks, apology: @apology_due(tick, unseen) }
+}
+
+// The weightiest miss speaks for all of them, as it would on the screen.
+fn Cards.apology_due(self, tick: Int, unseen: [Happening]) -> Text? {
+  var misses = unseen.filter(is_a_miss)
+  if @unexcused is some(surface) { misses.insert(0, :splashed(surface)) }
+
+  // An apology that's cut off keeps its words.
+  if @current is some(card) and is_a_miss(card.about) and not card.has_had_its_due(tick) {
+    if misses.all(miss => card.outranks(miss, tick)) { return card.words }
+  }
+
+  script.line(try misses.max_by(importance), @apologies)
+}
+
 // Call this at each tick, with whatever happened in it.
 pub fn Cards.step(edit self, seen: [Happening], tick: Int) {
   require if @current is some(card) { card.since <= tick }
@@ -83,7 +124,16 @@ pub fn Cards.step(edit self, seen: [Happening], tick: Int) {
       and tick - card.since >= 90
   }
 
-  // One that's still owed is on the screen in time to be read within ten seconds of the splash.
+  // The closing card is only let off a splash by an apology that has been up for that long.
+  claim if seen.any(it => it is :splashed(_)) { @has_a_splash_to_excuse() }
+  claim if (old self).has_a_splash_to_excuse() and not @has_a_splash_to_excuse() {
+    (old @current) is some(card)
+      and card.about is :splashed(_) | :bumped(_) | :half_fed
+      and tick - card.since >= 90
+  }
+
+  // An apology that's still owed is on the screen in time to be read within ten seconds of the
+  // splash.
   claim if @owed is some(debt) and tick - debt.since >= 600 - 90 {
     @words(tick) is not none and @current?.about is some(:splashed(_) | :bumped(_) | :half_fed)
   }
@@ -123,6 +173,7 @@ pub fn Cards.step(edit self, seen: [Happening], tick: Int) {
 
 fn Cards.cross_off_what_was_read(edit self, tick: Int) {
   card = @current else return
+  if is_a_miss(card.about) and card.has_had_its_due(tick) { @unexcused = none }
   if not card.has_been_read(tick) { return }
   if is_a_miss(card.about) { @owed = none }
   if card.about is :fed(guest) and @fed.get(@thanked) == guest { @thanked += 1 }
@@ -146,11 +197,15 @@ fn Cards.react(edit self, happening: Happening, tick: Int) {
 
   claim if showing is not none { @words(tick) is not none }
   claim @owes_an_apology() == (old @owes_an_apology() or happening is :splashed(_))
+  claim @has_a_splash_to_excuse()
+    == ((old self).has_a_splash_to_excuse() or happening is :splashed(_))
 
   if importance(happening) == 0 { return }
   if happening is :splashed(surface) and @owed?.worst is not some(:person(_)) {
     @owed = Debt { worst: surface, since: @owed?.since else tick }
   }
+
+  if happening is :splashed(surface) and @unexcused is not some(:person(_)) { @unexcused = surface }
 
   if happening is :fed(guest) {
     @fed.push(guest)
@@ -188,6 +243,8 @@ fn Cards.is_overdue(self, tick: Int) -> Bool {
 }
 
 fn is_a_miss(happening: Happening) -> Bool { happening is :splashed(_) | :bumped(_) | :half_fed }
+
+fn Card.has_had_its_due(self, tick: Int) -> Bool { tick - @since >= due_ticks }
 
 fn Card.has_been_read(self, tick: Int) -> Bool { tick - @since >= reading_ticks }
 

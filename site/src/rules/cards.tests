@@ -143,3 +143,58 @@ test "a warning that had to wait isn't shown once the cook has reached the coupl
 }
 
 expect Set.of(party_of(:four).guests().map(guest => script.line(:fed(guest), 0))).size == 9
+
+// What the closing card says if the film stops after these ticks, and `unseen` then happens.
+fn dues_after(ticks: [List<Happening>], unseen: [Happening] = []) -> List<Text> {
+  var cards = Cards()
+  for tick, seen in ticks { cards.step(seen, tick) }
+  cards.dues(ticks.size - 1, unseen).lines()
+}
+
+// This happens, and then nothing does for so many ticks.
+fn moment(take seen: List<Happening>, then: Int = 0) -> List<List<Happening>> {
+  [seen] + List.filled(then, List<Happening>())
+}
+
+test "the closing card thanks each guest in the order of serving, and then apologises once" {
+  before = moment([:fed(:vicar), :splashed(:deck), :fed(:aunt)], then: 50)
+  expect dues_after(before, [:splashed(:person(:dog)), :fed(:captain), :splashed(:person(:cake))])
+    == [Role.vicar, :aunt, :captain].map(guest => script.line(:fed(guest), 0))
+      + ["Sorry. The dog is now a red setter."]
+}
+
+test "the closing card repeats a card until it has had a second and a half, and never after" {
+  about: Happening =
+    each(:fed(:vicar), :splashed(:deck), :splashed(:sea), :bumped(:bench), :half_fed)
+  for ticks in 0..300 {
+    expect dues_after(moment([about], then: ticks))
+      == if ticks < 90 { [script.line(about, 0)] } else { [] }
+  }
+}
+
+test "an apology that thanks take down is still due only if it hadn't had a second and a half" {
+  (ticks, is_due) = each((88, true), (89, false), (95, false))
+  lines = dues_after(moment([:splashed(:sea)], then: ticks) + moment([:fed(:vicar)], then: 95))
+  expect lines.size == (if is_due { 1 } else { 0 }) and lines.all(line => is_an_apology(line))
+}
+
+test "a miss that lands unseen gets its own apology, and not one that has had its time" {
+  before = moment([:splashed(:person(:bride))], then: each(90, 99, 200))
+  expect dues_after(before, [:splashed(:deck)]) == ["We regret that the floor had not ordered."]
+  expect dues_after(before, [:half_fed]) == [script.line(:half_fed, 0)]
+  expect dues_after(before, [:pan_is_low, :ended(:docked)]).is_empty()
+}
+
+test "wherever a busy crossing stops, each guest is thanked once and in turn, on one card or the other" (
+  seed: u16,
+  share: u8,
+) {
+  ticks = busy_crossing(seed, each(2, 60, 240))
+  stop = 1 + (ticks.size - 3000) * share / 255
+  fed = ticks.flat_map(seen => seen.filter(it => it is :fed(_))).map(it => script.line(it, 0))
+
+  // A card that's on the screen at 91 ticks has been there for the 90 between them.
+  read = runs(screens_during(ticks[..stop])).filter(run => run.ticks > 90).map(run => run.words)
+  owed = dues_after(ticks[..stop], ticks[stop..].flat_map(seen => seen))
+  expect (read + owed).filter(words => fed.has(words)) == fed
+}

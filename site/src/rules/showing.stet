@@ -1,6 +1,7 @@
 // A crossing as the page plays it. Frames come at any rate, and this turns them into whole ticks.
 import ./aim { Aim }
 import ./cards { Cards, Dues }
+import ./cast { Role }
 import ./cook { Steering }
 import ./crossing { Crossing }
 import ./happenings { Happening }
@@ -67,6 +68,15 @@ fn Showing.step(edit self, steering: Steering) -> List<Happening> {
     @card() is not none and @cards.owes_an_apology()
   }
 
+  // Whatever the cards hear of is reported too.
+  claim if @crossing.soup.stains.size > old @crossing.soup.stains.size {
+    result.any(it => it is :splashed(_))
+  }
+
+  claim every guest: Role {
+    if @cards.fed.has(guest) { (old @cards).fed.has(guest) or result.has(:fed(guest)) }
+  }
+
   // The reminder goes up at once, with at least a second and a half to run, and only the end of the
   // steering cuts it short.
   claim if @crossing.stage != :under_way {
@@ -97,7 +107,8 @@ fn Showing.step(edit self, steering: Steering) -> List<Happening> {
 }
 
 // Ends the crossing for a photograph that won't wait. The last drops still land, and a cook who has
-// reached the couple still serves them, but none of that is shown.
+// reached the couple still serves them, but none of that is shown. What the title cards had left to
+// say goes into `dues`.
 pub fn Showing.cut_short(edit self) {
   claim @crossing.is_over() and @crossing.wedding == old @crossing.wedding
   claim follows(@crossing.soup, old @crossing.soup)
@@ -120,7 +131,10 @@ pub fn Showing.cut_short(edit self) {
   }
 
   claim if @crossing.soup.stains.size > old @crossing.soup.stains.size { @dues.apology is not none }
+  claim if (old @cards).has_a_splash_to_excuse() { @dues.apology is not none }
 
+  (as_last_seen, last_tick) = (@cards, @crossing.tick)
+  var unseen = List<Happening>()
   @crossing.stop()
   @lookout = Lookout(@crossing, Steering {})
   spec stopped = @crossing
@@ -128,9 +142,18 @@ pub fn Showing.cut_short(edit self) {
     invariant @crossing.stage == stopped.stage and @crossing.arrival == stopped.arrival
     invariant identical(@crossing.cook.at, stopped.cook.at)
     invariant if stopped.stage != :at_the_bow { @crossing.soup.pan == stopped.soup.pan }
+    invariant if @crossing.soup.stains.size > stopped.soup.stains.size {
+      unseen.any(it => it is :splashed(_))
+    }
 
-    _ = @step(Steering {})
+    invariant every guest: Role {
+      if @cards.fed.has(guest) { as_last_seen.fed.has(guest) or unseen.has(:fed(guest)) }
+    }
+
+    unseen += @step(Steering {})
   }
+
+  @dues = as_last_seen.dues(last_tick, unseen)
 }
 
 // How many beats of the waltz have begun.
