@@ -47,6 +47,15 @@ pub fn serve_the_vicar(tab: BrowserTab) {
 // The servings in the pan, the guests fed and the time left.
 pub fn figures(tab: BrowserTab) -> List<Text> { tab.texts(css(".tally dd")) }
 
+// Returns the account, without its total.
+pub fn photograph_now(tab: BrowserTab, width: Int = 640, height: Int = 400) -> List<Text> {
+  tab.resize(width, height)
+  tab.press("p")
+  tab.click("Photograph now")
+  expect tab.is_visible(css("#photograph")) and tab.count(css("dialog, .fades-in")) == 0
+  tab.texts(css(".account dd"))[..5]
+}
+
 pub fn is_soup(color: TestColor) -> Bool { color.r > color.g + 70 }
 
 // The photograph is 1260 wide, with a margin of 30.

@@ -1,18 +1,9 @@
 import test_tabs { BrowserTab, css, open_blank_tab, wait }
 
-import ./helpers { figures, play, serve_the_vicar, shows_soup, start }
+import ./helpers { figures, photograph_now, play, serve_the_vicar, shows_soup, start }
 import ./rules/helpers as crossings
 
 with test_tabs
-
-// Returns the account, without its total.
-fn photograph_now(tab: BrowserTab, width: Int = 640, height: Int = 400) -> List<Text> {
-  tab.resize(width, height)
-  tab.press("p")
-  tab.click("Photograph now")
-  expect tab.is_visible(css("#photograph")) and tab.count(css("dialog, .fades-in")) == 0
-  tab.texts(css(".account dd"))[..5]
-}
 
 // These keys need every frame, so they're played in a window that's quick to draw.
 fn feed_the_guests(tab: BrowserTab, then: Str) {
