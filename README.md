@@ -15,6 +15,8 @@ It's written in Stet, whose pages are experimental, and has only been tried in C
 - **Wind up** as the pan empties: step away from the bowl first. Soup flies farther downhill.
 - **Calm** the slosh by stepping the way that the lit arrow points. It swings once to each bar of the waltz.
 
+Thumbs overlap as keys do. Of the fingers that are dragging, the one that landed last steers, and when it lifts or comes back to the middle of its stick, one that's still dragging takes over. A finger that only taps or rests disturbs neither the other fingers nor the keys.
+
 "Swerve!" shows while a swerve would feed a guest. "Ready…" counts down to it, whenever keeping your steering would bring it up within 0.3 seconds. Both are drawn astern of the cook, where they hide nothing that's ahead: under his feet on an upright screen, and otherwise beside the gauge.
 
 The signs and the ring show with or without soup in the air, and the ring is for the new throw alone. Soup in the air counts toward a guest's serving, but neither sign calls for a swerve at a guest whom it's about to feed by itself. That includes the rest of a tongue that's leaving, and soup that the cook is running under, until it has come down on him. "Ready…" takes it that he'll keep running.
@@ -113,6 +115,7 @@ The cards and signs:
 - In a few scenes of the first reel, the canvas shows each drop in the air, and each stain on a person, the deck or the sea. The photograph shows every stain of two crossings, and opens in full view in five sizes of window. The bowls, the pan, the guides, the dancers and a bench are sampled, and so is the rule that only soup is tinted.
 - Spills on the deck make puddles that grow with their soup and stay on the planks. That they taper, with no square corner, is measured and read from the canvas for one pan that's emptied at the stern.
 - A charter's interval shows all six buttons and its advice in four sizes of phone, with and without a touch screen.
+- However three fingers land, drag, rest and lift, the stick is drawn under the one that should steer. That it then does is read from the soup, in three swerves with two thumbs.
 - At the bow the cook pours just what the couple still need once the last throw has landed.
 - Collisions, the dancers' and benches' movement, the lessons, the warnings, saving the records, choosing a charter, the controls, and the figures that the page shows.
 

@@ -1,4 +1,4 @@
-// Turns held keys, or a drag of the pointer, into steering.
+// Turns held keys, or drags of the pointers, into steering.
 import ./rules/cook { Steering }
 
 // A drag shorter than this many pixels doesn't steer.
@@ -12,9 +12,12 @@ pub data Stick { pointer: Int, x: F64, y: F64, right: F64 = 0.0, down: F64 = 0.0
 
 // These are in the order that they were pressed.
 var held_keys: List<Text> = []
-pub var stick: Stick? = none
+var sticks: List<Stick> = []
 
-pub live steering = if @stick is some(stick) { by_stick(stick) } else { by_keys(@held_keys) }
+// Thumbs overlap in a swerve, so of those that are dragging, the one that landed last steers.
+live dragged = @sticks.last_where(stick => by_stick(stick) != Steering {})
+
+pub live steering = if @dragged is some(stick) { by_stick(stick) } else { by_keys(@held_keys) }
 
 table by_key(code: Str) -> Steering {
   "ArrowLeft" or "KeyA"  => Steering { helm: :port }
@@ -57,17 +60,19 @@ pub fn press_key(event: KeyEvent) {
 pub fn release_key(event: KeyEvent) { @held_keys.retain(code => code != event.code) }
 
 pub fn press_pointer(event: PointerEvent) {
-  if event.button == 0 and @stick is none {
-    @stick = Stick { pointer: event.id, x: event.x, y: event.y }
-  }
+  if event.button != 0 { return }
+
+  // A mouse keeps its id, and its last release may have gone unheard.
+  release_pointer(event)
+  @sticks.push(Stick { pointer: event.id, x: event.x, y: event.y })
 }
 
 pub fn move_pointer(event: PointerEvent) {
-  held = @stick else return
-  if held.pointer != event.id { return }
+  index = @sticks.find_where(stick => stick.pointer == event.id) else return
+  held = @sticks[index]
   (right, down) = (event.x - held.x, event.y - held.y)
   kept = tether / max(tether, right.hypot(down))
-  @stick = Stick {
+  @sticks[index] = Stick {
     ..held,
     x: event.x - right * kept,
     y: event.y - down * kept,
@@ -76,17 +81,17 @@ pub fn move_pointer(event: PointerEvent) {
   }
 }
 
-pub fn release_pointer(event: PointerEvent) {
-  if @stick?.pointer == event.id { @stick = none }
-}
+pub fn release_pointer(event: PointerEvent) { @sticks.retain(stick => stick.pointer != event.id) }
 
 pub fn let_go() {
   @held_keys = []
-  @stick = none
+  @sticks = []
 }
 
 pub view Joystick() {
-  if @stick is some(stick) {
+  live shown = @dragged else @sticks.first()
+
+  if @shown is some(stick) {
     <div class="joystick" style.left="{stick.x}px" style.top="{stick.y}px">
       <div style.translate="{stick.right}px {stick.down}px"></div>
     </div>

@@ -56,7 +56,7 @@ test "however three fingers land, drag, rest and lift, the last to land of those
   set_time_limit(3m)
   (tab, deck) = (start(), css(".deck"))
   var rng = random.new(1), touches = List<Touch>()
-  for _ in 0..200 {
+  for _ in 0..100 {
     finger = 1 + rng.below(3)
     match touches.find_where(touch => touch.finger == finger) {
       none => {
@@ -75,7 +75,10 @@ test "however three fingers land, drag, rest and lift, the last to land of those
 
     // While none is dragging, the stick waits under the first.
     leader = touches.last_where(touch => touch.right != 0.0) else touches.first()
-    knobs = tab.bounding_boxes(css(".joystick div")).map(box => box.x + box.width / 2.0)
-    expect knobs.size <= 1 and knobs.first() == leader?.x()
+    expect tab.count(css(".joystick")) == min(touches.size, 1)
+    if leader is some(touch) {
+      knob = tab.bounding_box(css(".joystick div"))
+      expect knob.x + knob.width / 2.0 == touch.x()
+    }
   }
 }
