@@ -1,6 +1,6 @@
 import test_tabs { BrowserTab, css, open_blank_tab, wait }
 
-import ./helpers { figures, photograph_now, play, serve_the_vicar, shows_soup, start }
+import ./helpers { figures, is_soup, photograph_now, play, serve_the_vicar, shows_soup, start }
 import ./rules/helpers as crossings
 
 with test_tabs
@@ -114,6 +114,37 @@ test "a cook who empties his pan at the stern can see the photograph from there"
       and shows_soup(tab, 160.0, edge)
     expect not [55.0, 200.0].any(x => shows_soup(tab, x, edge))
   }
+}
+
+// Plays reel four, and returns the account and how many points of a grid on the water are red.
+fn red_at_sea(keys: Str) -> (List<Text>, Int) {
+  tab = start(reel: "Reel four", frames_a_second: 30)
+  tab.resize(64, 40)
+  play(tab, keys)
+  tab.set_frame_rate(4)
+  play(tab, "W600")
+  account = photograph_now(tab, 1280, 800)
+
+  // All of this soup goes over the port side. Each row of the grid is shifted a little.
+  (print, scale) = (css("#photograph"), tab.bounding_box(css("#photograph")).width / 1260.0)
+  var red = 0
+  for y in 192..368 by 3 {
+    for x in y % 13..200 by 13 {
+      if is_soup(tab.color_at(print, F64(x + 30) * scale, F64(y + 30) * scale)) { red += 1 }
+    }
+  }
+
+  tab.close()
+  (account, red)
+}
+
+test "four times the soup overboard puts at least three times the red on the sea" {
+  set_time_limit(10m)
+  (much, large) = red_at_sea("L42 R42 U8 ".repeat(26))
+  (little, small) = red_at_sea("L42 R42 ".repeat(22))
+  expect much == ["0.00", "0.00", "0.55", "9.05", "8.40"]
+  expect little == ["0.00", "0.00", "0.60", "15.40", "2.00"]
+  expect large >= 3 * small and small > 0
 }
 
 test "a charter's photograph can be taken at once too, and leads to the next charter" {
