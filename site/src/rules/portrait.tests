@@ -146,3 +146,40 @@ test "a pan that's emptied at the stern leaves two puddles, which taper where a 
 fn from_the_middle(value: F64, sorted: [F64]) -> F64 {
   2.0 * (value - sorted[0]) / (sorted[sorted.size - 1] - sorted[0]) - 1.0
 }
+
+// How many of the photograph's pixels these blots cover.
+fn area(marks: [Blot]) -> Int {
+  var pixels = Set<(Int, Int)>()
+  for it in marks {
+    (left, top) = ((it.x - it.radius).to_int_clamped(), (it.y - it.radius).to_int_clamped())
+    size = (2.0 * it.radius).to_int_clamped() + 1
+    for x in left..=left + size {
+      for y in top..=top + size {
+        if (F64(x) - it.x).hypot((F64(y) - it.y) / it.squash) <= it.radius { pixels.add((x, y)) }
+      }
+    }
+  }
+
+  pixels.size
+}
+
+type Overboard = List<(Bool, u8, u8)> where 1 <= it.size <= 6
+
+test "wherever soup goes overboard, more of it adds to the red, by a visible blot for each drop" (
+  reel: Reel,
+  spills: Overboard,
+) {
+  set_time_limit(3m)
+  var stains = List<Stain>(), before = 0
+  for helping in 0..9 {
+    (is_to_port, out, along) = spills[helping % spills.size]
+    x = (if is_to_port { -1.0 } else { 1.0 }) * (5.5 + F64(out) / 64.0)
+    at = Point { x, z: (reel.length + 7.0) * F64(along) / 255.0 - 2.0 }
+    stains.grow_by(40, Stain { surface: :sea, at })
+
+    // The smallest blot that's allowed, of 10 by 4 pixels, covers 31.
+    now = area(blots(:reel(reel), stains))
+    expect now - before >= 31 * 40
+    before = now
+  }
+}
