@@ -29,7 +29,7 @@ The reminder to go back for a hungry guest isn't a title card. It shows at once,
 
 The cook and his pan turn see-through while anyone or anything is behind them. The soup stays red.
 
-In the photograph, nothing covers the couple's faces or headwear, and no neighbor covers a guest's face. Stains on a person are spread over their clothes, and some of the hats, and keep off the face. Spills on the deck run together into rounded puddles, which grow with the soup in them.
+In the photograph, nothing covers the couple's faces or headwear, and no neighbor covers a guest's face. Stains on a person are spread over their clothes, and some of the hats, and keep off the face. Spills on the deck run together into rounded puddles, which grow with the soup in them. Soup at sea spreads into one slick on each side that it went over. A slick grows in step with its soup, and stays on the open water, clear of the deckhouse and everyone aboard.
 
 Muting stops any note or effect from starting. One that's already sounding dies away.
 
@@ -114,6 +114,7 @@ The cards and signs:
 - In each reel's and charter's photograph, everyone is inside the frame, and no sitter reaches another's face or the couple's headwear. Every place that a stain can take on a person is within their costume. Both are measured from the wardrobe's paths, with arms and props measured by hand. A waltzing couple is one sitter, and poses cheek to cheek.
 - In a few scenes of the first reel, the canvas shows each drop in the air, and each stain on a person, the deck or the sea. The photograph shows every stain of two crossings, and opens in full view in five sizes of window. The bowls, the pan, the guides, the dancers and a bench are sampled, and so is the rule that only soup is tinted.
 - Spills on the deck make puddles that grow with their soup and stay on the planks. That they taper, with no square corner, is measured and read from the canvas for one pan that's emptied at the stern.
+- Wherever soup goes overboard, each two servings add at least as much red to the layout as 40 of the smallest blots would. In each reel's and charter's photograph, a slick of one drop or the whole pan is on open water. The red is also counted on the canvas, for 2.00 servings and for 8.40.
 - A charter's interval shows all six buttons and its advice in four sizes of phone, with and without a touch screen.
 - However three fingers land, drag, rest and lift, the stick is drawn under the one that should steer. That it then does is read from the soup, in three swerves with two thumbs.
 - At the bow the cook pours just what the couple still need once the last throw has landed.

@@ -45,16 +45,17 @@ fn draw_print(pen: Pen, crossing: Crossing) {
   }
 
   // The stains go on last, so that nothing can hide one.
-  var on_deck = List<Blot>()
+  var on_deck = List<Blot>(), at_sea = List<Blot>()
   for index, blot in portrait.blots(crossing.wedding, crossing.soup.stains) {
     match crossing.soup.stains[index].surface {
       :person(_) => tint.dollop(pen, blot.x, blot.y, blot.radius, index)
-      :sea => tint.splat(pen, blot.x, blot.y, blot.radius, blot.squash, index)
+      :sea => at_sea.push(blot)
       :deck => on_deck.push(blot)
     }
   }
 
   tint.puddles(pen, on_deck)
+  tint.puddles(pen, at_sea)
 }
 
 fn spot_of(sitter: Sitter) -> Spot { Spot { x: sitter.x, y: sitter.y, scale: sitter.scale } }

@@ -23,7 +23,7 @@ pub fn pool(pen: Pen, path: Str) {
 }
 
 // The mark that one drop leaves. `squash` flattens it, for a surface that's seen at a slant.
-pub fn splat(pen: Pen, x: F64, y: F64, radius: F64, squash: F64, seed: Int) {
+fn splat(pen: Pen, x: F64, y: F64, radius: F64, squash: F64, seed: Int) {
   size = radius * (1.0 + 0.3 * scatter(seed, 11))
   pen.context.begin_path()
   pen.context.ellipse(x, y, size, size * squash, 0, 0, tau)

@@ -19,6 +19,16 @@ const foreground = Floor {
   front: height - 14.0,
 }
 
+// The open water to each side of the deckhouse, between the horizon and the front row's hats, less
+// a blot's own size. Each has room for the whole pan.
+const port_water = Floor { left: 11.0, right: 186.0, back: horizon + 7.0, front: 342.0 }
+
+const starboard_water = Floor {
+  ..port_water,
+  left: width - port_water.right,
+  right: width - port_water.left,
+}
+
 // A cook who runs backward can throw soup almost this many meters astern of where the reel begins.
 const astern = 2.0
 
@@ -89,14 +99,18 @@ pub fn blots(wedding: Wedding, stains: [Stain]) -> List<Blot> {
 
   (reel, everyone) = (wedding.setting(), sitters(wedding))
   var marks = stains.map(stain => blot(stain, reel, everyone))
-  var on_deck = List<Drip>()
+  var on_deck = List<Drip>(), at_sea = List<Drip>()
   for number, stain in stains {
-    if stain.surface != :deck { continue }
     Blot { x, y, .. } = marks[number]
-    on_deck.push(Drip { number, x, y, is_to_port: stain.at.x < 0.0 })
+    drip = Drip { number, x, y, is_to_port: stain.at.x < 0.0 }
+    if stain.surface == :deck { on_deck.push(drip) }
+    if stain.surface == :sea { at_sea.push(drip) }
   }
 
-  for drip in puddles.run_together(on_deck, foreground) {
+  pooled = puddles.run_together(on_deck, foreground)
+    + puddles.drift_together(at_sea.filter(drip => drip.is_to_port), port_water)
+    + puddles.drift_together(at_sea.filter(drip => not drip.is_to_port), starboard_water)
+  for drip in pooled {
     marks[drip.number] = Blot { ..marks[drip.number], x: drip.x, y: drip.y }
   }
 
@@ -113,10 +127,8 @@ fn blot(stain: Stain, reel: Reel, everyone: [Sitter]) -> Blot {
   match stain.surface {
     :deck => Blot { x: 60.0 + 1090.0 * along, y: 702.0 + 42.0 * across, radius: 13.0, squash: 0.55 }
     :sea => {
-      // The drops of one spill are fanned out, or at this scale they would hide each other.
-      fan = 34.0 * (stain.at.z * 977.0).sin() * (stain.at.x * 613.0).sin()
-      x = width / 2.0 + across.sign() * (410.0 + 140.0 * (across.abs() - 0.5).tanh()) + fan
-      Blot { x, y: 310.0 - 100.0 * along, radius: 11.0, squash: 0.4 }
+      x = width / 2.0 + across.sign() * (410.0 + 140.0 * (across.abs() - 0.5).tanh())
+      Blot { x, y: 310.0 - 100.0 * along, radius: 8.0, squash: 0.5 }
     }
     :person(role) => {
       sitter = everyone.first_where(one => one.role == role)

@@ -1,4 +1,6 @@
-// How the drops on the photograph's deck run together. Lengths here are the photograph's pixels.
+// How the drops on the photograph's deck and sea run together. Lengths here are its pixels.
+import math { pi }
+
 import ./space { scatter }
 
 // The stain with this number, and its place.
@@ -16,6 +18,9 @@ const spread = 5.8
 const squash = 0.21
 const wander = 0.25
 
+// Soup spreads thinner on water, where each drip covers this many pixels.
+const slick_area = 42.0
+
 // Turning by this angle, as a sunflower's seeds do, leaves no gaps.
 const golden_angle = 2.399963
 
@@ -29,7 +34,20 @@ pub fn run_together(drips: [Drip], floor: Floor) -> List<Drip> {
     }
   }
 
-  puddles.flat_map(puddle => spread_out(puddle, floor))
+  puddles.flat_map(puddle => {
+    half_length = spread * F64(puddle.size).sqrt()
+    spread_out(puddle, floor, half_length, squash * half_length)
+  })
+}
+
+// Gives each drip its place in one slick, since two could cover each other. Once the slick is
+// nearly as long as the water, it only grows deeper, and it never outgrows the water.
+pub fn drift_together(drips: [Drip], water: Floor) -> List<Drip> {
+  if drips.is_empty() { return [] }
+  count = F64(drips.size)
+  half_length = min(spread * count.sqrt(), 0.49 * (water.right - water.left))
+  most_depth = 0.49 * (water.front - water.back) / (1.0 + wander)
+  spread_out(drips, water, half_length, min(slick_area * count / (pi * half_length), most_depth))
 }
 
 fn Drip.joins(self, first: Drip) -> Bool {
@@ -37,17 +55,16 @@ fn Drip.joins(self, first: Drip) -> Bool {
 }
 
 // The drips spiral out from their middle, which moves over if the puddle would leave the floor.
-fn spread_out(puddle: [Drip], floor: Floor) -> List<Drip> {
+fn spread_out(puddle: [Drip], floor: Floor, half_length: F64, half_depth: F64) -> List<Drip> {
   count = F64(puddle.size)
-  half_length = spread * count.sqrt()
-  half_depth = (1.0 + wander) * squash * half_length
+  deepest = (1.0 + wander) * half_depth
   (mean_x, mean_y) = (puddle.sum(drip => drip.x) / count, puddle.sum(drip => drip.y) / count)
   x = mean_x.clamp(floor.left + half_length, floor.right - half_length)
-  y = mean_y.clamp(floor.back + half_depth, floor.front - half_depth)
+  y = mean_y.clamp(floor.back + deepest, floor.front - deepest)
   List.filled_by(puddle.size, rank => {
-    (angle, out) = (golden_angle * F64(rank), spread * (F64(rank) + 0.5).sqrt())
-    depth = squash * out * angle.sin() * bulge(angle, puddle[0].number)
-    Drip { ..puddle[rank], x: x + out * angle.cos(), y: y + depth }
+    (angle, out) = (golden_angle * F64(rank), ((F64(rank) + 0.5) / count).sqrt())
+    depth = half_depth * out * angle.sin() * bulge(angle, puddle[0].number)
+    Drip { ..puddle[rank], x: x + half_length * out * angle.cos(), y: y + depth }
   })
 }
 
