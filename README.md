@@ -95,7 +95,7 @@ The cards and signs:
 - Some title card is up whenever a drop splashes. Which card it is, what it says, and that a bump or a short serving brings one up are only tested.
 - After a splash, the film doesn't end by itself until an apology has been up for a second and a half. That may be one that was already showing for another miss. If the wait lasts eight and a half seconds, an apology is on the screen from then until it has had its time.
 - The film doesn't end by itself until every guest who has a serving has had their own thanks up for a second and a half, and no card cuts that short. That each comes just once, and in the order of serving, is only tested.
-- After "Photograph now", every guest who has a serving has either had their thanks up for a second and a half, or is due them on the closing card. An apology is due there if a drop splashes afterward, or if none has had its second and a half since the last splash. The words, their order, that nothing is repeated, and the apology for a bump or a short serving are only tested.
+- After "Photograph now", every guest who has a serving has either had their thanks up for a second and a half, or is due them on the closing card. An apology is due there if a drop splashes afterward, or if no apology has reached its second and a half since the last splash. Here too, that may be one that was already showing. The words, their order, that nothing is repeated, and the apology for a bump or a short serving are only tested.
 - The reminder to go back goes up as soon as it's called for, and stays for at least a second and a half unless the steering ends. When it's called for is only tested.
 - While you keep your steering, "Ready…" counts down for at most 0.3 seconds, and then becomes "Swerve!". There's one sign at a time.
 - "Swerve!" only shows when the game predicts that a swerve would feed a guest. That the prediction comes true is only tested. It doesn't show for every swerve that would work.

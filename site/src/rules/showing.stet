@@ -68,7 +68,7 @@ fn Showing.step(edit self, steering: Steering) -> List<Happening> {
     @card() is not none and @cards.owes_an_apology()
   }
 
-  // Whatever the cards hear of is reported too.
+  // Each splash and serving is reported, for a closing card that has to speak for them.
   claim if @crossing.soup.stains.size > old @crossing.soup.stains.size {
     result.any(it => it is :splashed(_))
   }
