@@ -168,7 +168,15 @@ pub fn Cards.step(edit self, seen: [Happening], tick: Int) {
 
   @cross_off_what_was_read(tick)
   @offer_what_is_waiting(tick)
-  for happening in seen { @react(happening, tick) }
+  for index, happening in seen {
+    invariant if seen[..index].any(it => it is :splashed(_)) {
+      @words(tick) is not none and @owes_an_apology() and @has_a_splash_to_excuse()
+    }
+
+    invariant if (old self).is_thanking(tick) { @current == old @current }
+
+    @react(happening, tick)
+  }
 }
 
 fn Cards.cross_off_what_was_read(edit self, tick: Int) {
