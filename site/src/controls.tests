@@ -47,6 +47,23 @@ test "a finger that rests on the screen doesn't disturb the keys" {
   expect figures(tab)[..2] == ["16.7", "1 of 4"]
 }
 
+test "a drag of the mouse steers by itself, though a key is held" {
+  set_time_limit(2m)
+  (tab, deck) = (start(), css(".deck"))
+  play(tab, "U102 W18")
+  tab.key_down("down")
+  tab.point_at(deck, 300.0, 300.0)
+  tab.pointer_down()
+  tab.point_at(deck, 360.0, 300.0)
+  play(tab, "W36")
+  tab.point_at(deck, 240.0, 300.0)
+  play(tab, "W30")
+  tab.pointer_up()
+  tab.key_up("down")
+  play(tab, "W150")
+  expect photograph_now(tab) == ["1.25", "16.75", "0.00", "0.00", "0.00"]
+}
+
 // A finger that's down, and how far right it is of where it landed.
 data Touch { finger: Int, right: F64 = 0.0 }
 

@@ -99,6 +99,62 @@ test "the closing card gives thanks before its apology, and the next crossing ow
   expect photograph_now(tab)[1] == "18.00" and dues(tab).is_empty()
 }
 
+test "the closing card repeats an apology that's a tick short of its second and a half" {
+  set_time_limit(3m)
+  apology = "The management apologises to the deck."
+  (ticks, is_repeated) = each((136, true), (137, false))
+  tab = start(frames_a_second: 60)
+  tab.resize(64, 40)
+  play(tab, "R30 L30 W{ticks}")
+  expect tab.texts(css(".title-card p")) == [apology]
+  expect photograph_now(tab) == ["0.00", "16.75", "0.00", "1.25", "0.00"]
+  expect dues(tab) == if is_repeated { [apology] } else { [] }
+}
+
+test "a taste that's still in the air gets an apology and no thanks, and leaves the vicar hungry" {
+  set_time_limit(2m)
+  tab = start()
+  play(tab, "U102 R18 W24 R30 L30")
+  expect photograph_now(tab) == ["0.35", "17.65", "0.00", "0.00", "0.00"]
+  expect tab.is_visible("Still hungry: The vicar · Grandmother · Aunt Augusta · The captain")
+  expect dues(tab) == ["Sorry, that was only a taste. A serving takes a harder swerve."]
+}
+
+test "a bump's apology that's cut off also speaks for the drops that it knocked out" {
+  set_time_limit(2m)
+  tab = start()
+  play(tab, "U342")
+  expect photograph_now(tab) == ["0.00", "17.75", "0.25", "0.00", "0.00"]
+  expect dues(tab) == ["“Excuse me!” It was not that kind of waltz."]
+}
+
+// The points of a grid on this part of the photograph that are red.
+fn red_points(tab: BrowserTab, left: Int, right: Int, top: Int, bottom: Int) -> List<(Int, Int)> {
+  (print, scale) = (css("#photograph"), tab.bounding_box(css("#photograph")).width / 1260.0)
+  var red = List<(Int, Int)>()
+  for y in top..bottom by 8 {
+    for x in left..right by 20 {
+      if is_soup(tab.color_at(print, F64(x + 30) * scale, F64(y + 30) * scale)) { red.push((x, y)) }
+    }
+  }
+
+  red
+}
+
+test "soup that goes over the starboard rail makes one slick, to the right of the deckhouse" {
+  set_time_limit(5m)
+  tab = start()
+  play(tab, "R102 L30")
+  expect photograph_now(tab, 1280, 800) == ["0.00", "17.40", "0.00", "0.00", "0.60"]
+  expect dues(tab) == ["We apologise to the herring."]
+
+  slick = red_points(tab, 1000, 1200, 192, 368)
+  (x, y) = slick.first() else panic("expected a slick")
+  expect slick.all(it => (it.0 - x).abs() <= 60 and (it.1 - y).abs() <= 24)
+  expect red_points(tab, 10, 200, 192, 368).is_empty()
+  expect red_points(tab, 10, 1200, 650, 760).is_empty()
+}
+
 test "a cook who empties his pan at the stern can see the photograph from there" {
   set_time_limit(3m)
   tab = start(reel: "Reel four")
@@ -183,6 +239,23 @@ test "a film that runs to its end still fades into the photograph, and owes noth
   play(tab, "U900 W300")
   expect tab.count(css("#photograph.fades-in")) == 1
   expect tab.name_of(css("#photograph")).ends_with("5 stains") and dues(tab).is_empty()
+}
+
+test "a ferry that docks first ends the film two seconds later, with nothing earned or owed" {
+  set_time_limit(5m)
+  tab = start(frames_a_second: 4)
+  tab.resize(64, 40)
+  play(tab, "W10800")
+  expect figures(tab)[2] == "0:00"
+  expect tab.texts(css(".title-card p"))
+    == ["We regret that the ferry has arrived before the soup."]
+  play(tab, "W105")
+  expect tab.count(css("#photograph")) == 0
+  play(tab, "W15")
+  expect tab.count(css("#photograph.fades-in")) == 1
+  expect tab.texts(css(".verdict h2")) == ["Our Sincere Apologies"]
+  expect earned(tab).is_empty() and dues(tab).is_empty()
+  expect tab.texts(css(".account dd"))[..5] == ["0.00", "18.00", "0.00", "0.00", "0.00"]
 }
 
 test "on a small phone, either way up, a charter's interval shows all six buttons and its advice" {

@@ -55,6 +55,15 @@ test "a second run at the vicar gets no sign, while the throw that will feed him
     == Account { in_bowls: 25, in_pan: 335, on_people: 0, on_deck: 0, at_sea: 0 }
 }
 
+// If he kept still, the pan would be in that soup's way, and the vicar would seem to need more.
+test "a cook who runs after a throw that will feed the vicar gets no sign" {
+  keys = "U100 W20 R30 L18 R54"
+  shown = signs(Showing.for_player(:reel(:one)), tapes.unwind(keys))
+  expect shown[150..] == List.filled(18 + 54, none)
+  expect account_after("{keys} W150")
+    == Account { in_bowls: 25, in_pan: 335, on_people: 0, on_deck: 0, at_sea: 0 }
+}
+
 test "each of the head waiter's throws is counted down for the 18 ticks before its first cue" {
   var countdowns = 0
   for reel in Reel.all {
