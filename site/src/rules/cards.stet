@@ -6,19 +6,40 @@ import ./soup { Surface }
 
 const showing_ticks = 210
 
-// A card that's been up this long has had its due, and the closing card doesn't repeat it.
-const due_ticks = 90
+// A card that's been up this long has been said, and the closing card doesn't repeat it.
+const saying_ticks = 90
 
 // A card that's been up this long has been read, and makes way for any other.
 const reading_ticks = 100
 
 // Once an apology has been owed for this long, no other card goes up until it's been read.
-const overdue_ticks = 280
+const urgent_ticks = 280
 
 data Card { about: Happening, words: Text, since: Int }
 
-// What's been splashed since an apology was last read, and the tick of the first splash.
-data Debt { worst: Surface, since: Int }
+// An apology that's owed for splashes. The title cards owe it until one has been read, but the
+// closing card is let off a little sooner, once one has been said. So an apology that's taken down
+// between the two goes up again, and yet "Photograph now" doesn't repeat it.
+data Debt {
+  // The tick of the first splash since an apology was read, and the worst of those splashes.
+  since: Int,
+  worst: Surface,
+  // The worst of them since an apology was said, which is what's due on the closing card.
+  due: Surface?,
+}
+
+fn with_splash(debt: Debt?, splash: Surface, tick: Int) -> Debt {
+  Debt {
+    since: debt?.since else tick,
+    worst: worse(debt?.worst, splash),
+    due: worse(debt?.due, splash),
+  }
+}
+
+// The first person to be splashed counts for more than anything later.
+fn worse(earlier: Surface?, later: Surface) -> Surface {
+  if earlier is some(:person(role)) { :person(role) } else { later }
+}
 
 // What a film that was cut short still has to say. The guests are in the order that they were fed.
 pub data Dues { thanks: List<Role> = [], apology: Text? = none }
@@ -33,12 +54,10 @@ pub type Cards {
   current: Card? = none,
   apologies: Int = 0,
   owed: Debt? = none,
-  // The worst that's been splashed since an apology had its due, which is before it's been read.
-  unexcused: Surface? = none,
   // The guests in the order that they were fed, and how many of them have had their thanks read.
   pub readonly fed: List<Role> = [],
   pub readonly thanked: Int = 0,
-  // A warning or the reel's last card, which is waiting for thanks or an overdue apology.
+  // A warning or the reel's last card, which is waiting for thanks or an urgent apology.
   postponed: Happening? = none,
 }
   claim 0 <= @thanked <= @fed.size
@@ -46,7 +65,7 @@ pub type Cards {
     card.words == script.line(card.about, 0)
   }
   claim if @owed is some(debt) and @current is some(card) {
-    is_a_miss(card.about) or card.since < debt.since + overdue_ticks
+    is_a_miss(card.about) or card.since < debt.since + urgent_ticks
   }
 
 pub fn Cards.new() -> Cards { Cards {} }
@@ -73,10 +92,19 @@ pub fn Cards.owes_nothing(self) -> Bool { @thanked == @fed.size and not @owes_an
 // The guest's own words have been up for a second and a half.
 pub spec fn Cards.has_thanked(self, guest: Role, tick: Int) -> Bool {
   @fed[..@thanked].has(guest)
-    or (@current is some(card) and card.about == :fed(guest) and tick - card.since >= 90)
+    or (@current?.about == :fed(guest) and @has_had_a_second_and_a_half(tick))
 }
 
-pub spec fn Cards.has_a_splash_to_excuse(self) -> Bool { @unexcused is not none }
+// Both the title cards and the closing card owe an apology for a splash.
+pub spec fn Cards.has_a_splash_to_excuse(self) -> Bool { @owed?.due is not none }
+
+spec fn Cards.is_apologising(self) -> Bool {
+  @current?.about is some(:splashed(_) | :bumped(_) | :half_fed)
+}
+
+spec fn Cards.has_had_a_second_and_a_half(self, tick: Int) -> Bool {
+  @current is some(card) and tick - card.since >= 90
+}
 
 // What's left to say if no card is seen after `tick`, and `unseen` then happens.
 pub fn Cards.dues(self, tick: Int, unseen: [Happening]) -> Dues {
@@ -93,7 +121,7 @@ pub fn Cards.dues(self, tick: Int, unseen: [Happening]) -> Dues {
   guests =
     @fed[@thanked..] + unseen.filter_map(it => if it is :fed(guest) { some(guest) } else { none })
   thanks = guests.filter(guest => {
-    not (@current is some(card) and card.about == :fed(guest) and card.has_had_its_due(tick))
+    not (@current is some(card) and card.about == :fed(guest) and card.has_been_said(tick))
   })
 
   Dues { thanks, apology: @apology_due(tick, unseen) }
@@ -102,10 +130,10 @@ pub fn Cards.dues(self, tick: Int, unseen: [Happening]) -> Dues {
 // The weightiest miss speaks for all of them, as it would on the screen.
 fn Cards.apology_due(self, tick: Int, unseen: [Happening]) -> Text? {
   var misses = unseen.filter(is_a_miss)
-  if @unexcused is some(surface) { misses.insert(0, :splashed(surface)) }
+  if @owed?.due is some(surface) { misses.insert(0, :splashed(surface)) }
 
   // An apology that's cut off keeps its words.
-  if @current is some(card) and is_a_miss(card.about) and not card.has_had_its_due(tick) {
+  if @current is some(card) and is_a_miss(card.about) and not card.has_been_said(tick) {
     if misses.all(miss => card.outranks(miss, tick)) { return card.words }
   }
 
@@ -115,73 +143,65 @@ fn Cards.apology_due(self, tick: Int, unseen: [Happening]) -> Text? {
 // Call this at each tick, with whatever happened in it.
 pub fn Cards.step(edit self, seen: [Happening], tick: Int) {
   require if @current is some(card) { card.since <= tick }
-  claim if seen.any(it => it is :splashed(_)) { @words(tick) is not none and @owes_an_apology() }
+  spec before = old self
+  spec had_its_time = before.has_had_a_second_and_a_half(tick)
 
-  // An apology is owed until one has been up for a second and a half.
-  claim if old @owes_an_apology() and not @owes_an_apology() {
-    (old @current) is some(card)
-      and card.about is :splashed(_) | :bumped(_) | :half_fed
-      and tick - card.since >= 90
+  // A splash brings up a card and starts a debt, unless they're there already.
+  claim if seen.any(it => it is :splashed(_)) {
+    @words(tick) is not none and @has_a_splash_to_excuse()
   }
 
-  // The closing card is only let off a splash by an apology that has been up for that long.
-  claim if seen.any(it => it is :splashed(_)) { @has_a_splash_to_excuse() }
-  claim if (old self).has_a_splash_to_excuse() and not @has_a_splash_to_excuse() {
-    (old @current) is some(card)
-      and card.about is :splashed(_) | :bumped(_) | :half_fed
-      and tick - card.since >= 90
+  // A card's time runs from when it goes up, and a debt's from its first splash.
+  claim @current == before.current or @current?.since == tick
+  claim if @owed is some(debt) { debt.since == before.owed?.since or debt.since == tick }
+
+  // The whole debt stands until an apology has been up for a second and a half.
+  claim if before.owed is some(debt) and not (before.is_apologising() and had_its_time) {
+    @owed?.since == debt.since and (debt.due is none or @has_a_splash_to_excuse())
   }
 
-  // An apology that's still owed is on the screen in time to be read within ten seconds of the
-  // splash.
+  // An apology that's still owed is on the screen in time to be read within ten seconds.
   claim if @owed is some(debt) and tick - debt.since >= 600 - 90 {
-    @words(tick) is not none and @current?.about is some(:splashed(_) | :bumped(_) | :half_fed)
+    @words(tick) is not none and @is_apologising()
   }
-
-  // Those ten seconds run from the first splash, and a card's own time from when it goes up.
-  claim if @owed is some(debt) and debt.since != (old @owed)?.since {
-    debt.since == tick
-      and ((old @owed) is none
-        or ((old @current) is some(card) and is_a_miss(card.about) and tick - card.since >= 90))
-  }
-
-  claim @current == old @current or @current?.since == tick
 
   // Each guest who's fed joins the line, and leaves it from the front, once their own words have
   // been up for a second and a half.
   claim every guest: Role {
-    @fed.has(guest) == ((old @fed).has(guest) or seen.has(:fed(guest)))
+    @fed.has(guest) == (before.fed.has(guest) or seen.has(:fed(guest)))
   }
 
-  claim @fed.starts_with(old @fed)
-  claim if @thanked != old @thanked {
-    @thanked == old @thanked + 1
-      and (old @current) is some(card)
-      and card.words == script.line(:fed(@fed[old @thanked]), 0)
-      and tick - card.since >= 90
+  claim @fed.starts_with(before.fed)
+  claim if @thanked != before.thanked {
+    @thanked == before.thanked + 1
+      and before.current?.words == script.line(:fed(@fed[before.thanked]), 0)
+      and had_its_time
   }
 
   // Nothing cuts a guest's thanks short.
-  claim if (old @current) is some(card) and card.about is :fed(_) and tick - card.since < 90 {
+  claim if before.current is some(card) and card.about is :fed(_) and not had_its_time {
     @words(tick) == card.words
   }
 
-  @cross_off_what_was_read(tick)
+  @cross_off_what_was_shown(tick)
   @offer_what_is_waiting(tick)
   for index, happening in seen {
     invariant if seen[..index].any(it => it is :splashed(_)) {
-      @words(tick) is not none and @owes_an_apology() and @has_a_splash_to_excuse()
+      @words(tick) is not none and @has_a_splash_to_excuse()
     }
 
-    invariant if (old self).is_thanking(tick) { @current == old @current }
+    invariant if before.is_thanking(tick) { @current == before.current }
 
     @react(happening, tick)
   }
 }
 
-fn Cards.cross_off_what_was_read(edit self, tick: Int) {
+fn Cards.cross_off_what_was_shown(edit self, tick: Int) {
   card = @current else return
-  if is_a_miss(card.about) and card.has_had_its_due(tick) { @unexcused = none }
+  if is_a_miss(card.about) and edit @owed is some(debt) and card.has_been_said(tick) {
+    debt.due = none
+  }
+
   if not card.has_been_read(tick) { return }
   if is_a_miss(card.about) { @owed = none }
   if card.about is :fed(guest) and @fed.get(@thanked) == guest { @thanked += 1 }
@@ -204,17 +224,10 @@ fn Cards.react(edit self, happening: Happening, tick: Int) {
   }
 
   claim if showing is not none { @words(tick) is not none }
-  claim @owes_an_apology() == (old @owes_an_apology() or happening is :splashed(_))
-  claim @has_a_splash_to_excuse()
-    == ((old self).has_a_splash_to_excuse() or happening is :splashed(_))
+  claim if happening is :splashed(_) { @has_a_splash_to_excuse() } else { @owed == old @owed }
 
   if importance(happening) == 0 { return }
-  if happening is :splashed(surface) and @owed?.worst is not some(:person(_)) {
-    @owed = Debt { worst: surface, since: @owed?.since else tick }
-  }
-
-  if happening is :splashed(surface) and @unexcused is not some(:person(_)) { @unexcused = surface }
-
+  if happening is :splashed(surface) { @owed = with_splash(@owed, surface, tick) }
   if happening is :fed(guest) {
     @fed.push(guest)
     @offer(:fed(@fed[@thanked]), tick)
@@ -226,7 +239,7 @@ fn Cards.react(edit self, happening: Happening, tick: Int) {
 // Puts up the card for this, unless another is in its way.
 fn Cards.offer(edit self, happening: Happening, tick: Int) {
   if @current is some(card) and card.outranks(happening, tick) { return }
-  if @is_thanking(tick) or (@is_overdue(tick) and not is_a_miss(happening)) {
+  if @is_thanking(tick) or (@has_an_urgent_debt(tick) and not is_a_miss(happening)) {
     return @postpone(happening)
   }
 
@@ -246,13 +259,13 @@ fn Cards.is_thanking(self, tick: Int) -> Bool {
   @current is some(card) and card.about is :fed(_) and not card.has_been_read(tick)
 }
 
-fn Cards.is_overdue(self, tick: Int) -> Bool {
-  @owed is some(debt) and tick - debt.since >= overdue_ticks
+fn Cards.has_an_urgent_debt(self, tick: Int) -> Bool {
+  @owed is some(debt) and tick - debt.since >= urgent_ticks
 }
 
 fn is_a_miss(happening: Happening) -> Bool { happening is :splashed(_) | :bumped(_) | :half_fed }
 
-fn Card.has_had_its_due(self, tick: Int) -> Bool { tick - @since >= due_ticks }
+fn Card.has_been_said(self, tick: Int) -> Bool { tick - @since >= saying_ticks }
 
 fn Card.has_been_read(self, tick: Int) -> Bool { tick - @since >= reading_ticks }
 

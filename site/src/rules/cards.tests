@@ -178,6 +178,17 @@ test "an apology that thanks take down is still due only if it hadn't had a seco
   expect lines.size == (if is_due { 1 } else { 0 }) and lines.all(line => is_an_apology(line))
 }
 
+test "an apology that's taken down once said, but before it's read, goes up again and isn't due" {
+  cut_off = moment([:splashed(:person(:bride))], then: 94) + moment([:fed(:vicar)], then: 95)
+  expect dues_after(cut_off).is_empty()
+
+  // From here the two cards owe different apologies.
+  later = cut_off + moment([:splashed(:deck)])
+  expect dues_after(later) == ["We regret that the floor had not ordered."]
+  expect screens_during(later + moment([], then: 10)).last()
+    == some(some("We are so very sorry. It was white."))
+}
+
 test "a miss that lands unseen gets its own apology, and not one that has had its time" {
   before = moment([:splashed(:person(:bride))], then: each(90, 99, 200))
   expect dues_after(before, [:splashed(:deck)]) == ["We regret that the floor had not ordered."]
