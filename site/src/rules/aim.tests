@@ -181,6 +181,22 @@ test "a serving is caught over the ring" {
   expect middle(outcome.landings).distance_to(aim.landing) < 0.1
 }
 
+test "a held swerve is forecast to fill each bowl just as the crossing would, though it runs over" {
+  var full_bowls = 0
+  for seed in 0..24 {
+    var crossing = after(:one, "U100 W20 R34 L28 W200 D100")
+    for steering in to_and_fro(seed) {
+      crossing.step(steering)
+      tried = begin_swerve(crossing, steering) else continue
+      (held, landed) = (tried.held(), once_thrown(tried.begun, tried.steering).soup_once_landed())
+      expect Role.all.all(role => held.bowl(role) == landed.bowl(role))
+      if held.bowl_without_the_throw(:vicar) < 40 == held.bowl(:vicar) { full_bowls += 1 }
+    }
+  }
+
+  expect full_bowls >= 20
+}
+
 test "at each moment of each tape, a swerve throws the tongue that was forecast" {
   reel = Reel.all[each(0..4)]
   var crossing = Crossing(:reel(reel))

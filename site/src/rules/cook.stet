@@ -45,6 +45,8 @@ pub data Cook {
 // Everything outside the cook that bears on him during one tick.
 pub data Surroundings { reel: Reel, tick: Int, bodies: List<Body> }
 
+pub fn Cook.body(self) -> Body { Body { role: :cook, at: @at } }
+
 spec fn Cook.has_just_collided(self, tick: Int) -> Bool {
   @bump is some((_, recovery)) and recovery == tick + dazed_ticks
 }

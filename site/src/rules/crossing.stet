@@ -52,9 +52,7 @@ pub fn Crossing.newlywed_being_served(self) -> Role? {
   none
 }
 
-pub fn Crossing.bodies(self) -> List<Body> {
-  @party.bodies(@tick) + [Body { role: :cook, at: @cook.at }]
-}
+pub fn Crossing.bodies(self) -> List<Body> { @party.bodies(@tick) + [@cook.body()] }
 
 pub fn Crossing.is_over(self) -> Bool {
   // At the end nothing is in the air: every drop is in the pan, in a bowl or a stain.
@@ -150,24 +148,22 @@ pub fn Crossing.played_out(self) -> Crossing {
   trial
 }
 
-// Where the soup would end up if no more of it left the pan. The newest `but_for` drops are left
-// hanging in the air. The cook stays where he is, unless he's to be kept out of its way.
-pub fn Crossing.soup_once_landed(self, but_for: Size = 0, is_cook_aside: Bool = false) -> Soup {
+// Where the soup would end up if no more of it left the pan, and the cook stayed where he is.
+pub fn Crossing.soup_once_landed(self) -> Soup {
   var trial = copy self
-  while trial.soup.flying.size > but_for {
+  while not trial.soup.flying.is_empty() {
     trial.tick += 1
-    bodies = if is_cook_aside { trial.party.bodies(trial.tick) } else { trial.bodies() }
-    move_drops(edit trial.soup, bodies, trial.reel, trial.tick, but_for: but_for)
+    move_drops(edit trial.soup, trial.bodies(), trial.reel, trial.tick)
   }
 
   trial.soup
 }
 
-fn move_drops(edit account: Soup, bodies: [Body], reel: Reel, tick: Int, but_for: Size = 0) {
+fn move_drops(edit account: Soup, bodies: [Body], reel: Reel, tick: Int) {
   claim follows(account, old account) and account.pan == old account.pan
 
   // Going backward, a drop that lands doesn't shift those that are still to be moved.
-  for index in reverse 0..account.flying.size - but_for {
+  for index in reverse 0..account.flying.size {
     fate = flight.fate(account.flying[index], bodies, reel, tick, account.stains.size)
     account.settle(index, fate)
   }
