@@ -2,7 +2,7 @@ import test_tabs { BrowserTab, becomes_true, css, wait }
 
 import ./helpers { figures, play, shows_soup, start }
 import ./rules/crossing { Crossing }
-import ./rules/portrait
+import ./rules/helpers as crossings
 import ./rules/race
 import ./rules/tapes
 import ./rules/verdict
@@ -136,7 +136,7 @@ test "charter 39 plays the same after another charter and a reload, and just as 
     play(tab, keys)
     expect tab.texts(css(".account dd")) == account.map(it => wording.exact_servings(it))
     tab.resize(1280, 800)
-    for blot in portrait.blots(:charter(39), same.soup.stains) {
+    for blot in crossings.all_blots(:charter(39), same.soup.stains) {
       expect shows_soup(tab, blot.x, blot.y)
     }
 

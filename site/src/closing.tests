@@ -55,7 +55,7 @@ test "the closing card accounts for the soup, and the photograph shows every sta
   var same = Crossing(:reel(:one))
   for keys in tapes.unwind("U102 R30 L24 W90 L30 R24 W90 U1800") { same.step(keys) }
   expect same.soup.stains.size == 30
-  for blot in portrait.blots(:reel(:one), same.soup.stains) {
+  for blot in crossings.all_blots(:reel(:one), same.soup.stains) {
     expect shows_soup(tab, blot.x, blot.y)
   }
 
@@ -89,7 +89,7 @@ test "the photograph shows soup on the sea, the deck and the party, and none on 
   // Each blot is at least a few pixels across.
   stains = crossings.after(:one, keys).soup.stains
   expect stains.size == 185
-  for blot in portrait.blots(:reel(:one), stains) {
+  for blot in crossings.all_blots(:reel(:one), stains) {
     expect shows_soup(tab, blot.x - 2.0, blot.y) and shows_soup(tab, blot.x + 2.0, blot.y)
   }
 

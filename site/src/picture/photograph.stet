@@ -1,6 +1,6 @@
 // The closing wedding photograph, on its mount.
 import ../rules/crossing { Crossing }
-import ../rules/portrait { Blot, Sitter, horizon, roof }
+import ../rules/portrait { Sitter, horizon, roof }
 import ../rules/soup { Soup }
 import ../rules/wedding { Wedding }
 import ./ferry
@@ -45,17 +45,10 @@ fn draw_print(pen: Pen, crossing: Crossing) {
   }
 
   // The stains go on last, so that nothing can hide one.
-  var on_deck = List<Blot>(), at_sea = List<Blot>()
-  for index, blot in portrait.blots(crossing.wedding, crossing.soup.stains) {
-    match crossing.soup.stains[index].surface {
-      :person(_) => tint.dollop(pen, blot.x, blot.y, blot.radius, index)
-      :sea => at_sea.push(blot)
-      :deck => on_deck.push(blot)
-    }
-  }
-
-  tint.puddles(pen, on_deck)
-  tint.puddles(pen, at_sea)
+  blots = portrait.blots(crossing.wedding, crossing.soup.stains)
+  for blot in blots.on_people { tint.dollop(pen, blot.x, blot.y, blot.radius, blot.number) }
+  tint.puddles(pen, blots.on_deck)
+  tint.puddles(pen, blots.at_sea)
 }
 
 fn spot_of(sitter: Sitter) -> Spot { Spot { x: sitter.x, y: sitter.y, scale: sitter.scale } }

@@ -1,5 +1,6 @@
 import ../rules/cast { Role }
 import ../rules/helpers as crossings
+import ../rules/portrait { Blot }
 import ../rules/soup { Stain }
 import ../rules/space { Point }
 import ./helpers { edges }
@@ -62,7 +63,7 @@ test "at every wedding, soup at sea is on open water, clear of the deckhouse, th
           at: Point { x: side * x, z: min(z, wedding.setting().length + 5.0) },
         }
 
-        marks += portrait.blots(wedding, List.filled(drops, stain))
+        marks += crossings.all_blots(wedding, List.filled(drops, stain))
       }
     }
 

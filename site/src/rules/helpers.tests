@@ -5,8 +5,10 @@ import ./cast { Role }
 import ./cook { Helm, Pace, Steering }
 import ./crossing { Crossing }
 import ./party { Party }
+import ./portrait { Blot }
 import ./reels { Reel }
 import ./script
+import ./soup { Stain }
 import ./tapes
 import ./wedding { Wedding }
 
@@ -45,6 +47,18 @@ pub fn to_and_fro(seed: Int) -> List<Steering> {
   }
 
   keys
+}
+
+// The photograph's blot for each of these stains, which has to be listed under the stain's surface.
+pub fn all_blots(wedding: Wedding, stains: [Stain]) -> List<Blot> {
+  blots = portrait.blots(wedding, stains)
+  expect blots.on_people.all(it => stains[it.number].surface is :person(_))
+  expect blots.on_deck.all(it => stains[it.number].surface == :deck)
+  expect blots.at_sea.all(it => stains[it.number].surface == :sea)
+
+  all = (blots.on_people + blots.on_deck + blots.at_sea).sorted_by(it => it.number)
+  expect all.map(it => it.number) == List.filled_by(stains.size, number => number)
+  all
 }
 
 pub fn is_an_apology(card: Text?) -> Bool {

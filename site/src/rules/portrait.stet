@@ -1,8 +1,9 @@
 // Where everybody, and every stain, goes in the wedding photograph. Lengths here are its pixels.
 import ./cast { Role }
-import ./puddles { Drip, Floor }
+import ./puddles { Bounds, Drip, drift_together, run_together }
 import ./reels { Reel, half_beam, prow }
 import ./soup { Stain }
+import ./space { Point }
 import ./wedding { Wedding }
 
 pub const width = 1200.0
@@ -12,7 +13,7 @@ pub const roof = 330.0
 const front_row = 640.0
 
 // The planks between the front row's feet and the frame, less a blot's own size.
-const foreground = Floor {
+const foreground = Bounds {
   left: 20.0,
   right: width - 20.0,
   back: front_row + 14.0,
@@ -21,9 +22,9 @@ const foreground = Floor {
 
 // The open water to each side of the deckhouse, between the horizon and the front row's hats, less
 // a blot's own size. Each has room for the whole pan.
-const port_water = Floor { left: 11.0, right: 186.0, back: horizon + 7.0, front: 342.0 }
+const port_water = Bounds { left: 11.0, right: 186.0, back: horizon + 7.0, front: 342.0 }
 
-const starboard_water = Floor {
+const starboard_water = Bounds {
   ..port_water,
   left: width - port_water.right,
   right: width - port_water.left,
@@ -35,7 +36,16 @@ const astern = 2.0
 // `x` and `y` are the sitter's feet, and `scale` is in pixels to the centimeter.
 pub data Sitter { role: Role, x: F64, y: F64, scale: F64 }
 
-pub data Blot { x: F64, y: F64, radius: F64, squash: F64 }
+// The mark that's left by the stain with this number.
+pub data Blot { number: Int, x: F64, y: F64, radius: F64, squash: F64 }
+
+// Each list is in the order of its stains.
+pub data Blots { on_people: List<Blot>, on_deck: List<Blot>, at_sea: List<Blot> }
+
+// What came down to one side of the ferry's center line. It never runs into the other side's.
+data Side { on_deck: List<Drip> = [], at_sea: List<Drip> = [] }
+
+spec fn Side.size(self) -> Int { @on_deck.size + @at_sea.size }
 
 // The band and the dancers stand on the deckhouse roof, and the guests flank the couple in front.
 pub fn sitters(wedding: Wedding) -> List<Sitter> {
@@ -91,55 +101,62 @@ table headroom(role: Role) -> F64 {
   else                               => 28.0
 }
 
-pub fn blots(wedding: Wedding, stains: [Stain]) -> List<Blot> {
-  claim result.size == stains.size
+pub fn blots(wedding: Wedding, stains: [Stain]) -> Blots {
+  spec all = result.on_people + result.on_deck + result.at_sea
+  claim all.size == stains.size
 
   // Each is large enough to see.
-  claim every one in result { one.radius >= 5.0 and one.squash >= 0.4 }
+  claim every one in all { one.radius >= 5.0 and one.squash >= 0.4 }
 
-  (reel, everyone) = (wedding.setting(), sitters(wedding))
-  var marks = stains.map(stain => blot(stain, reel, everyone))
-  var on_deck = List<Drip>(), at_sea = List<Drip>()
+  (setting, everyone) = (wedding.setting(), sitters(wedding))
+  var on_people = List<Blot>(), port = Side {}, starboard = Side {}
   for number, stain in stains {
-    Blot { x, y, .. } = marks[number]
-    drip = Drip { number, x, y, is_to_port: stain.at.x < 0.0 }
-    if stain.surface == :deck { on_deck.push(drip) }
-    if stain.surface == :sea { at_sea.push(drip) }
+    invariant on_people.size + port.size() + starboard.size() == number
+
+    edit side = if stain.at.x < 0.0 { port } else { starboard }
+    match stain.surface {
+      :person(role) => on_people.push(blot_on(role, everyone, number, stain.at))
+      :deck => side.on_deck.push(drip_on_deck(setting, number, stain.at))
+      :sea => side.at_sea.push(drip_at_sea(setting, number, stain.at))
+    }
   }
 
-  pooled = puddles.run_together(on_deck, foreground)
-    + puddles.drift_together(at_sea.filter(drip => drip.is_to_port), port_water)
-    + puddles.drift_together(at_sea.filter(drip => not drip.is_to_port), starboard_water)
-  for drip in pooled {
-    marks[drip.number] = Blot { ..marks[drip.number], x: drip.x, y: drip.y }
-  }
-
-  marks
+  pooled = run_together(port.on_deck, foreground) + run_together(starboard.on_deck, foreground)
+  slicks =
+    drift_together(port.at_sea, port_water) + drift_together(starboard.at_sea, starboard_water)
+  Blots { on_people, on_deck: as_blots(pooled, 13.0, 0.55), at_sea: as_blots(slicks, 8.0, 0.5) }
 }
 
-// The whole deck is laid out at the party's feet, with the stern on the left. Soup that went
-// overboard floats to one side of the deckhouse or the other.
-fn blot(stain: Stain, reel: Reel, everyone: [Sitter]) -> Blot {
+fn blot_on(role: Role, everyone: [Sitter], number: Int, at: Point) -> Blot {
   claim if everyone.all(one => one.scale >= 1.0) { result.radius >= 5.0 }
 
-  along = (stain.at.z + astern) / (astern + reel.length + prow)
-  across = stain.at.x / half_beam
-  match stain.surface {
-    :deck => Blot { x: 60.0 + 1090.0 * along, y: 702.0 + 42.0 * across, radius: 13.0, squash: 0.55 }
-    :sea => {
-      x = width / 2.0 + across.sign() * (410.0 + 140.0 * (across.abs() - 0.5).tanh())
-      Blot { x, y: 310.0 - 100.0 * along, radius: 8.0, squash: 0.5 }
-    }
-    :person(role) => {
-      sitter = everyone.first_where(one => one.role == role)
-        else panic("everyone aboard is in the photograph")
-      offset = stain.at * (100.0 * sitter.scale)
-      Blot {
-        x: sitter.x + offset.x,
-        y: sitter.y - offset.y,
-        radius: 5.0 * sitter.scale,
-        squash: 1.0,
-      }
-    }
-  }
+  sitter =
+    everyone.first_where(one => one.role == role) else panic("everyone aboard is in the photograph")
+  offset = at * (100.0 * sitter.scale)
+  (x, y) = (sitter.x + offset.x, sitter.y - offset.y)
+  Blot { number, x, y, radius: 5.0 * sitter.scale, squash: 1.0 }
+}
+
+// Where a drip starts, before it runs into a puddle. The whole deck is laid out at the party's
+// feet, with the stern on the left.
+fn drip_on_deck(setting: Reel, number: Int, at: Point) -> Drip {
+  Drip { number, x: 60.0 + 1090.0 * along(setting, at), y: 702.0 + 42.0 * across(at) }
+}
+
+// Where a drip starts, before it drifts into the slick on its side of the deckhouse.
+fn drip_at_sea(setting: Reel, number: Int, at: Point) -> Drip {
+  x = width / 2.0 + across(at).sign() * (410.0 + 140.0 * (across(at).abs() - 0.5).tanh())
+  Drip { number, x, y: 310.0 - 100.0 * along(setting, at) }
+}
+
+// This runs from 0 astern to 1 at the prow.
+fn along(setting: Reel, at: Point) -> F64 { (at.z + astern) / (astern + setting.length + prow) }
+
+// This is -1 at the port rail, and 1 at the starboard rail.
+fn across(at: Point) -> F64 { at.x / half_beam }
+
+fn as_blots(drips: [Drip], radius: F64, squash: F64) -> List<Blot> {
+  drips
+    .sorted_by(it => it.number)
+    .map(it => Blot { number: it.number, x: it.x, y: it.y, radius, squash })
 }

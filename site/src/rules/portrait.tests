@@ -2,9 +2,8 @@ import random
 
 import ./cook { Helm, Pace, Steering }
 import ./crossing { Crossing }
-import ./helpers { after, all_weddings, party_of, wild_steering }
+import ./helpers { after, all_blots, all_weddings, party_of, wild_steering }
 import ./soup { Drop, Soup }
-import ./space { Point }
 
 test "everyone who can be splashed is in the photograph, once" {
   wedding = all_weddings[each(0..404)]
@@ -16,7 +15,7 @@ test "everyone who can be splashed is in the photograph, once" {
 test "a stain on the groom is drawn on the groom" {
   // In the first reel he stands at 588, and a meter is 130 pixels.
   stain = Stain { surface: :person(:groom), at: Point { x: 0.1, y: 1.0 } }
-  expect blots(:reel(:one), [stain]).map(it => (it.x.round(), it.y)) == [(601.0, 510.0)]
+  expect all_blots(:reel(:one), [stain]).map(it => (it.x.round(), it.y)) == [(601.0, 510.0)]
 }
 
 test "however wild the crossing, every stain is inside the frame" {
@@ -28,7 +27,7 @@ test "however wild the crossing, every stain is inside the frame" {
   }
 
   expect crossing.soup.stains.size > 100
-  for it in blots(:reel(reel), crossing.soup.stains) {
+  for it in all_blots(:reel(reel), crossing.soup.stains) {
     expect it.radius < it.x < width - it.radius and it.radius < it.y < height - it.radius
   }
 }
@@ -38,7 +37,7 @@ test "in every charter, a wild crossing's stains are inside the frame, each in a
   for number in 1..=400 {
     var crossing = Crossing(:charter(number))
     for steering in wild_steering(number, 2000) { crossing.step(steering) }
-    marks = blots(crossing.wedding, crossing.soup.stains)
+    marks = all_blots(crossing.wedding, crossing.soup.stains)
     expect marks.size > 20 and none_is_hidden(marks)
     for it in marks {
       expect it.radius < it.x < width - it.radius and it.radius < it.y < height - it.radius
@@ -49,7 +48,7 @@ test "in every charter, a wild crossing's stains are inside the frame, each in a
 test "soup that was thrown astern of the start is in the frame" {
   stains =
     List.filled_by(50, i => Stain { surface: :deck, at: Point { x: F64(i) / 10.0, z: -1.5 } })
-  expect blots(:reel(:one), stains).all(it => it.x > it.radius)
+  expect all_blots(:reel(:one), stains).all(it => it.x > it.radius)
 }
 
 test "each blot is on what its drop hit: the planks, the open water on that side, or the person" {
@@ -63,7 +62,7 @@ test "each blot is on what its drop hit: the planks, the open water on that side
 
   expect stains.any(it => it.surface == :deck) and stains.any(it => it.surface == :sea)
   expect stains.any(it => it.surface is :person(_))
-  for index, it in blots(:reel(reel), stains) {
+  for index, it in all_blots(:reel(reel), stains) {
     stain = stains[index]
     expect match stain.surface {
       // The front row stands at 640, and the deckhouse is between 206 and 994.
@@ -86,7 +85,8 @@ fn covers(sitter: Sitter, mark: Blot) -> Bool {
 test "ten drops that run over the vicar's bowl are ten blots on him" {
   stains = after(:one, "U100 W20 R34 L28 W200 R30 L28 W200").soup.stains
   expect stains.size == 10 and stains.all(stain => stain.surface == :person(:vicar))
-  expect Set.of(blots(:reel(:one), stains).map(it => "{it.x.round()} {it.y.round()}")).size == 10
+  expect Set.of(all_blots(:reel(:one), stains).map(it => "{it.x.round()} {it.y.round()}")).size
+    == 10
 }
 
 fn none_is_hidden(marks: [Blot]) -> Bool {
@@ -98,7 +98,7 @@ test "however wild the crossing, every stain has a place of its own" {
   for seed in 0..60 {
     var crossing = Crossing(:reel(reel))
     for steering in wild_steering(seed, 3000) { crossing.step(steering) }
-    expect none_is_hidden(blots(:reel(reel), crossing.soup.stains))
+    expect none_is_hidden(all_blots(:reel(reel), crossing.soup.stains))
   }
 }
 
@@ -112,7 +112,7 @@ test "whoever's bowl runs over, more drops stain more of them" {
   }
 
   // These squares are about as wide as half a blot.
-  marks = blots(:reel(:four), drops.stains)
+  marks = all_blots(:reel(:four), drops.stains)
   squares = Set.of(marks.map(it => "{(it.x / 6.0).floor()} {(it.y / 6.0).floor()}"))
   expect none_is_hidden(marks) and squares.size > spilled / 2
 }
@@ -130,7 +130,7 @@ test "a pan that's emptied at the stern leaves two puddles, which taper where a 
   stains = after(:four, "L42 R42 ".repeat(22) + "W600").soup.stains
   is_to_port = each(true, false)
   var puddle = List<Blot>()
-  for index, it in blots(:reel(:four), stains) {
+  for index, it in all_blots(:reel(:four), stains) {
     if stains[index].surface == :deck and (stains[index].at.x < 0.0) == is_to_port {
       puddle.push(it)
     }
@@ -178,7 +178,7 @@ test "wherever soup goes overboard, more of it adds to the red, by a visible blo
     stains.grow_by(40, Stain { surface: :sea, at })
 
     // The smallest blot that's allowed, of 10 by 4 pixels, covers 31.
-    now = area(blots(:reel(reel), stains))
+    now = area(all_blots(:reel(reel), stains))
     expect now - before >= 31 * 40
     before = now
   }

@@ -4,11 +4,12 @@ import math { pi }
 import ./space { scatter }
 
 // The stain with this number, and its place.
-pub data Drip { number: Int, x: F64, y: F64, is_to_port: Bool = false }
+pub data Drip { number: Int, x: F64, y: F64 }
 
-pub data Floor { left: F64, right: F64, back: F64, front: F64 }
+// The stretch of planks or water that drips have to keep within.
+pub data Bounds { left: F64, right: F64, back: F64, front: F64 }
 
-// A drip joins a puddle that began within this distance of it, on its own side of the deck.
+// A drip joins a puddle that began within this distance of it.
 const pull = 36.0
 
 // A puddle of n drips reaches this far to each side, times the square root of n.
@@ -25,9 +26,13 @@ const slick_area = 42.0
 const golden_angle = 2.399963
 
 // Gives each drip its place in a puddle.
-pub fn run_together(drips: [Drip], floor: Floor) -> List<Drip> {
+pub fn run_together(drips: [Drip], planks: Bounds) -> List<Drip> {
+  claim result.size == drips.size
+
   var puddles = List<List<Drip>>()
-  for drip in drips {
+  for done, drip in drips {
+    invariant puddles.sum(puddle => puddle.size) == done
+
     match puddles.find_where(puddle => drip.joins(puddle[0])) {
       some(index) => puddles[index].push(drip)
       none => puddles.push([drip])
@@ -36,13 +41,15 @@ pub fn run_together(drips: [Drip], floor: Floor) -> List<Drip> {
 
   puddles.flat_map(puddle => {
     half_length = spread * F64(puddle.size).sqrt()
-    spread_out(puddle, floor, half_length, squash * half_length)
+    spread_out(puddle, planks, half_length, squash * half_length)
   })
 }
 
 // Gives each drip its place in one slick, since two could cover each other. Once the slick is
 // nearly as long as the water, it only grows deeper, and it never outgrows the water.
-pub fn drift_together(drips: [Drip], water: Floor) -> List<Drip> {
+pub fn drift_together(drips: [Drip], water: Bounds) -> List<Drip> {
+  claim result.size == drips.size
+
   if drips.is_empty() { return [] }
   count = F64(drips.size)
   half_length = min(spread * count.sqrt(), 0.49 * (water.right - water.left))
@@ -50,17 +57,15 @@ pub fn drift_together(drips: [Drip], water: Floor) -> List<Drip> {
   spread_out(drips, water, half_length, min(slick_area * count / (pi * half_length), most_depth))
 }
 
-fn Drip.joins(self, first: Drip) -> Bool {
-  @is_to_port == first.is_to_port and (@x - first.x).hypot(@y - first.y) < pull
-}
+fn Drip.joins(self, first: Drip) -> Bool { (@x - first.x).hypot(@y - first.y) < pull }
 
-// The drips spiral out from their middle, which moves over if the puddle would leave the floor.
-fn spread_out(puddle: [Drip], floor: Floor, half_length: F64, half_depth: F64) -> List<Drip> {
+// The drips spiral out from their middle, which moves over if the puddle would leave its bounds.
+fn spread_out(puddle: [Drip], bounds: Bounds, half_length: F64, half_depth: F64) -> List<Drip> {
   count = F64(puddle.size)
   deepest = (1.0 + wander) * half_depth
   (mean_x, mean_y) = (puddle.sum(drip => drip.x) / count, puddle.sum(drip => drip.y) / count)
-  x = mean_x.clamp(floor.left + half_length, floor.right - half_length)
-  y = mean_y.clamp(floor.back + deepest, floor.front - deepest)
+  x = mean_x.clamp(bounds.left + half_length, bounds.right - half_length)
+  y = mean_y.clamp(bounds.back + deepest, bounds.front - deepest)
   List.filled_by(puddle.size, rank => {
     (angle, out) = (golden_angle * F64(rank), ((F64(rank) + 0.5) / count).sqrt())
     depth = half_depth * out * angle.sin() * bulge(angle, puddle[0].number)
