@@ -8,13 +8,13 @@ import ./rules/wedding { Wedding }
 import ./wording
 
 pub view Chooser() {
-  var entry = "{records.best.charter_to_offer()}"
+  var entry = "{records.all.charter_to_offer()}"
   live chosen = charters.parse(@entry).map(number => Wedding.charter(number))
 
   // From an entry that's no charter's, a step goes back to the one on offer.
   fn step(by: Int) {
     stepped = charters.parse(@entry).map(number => (number - 1 + by).floor_mod(charters.count) + 1)
-    @entry = "{stepped else records.best.charter_to_offer()}"
+    @entry = "{stepped else records.all.charter_to_offer()}"
   }
 
   fn press_key(event: KeyEvent) {
@@ -36,7 +36,7 @@ pub view Chooser() {
     on.submit={if @chosen is some(wedding) { game.play(wedding) }}
   >
     <hgroup>
-      <p>"{records.best.charters_won()} of {charters.count} with three stars"</p>
+      <p>"{records.all.charters_won()} of {charters.count} with three stars"</p>
       <h1>"Private Charters"</h1>
     </hgroup>
     <div class="stepper">
@@ -76,13 +76,13 @@ pub view Chooser() {
 }
 
 view Particulars(wedding: Wedding) {
-  live stars = records.best.stars(wedding)
+  live stars = records.all.stars(wedding)
 
   <h2>{wedding.title()}</h2>
   <p>"{wedding.setting().weather} · {wedding.party().guests().size} guests"</p>
   <p>
     <span role="img" aria-label="Best: {@stars} of 3 stars">{wording.stars(@stars)}</span>
-    if records.best.time(wedding) is some(time) {
+    if records.all.time(wedding) is some(time) {
       " · Best time {wording.time(time)}"
     } else {
       " · No time yet"

@@ -104,7 +104,7 @@ view Race(time: Tenths) {
   <dl class="race">
     if not game.film.is_taped() {
       <div><dt>"Your time"</dt><dd>{wording.time(time)}</dd></div>
-      if records.best.time(@wedding) is some(best) {
+      if records.all.time(@wedding) is some(best) {
         <div><dt>"Your best"</dt><dd>{wording.time(best)}</dd></div>
       }
     }

@@ -23,7 +23,7 @@ pub fn advance(seconds: F64) {
     :playing => {
       beats = @film.beats()
       for happening in @film.advance(seconds, controls.steering) {
-        if happening is :ended(_) { award_stars() }
+        if happening is :ended(_) { record_result() }
         band.react(happening)
       }
 
@@ -36,7 +36,7 @@ pub fn advance(seconds: F64) {
 
 // Stars and time are settled once the steering ends, and the player may not stay for the
 // photograph.
-fn award_stars() {
+fn record_result() {
   if @film.is_taped() { return }
   records.award(@film.crossing.played_out())
 }
@@ -75,9 +75,10 @@ pub fn resume() {
   if @screen == :interval { cut_to(:playing) }
 }
 
-pub fn photograph_now() {
+// This is the interval's "Photograph now".
+pub fn cut_short() {
   @film.cut_short()
-  award_stars()
+  record_result()
   cut_to(:photograph)
 }
 

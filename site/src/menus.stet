@@ -30,8 +30,8 @@ pub view Titles() {
 
 view Billing(wedding: Wedding) {
   live guests = wedding.party().guests().size
-  live stars = records.best.stars(wedding)
-  live time = records.best.time(wedding).map(tenths => wording.time(tenths))
+  live stars = records.all.stars(wedding)
+  live time = records.all.time(wedding).map(tenths => wording.time(tenths))
   live and_time = @time.map(time => ", in {time}") else ""
 
   <button
@@ -82,7 +82,7 @@ pub view Interval() {
       <button class="primary" autofocus on.click={game.resume()}>"Carry on"</button>
       <button on.click={game.play(@wedding)}>"Start again"</button>
       if not game.film.is_taped() {
-        <button on.click={game.photograph_now()}>"Photograph now"</button>
+        <button on.click={game.cut_short()}>"Photograph now"</button>
       }
       <button on.click={game.watch(@wedding)}>"Watch the head waiter"</button>
       if @wedding is :charter(_) {

@@ -8,7 +8,7 @@ import ./rules/verdict
 
 live saved = storage.slot("wedding-ferry", Records())
 
-pub live best = @saved.value
+pub live all = @saved.value
 pub live is_muted = @saved.value.is_muted
 
 pub fn toggle_sound() { @saved.change(it => it.is_muted = not it.is_muted) }

@@ -3,7 +3,7 @@ import ./game
 import ./wording
 
 pub view Tally() {
-  live reel = game.film.crossing.reel
+  live setting = game.film.crossing.setting
   live guests = game.film.crossing.party.guests().size
   live fed = @guests - game.film.crossing.hungry_guests().size
 
@@ -14,7 +14,7 @@ pub view Tally() {
     <div><dt>"Guests fed"</dt><dd>"{@fed} of {@guests}"</dd></div>
     <div>
       <dt>"Docking in"</dt>
-      <dd>{wording.countdown(@reel.docking_tick() - game.film.crossing.tick)}</dd>
+      <dd>{wording.countdown(@setting.docking_tick() - game.film.crossing.tick)}</dd>
     </div>
   </dl>
 }

@@ -21,7 +21,7 @@ pub fn draw(pen: Pen, role: Role, pose: Pose) {
     match role {
       :bench => pen.at(Spot { scale: 1.0 / figure.stature(role) }, () => draw_bench(pen))
       :cake => draw_cake(pen)
-      :cousins | :neighbors | :in_laws => draw_waltzers(pen, role, pose)
+      _ if role.is_a_waltzing_pair() => draw_waltzers(pen, role, pose)
       :accordionist => draw_accordionist(pen, costume, pose)
       :tuba_player => draw_tuba_player(pen, costume, pose)
       :colonel => {
@@ -67,7 +67,7 @@ fn waltzer(side: F64, tick: Int) -> Spot {
 
 // How one side of a figure has moved from its pose in the photograph.
 pub fn shift(role: Role, side: F64, tick: Int) -> Spot {
-  if not (role is :cousins | :neighbors | :in_laws) { return Spot {} }
+  if not role.is_a_waltzing_pair() { return Spot {} }
   (from, to, scale) = (waltzer(side, 0), waltzer(side, tick), figure.stature(role))
   Spot { x: (to.x - from.x) * scale, y: (to.y - from.y) * scale, angle: to.angle - from.angle }
 }

@@ -18,12 +18,12 @@ import ./sightline { Eclipse }
 import ./tint
 
 pub fn draw(pen: Pen, camera: Camera, crossing: Crossing, aim: Aim?) {
-  sea.draw(pen, camera, crossing.reel, crossing.tick)
-  ferry.draw_deck(pen, camera, crossing.reel)
+  sea.draw(pen, camera, crossing.setting, crossing.tick)
+  ferry.draw_deck(pen, camera, crossing.setting)
   tint.stains_underfoot(pen, camera, crossing.soup.stains)
   guides.draw_chalk(pen, camera, crossing)
   if aim is some(aimed) { guides.draw_aim(pen, camera, aimed) }
-  ferry.draw_rigging(pen, camera, crossing.reel, crossing.tick)
+  ferry.draw_rigging(pen, camera, crossing.setting, crossing.tick)
 
   bodies = crossing.bodies().filter(body => body.at.z > camera.nearest())
   eclipse = sightline.eclipse(camera, crossing.cook.at, bodies)
@@ -40,7 +40,7 @@ pub fn draw(pen: Pen, camera: Camera, crossing: Crossing, aim: Aim?) {
     draw_pouring(pen, camera, crossing.cook.at, newlywed.bowl())
   }
 
-  if crossing.reel == :four { sea.draw_rain(pen, camera, crossing.tick) }
+  if crossing.setting == :four { sea.draw_rain(pen, camera, crossing.tick) }
 }
 
 fn draw_body(pen: Pen, crossing: Crossing, body: Body, eclipse: Eclipse) {

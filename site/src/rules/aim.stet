@@ -149,7 +149,7 @@ fn catches_of(take drops: List<Drop>, crossing: Crossing, others: [Body]) -> Lis
     tick += 1
     bodies = crossing.party.bodies(tick) + others
     for drop in replace(edit drops, []) {
-      match flight.fate(drop, bodies, crossing.reel, tick, 0) {
+      match flight.fate(drop, bodies, crossing.setting, tick, 0) {
         :flies(moved) => drops.push(moved)
         :caught(role) => catches.push(role)
         :splashes(_) => continue

@@ -70,7 +70,7 @@ fn share_of(take crossing: Crossing, steering: Steering, guest: Role) -> Int {
     flying = crossing.soup.flying.filter(drop => drop.tongue <= now)
     if flying.is_empty() { return drops }
     crossing.step(steering)
-    (bodies, reel, tick) = (crossing.bodies(), crossing.reel, crossing.tick)
+    (bodies, reel, tick) = (crossing.bodies(), crossing.setting, crossing.tick)
     drops += flying.count(drop => flight.fate(drop, bodies, reel, tick, 0) == :caught(guest))
   }
 }

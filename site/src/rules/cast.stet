@@ -28,3 +28,9 @@ pub table Role | title: Str         | part: Part | height: F64 | radius: F64 | l
 }
 
 pub fn Role.has_bowl(self) -> Bool { @part is :guest | :newlywed }
+
+// Each of these is two people, who waltz, pose and are splashed as one. Charters draw from this
+// list by position, so keep its order.
+pub const waltzing_pairs: List<Role> = [:cousins, :neighbors, :in_laws]
+
+pub fn Role.is_a_waltzing_pair(self) -> Bool { waltzing_pairs.has(self) }

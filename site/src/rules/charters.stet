@@ -2,7 +2,7 @@
 // Players' records belong to those numbers, and so do the head waiter's tapes, so keep every draw.
 import random { Rng }
 
-import ./cast { Role }
+import ./cast { Role, waltzing_pairs }
 import ./party { Member, place }
 import ./reels { Reel }
 
@@ -112,7 +112,7 @@ fn hire_band(edit rng: Rng, guests: [Member]) -> List<Member> {
 // One gap is left empty. The rest get a waltzing pair, a bench, and whatever else the lot gives.
 fn fill_gaps(edit rng: Rng, guests: [Member]) -> List<Member> {
   gaps = rng.sample(List.filled_by(guests.size - 1, index => index), guests.size - 2)
-  pairs = rng.sample([Role.cousins, :neighbors, :in_laws], 3)
+  pairs = rng.sample(waltzing_pairs, 3)
   spares = [pairs[1], pairs[2], :cake, :bench, :bench, :bench]
   roles = [pairs[0], Role.bench] + rng.sample(spares, gaps.size - 2)
   var traffic = List<Member>()

@@ -43,7 +43,7 @@ pub data Cook {
 }
 
 // Everything outside the cook that bears on him during one tick.
-pub data Surroundings { reel: Reel, tick: Int, bodies: List<Body> }
+pub data Surroundings { setting: Reel, tick: Int, bodies: List<Body> }
 
 pub fn Cook.body(self) -> Body { Body { role: :cook, at: @at } }
 
@@ -80,7 +80,7 @@ pub fn Cook.step(edit self, steering: Steering, around: Surroundings, drops_in_p
     @collide(body, around.tick)
   }
 
-  @stay_aboard(around.reel)
+  @stay_aboard(around.setting)
   @rock_pan((@velocity.x - speed_before) / top_speed, around, drops_in_pan)
 }
 
@@ -117,9 +117,9 @@ fn Cook.collide(edit self, body: Body, tick: Int) {
   }
 }
 
-fn Cook.stay_aboard(edit self, reel: Reel) {
-  z = @at.z.clamp(stern, reel.length)
-  room = reel.half_width(z) - Role.cook.radius
+fn Cook.stay_aboard(edit self, setting: Reel) {
+  z = @at.z.clamp(stern, setting.length)
+  room = setting.half_width(z) - Role.cook.radius
   x = @at.x.clamp(-room, room)
   if x != @at.x { @velocity.x = 0.0 }
   if z != @at.z { @velocity.z = 0.0 }
@@ -133,7 +133,7 @@ fn Cook.rock_pan(edit self, push: F64, around: Surroundings, drops_in_pan: Int) 
     return
   }
 
-  roll = around.reel.swell().roll(around.tick)
+  roll = around.setting.swell().roll(around.tick)
   @slosh.swing(push, roll, @tongue is not none)
   if @tongue is none and @slosh.break_over(rim(drops_in_pan)) is some(speed) {
     from = @at + Point { z: @velocity.z * forward_carry }

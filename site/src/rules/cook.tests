@@ -11,7 +11,7 @@ fn tongues(
   for (helm, ticks) in moves {
     for _ in 0..ticks {
       tick += 1
-      cook.step(Steering { helm }, Surroundings { reel, tick, bodies: [] }, pan)
+      cook.step(Steering { helm }, Surroundings { setting: reel, tick, bodies: [] }, pan)
       if cook.tongue is some(leaving) and leaving.thrown == 0 { thrown.push(leaving) }
     }
   }
@@ -45,7 +45,7 @@ test "a bench stops the cook, and leaning on it jolts the pan only once" {
   var cook = Cook {}, jolts = 0
   bench = Body { role: :bench, at: Point { z: 4.0 } }
   for tick in 1..300 {
-    cook.step(Steering { pace: :ahead }, Surroundings { reel: :one, tick, bodies: [bench] }, 360)
+    cook.step(Steering { pace: :ahead }, Surroundings { setting: :one, tick, bodies: [bench] }, 360)
     if cook.tongue?.thrown == 0 { jolts += 1 }
   }
 
@@ -57,7 +57,11 @@ test "no steering takes the cook off the deck" (reel: Reel, moves: List<(Steerin
   for (steering, ticks) in moves {
     for _ in 0..ticks {
       tick += 1
-      cook.step(steering, Surroundings { reel, tick, bodies: party_of(reel).bodies(tick) }, 360)
+      cook.step(
+        steering,
+        Surroundings { setting: reel, tick, bodies: party_of(reel).bodies(tick) },
+        360,
+      )
       expect cook.at.x.abs() < reel.half_width(cook.at.z) and 0.0 < cook.at.z <= reel.length
     }
   }
@@ -77,7 +81,7 @@ test "a cook who steps on the beat calms the slosh, and one who steps against it
     var cook = Cook { slosh: Slosh { height } }
     for tick in 0..26 {
       steering = Steering { helm: if tick < 18 { Helm.steady } else { helm } }
-      cook.step(steering, Surroundings { reel: :one, tick, bodies: [] }, 360)
+      cook.step(steering, Surroundings { setting: :one, tick, bodies: [] }, 360)
     }
 
     cook.slosh.height.hypot(cook.slosh.speed)
@@ -92,7 +96,7 @@ data Drill { reel: Reel = :one, tick: Int = 0, cook: Cook = Cook {}, has_spilled
 fn Drill.then(take self, helm: Helm, ticks: Int) -> Drill {
   for _ in 0..ticks {
     @tick += 1
-    @cook.step(Steering { helm }, Surroundings { reel: @reel, tick: @tick, bodies: [] }, 335)
+    @cook.step(Steering { helm }, Surroundings { setting: @reel, tick: @tick, bodies: [] }, 335)
     if @cook.tongue is not none { @has_spilled = true }
   }
 

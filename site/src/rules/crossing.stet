@@ -14,8 +14,9 @@ pub type Stage = under_way | at_the_bow | docked | cut_short
 
 pub type Crossing {
   pub readonly wedding: Wedding,
-  // These two are the wedding's, and are kept because every tick needs them.
-  pub readonly reel: Reel,
+  // These two are the wedding's, and are kept because every tick needs them. A charter's setting is
+  // the reel that lends it its weather, deck and time limit.
+  pub readonly setting: Reel,
   pub readonly party: Party,
   pub readonly tick: Int = 0,
   pub readonly stage: Stage = :under_way,
@@ -28,10 +29,10 @@ pub type Crossing {
   claim 0 <= (@arrival else 0) <= @tick
 
 pub fn Crossing.new(wedding: Wedding) -> Crossing {
-  Crossing { wedding, reel: wedding.setting(), party: wedding.party() }
+  Crossing { wedding, setting: wedding.setting(), party: wedding.party() }
 }
 
-pub fn Crossing.roll(self) -> F64 { @reel.swell().roll(@tick) }
+pub fn Crossing.roll(self) -> F64 { @setting.swell().roll(@tick) }
 
 // How near the wave is to leaving the pan, from -1 at the port rim to 1 at the starboard rim.
 pub fn Crossing.surge(self) -> F64 { (@cook.slosh.height / rim(@soup.pan)).clamp(-1.0, 1.0) }
@@ -80,7 +81,7 @@ pub fn Crossing.step(edit self, steering: Steering) {
   claim follows(@soup, old @soup)
 
   // Nothing that happens changes whose wedding it is.
-  claim @wedding == old @wedding and @reel == old @reel and identical(@party, old @party)
+  claim @wedding == old @wedding and @setting == old @setting and identical(@party, old @party)
 
   // Once the steering is out of your hands, soup can only leave the pan for the couple's bowls.
   claim if old @stage != :under_way { for_the_couple(@soup) >= for_the_couple(old @soup) }
@@ -97,10 +98,10 @@ pub fn Crossing.step(edit self, steering: Steering) {
   claim @tick == old @tick + 1
   claim if old @stage != :under_way {
     @stage == old @stage
-  } else if @cook.at.z >= @reel.length {
+  } else if @cook.at.z >= @setting.length {
     @stage == :at_the_bow
   } else {
-    @stage == if @tick < @reel.minutes * 3600 { Stage.under_way } else { :docked }
+    @stage == if @tick < @setting.minutes * 3600 { Stage.under_way } else { :docked }
   }
 
   claim @arrival
@@ -110,7 +111,7 @@ pub fn Crossing.step(edit self, steering: Steering) {
   if @stage == :under_way { @steer(steering) }
   if @newlywed_being_served() is some(newlywed) { @soup.pour(newlywed) }
 
-  move_drops(edit @soup, @bodies(), @reel, @tick)
+  move_drops(edit @soup, @bodies(), @setting, @tick)
 }
 
 fn Crossing.steer(edit self, steering: Steering) {
@@ -120,11 +121,11 @@ fn Crossing.steer(edit self, steering: Steering) {
   // Each drop of a jolt is marked as jolted, and no drop of a wave is.
   claim if @cook.tongue is some(leaving) { @soup.flying.last()?.is_jolted == leaving.is_jolt() }
 
-  around = Surroundings { reel: @reel, tick: @tick, bodies: @party.bodies(@tick) }
+  around = Surroundings { setting: @setting, tick: @tick, bodies: @party.bodies(@tick) }
   @cook.step(steering, around, @soup.pan)
   if @cook.tongue is some(leaving) { @soup.throw(leaving.next_drop(@cook.at)) }
-  if @tick >= @reel.docking_tick() { @stage = :docked }
-  if @cook.at.z >= @reel.length {
+  if @tick >= @setting.docking_tick() { @stage = :docked }
+  if @cook.at.z >= @setting.length {
     @stage = :at_the_bow
     @arrival = @tick
   }
@@ -133,7 +134,7 @@ fn Crossing.steer(edit self, steering: Steering) {
 }
 
 // Stops the cook where he stands, if he's still being steered.
-pub fn Crossing.stop(edit self) {
+pub fn Crossing.cut_short(edit self) {
   if @stage != :under_way { return }
   @stage = :cut_short
   @cook = Cook { at: @cook.at }
@@ -153,18 +154,18 @@ pub fn Crossing.soup_once_landed(self) -> Soup {
   var trial = copy self
   while not trial.soup.flying.is_empty() {
     trial.tick += 1
-    move_drops(edit trial.soup, trial.bodies(), trial.reel, trial.tick)
+    move_drops(edit trial.soup, trial.bodies(), trial.setting, trial.tick)
   }
 
   trial.soup
 }
 
-fn move_drops(edit account: Soup, bodies: [Body], reel: Reel, tick: Int) {
+fn move_drops(edit account: Soup, bodies: [Body], setting: Reel, tick: Int) {
   claim follows(account, old account) and account.pan == old account.pan
 
   // Going backward, a drop that lands doesn't shift those that are still to be moved.
   for index in reverse 0..account.flying.size {
-    fate = flight.fate(account.flying[index], bodies, reel, tick, account.stains.size)
+    fate = flight.fate(account.flying[index], bodies, setting, tick, account.stains.size)
     account.settle(index, fate)
   }
 }

@@ -89,7 +89,7 @@ test "a wave is caught whole, though the cook bumps the accordionist while it's 
 
 test "charter 39 has a heavy swell and four minutes, and a cook who stays put spills nothing" {
   crossing = Crossing(:charter(39)).played_out()
-  expect crossing.reel.weather == "A heavy swell" and crossing.party.guests().size is 7 | 8
+  expect crossing.setting.weather == "A heavy swell" and crossing.party.guests().size is 7 | 8
   expect crossing.stage == :docked and crossing.tick == 4 * 3600
   expect crossing.soup.pan == 360 and crossing.soup.stains.is_empty()
   expect crossing.cook.at == Cook {}.at

@@ -18,7 +18,7 @@ const spatter = 0.4
 // Every other drop that hits the deck this near someone splashes up onto them.
 const splash_zone = 1.9
 
-pub fn fate(drop: Drop, bodies: [Body], reel: Reel, tick: Int, stains_so_far: Int) -> Fate {
+pub fn fate(drop: Drop, bodies: [Body], setting: Reel, tick: Int, stains_so_far: Int) -> Fate {
   // Only a guest or a newlywed who's there can catch a drop, and only someone there is splashed.
   claim if result is :caught(role) {
     role.part is :guest | :newlywed and bodies.any(body => body.role == role)
@@ -50,8 +50,8 @@ pub fn fate(drop: Drop, bodies: [Body], reel: Reel, tick: Int, stains_so_far: In
 
   if at.y > 0.0 { return :flies(moved) }
   spot = Point { x: at.x + spatter * scatter(tick, 1), z: at.z + spatter * scatter(tick, 2) }
-  if not reel.has_deck_under(at) {
-    afloat = if reel.has_deck_under(spot) { Point { ..at, y: 0.0 } } else { spot }
+  if not setting.has_deck_under(at) {
+    afloat = if setting.has_deck_under(spot) { Point { ..at, y: 0.0 } } else { spot }
     return :splashes(Stain { surface: :sea, at: afloat })
   }
 
@@ -59,7 +59,7 @@ pub fn fate(drop: Drop, bodies: [Body], reel: Reel, tick: Int, stains_so_far: In
     return :splashes(Stain.on_person(body.role, stains_so_far))
   }
 
-  :splashes(Stain { surface: if reel.has_deck_under(spot) { :deck } else { :sea }, at: spot })
+  :splashes(Stain { surface: if setting.has_deck_under(spot) { :deck } else { :sea }, at: spot })
 }
 
 // Where a drop comes down to this height, if nothing is in its way.

@@ -53,7 +53,7 @@ fn to_cook(before: Crossing, after: Crossing) -> List<Happening> {
     seen.push(:bumped(role))
   }
 
-  if before.cook.at.z < after.reel.length - last_chance <= after.cook.at.z
+  if before.cook.at.z < after.setting.length - last_chance <= after.cook.at.z
       and leaves_a_guest_hungry(after) {
     seen.push(:left_guests_hungry)
   }

@@ -22,7 +22,7 @@ fn clothes(role: Role) -> List<Patch> {
     :colonel => [paunch, Patch { low: 14.0, high: 58.0, low_half: 26.0, high_half: 24.0 }]
     :dog => [Patch { ..paunch, low_half: 20.0, high_half: 17.0 }]
     :cake => [Patch { low: 55.0, high: 149.0, low_half: 31.0, high_half: 8.0 }]
-    :cousins | :neighbors | :in_laws => [
+    _ if role.is_a_waltzing_pair() => [
       Patch { x: -21.0, low: 58.0, high: 104.0, low_half: 15.0, high_half: 15.0 },
       Patch { x: 22.0, low: 22.0, high: 104.0, low_half: 21.0, high_half: 9.0 },
     ]

@@ -8,12 +8,16 @@ import ./wedding { Wedding }
 pub type Stars = Int where 0 <= it <= 3
 
 pub type Records {
-  best: Map<Text, Stars> = Map(),
-  times: Map<Text, Tenths> = Map(),
+  best_stars: Map<Text, Stars> = Map(),
+  best_times: Map<Text, Tenths> = Map(),
   pub is_muted: Bool = false,
 }
 
-pub Records is Json
+// Players' browsers already hold records under these names.
+pub Records is Json {
+  best_stars as "best"
+  best_times as "times"
+}
 
 pub fn Records.new() -> Records { Records {} }
 
@@ -24,9 +28,9 @@ fn key(wedding: Wedding) -> Text {
   }
 }
 
-pub fn Records.stars(self, wedding: Wedding) -> Stars { @best.get(key(wedding)) else 0 }
+pub fn Records.stars(self, wedding: Wedding) -> Stars { @best_stars.get(key(wedding)) else 0 }
 
-pub fn Records.time(self, wedding: Wedding) -> Tenths? { @times.get(key(wedding)) }
+pub fn Records.time(self, wedding: Wedding) -> Tenths? { @best_times.get(key(wedding)) }
 
 pub fn Records.award(edit self, wedding: Wedding, stars: Stars, time: Tenths?) {
   // Best stars never fall, and a best time never rises or is lost.
@@ -46,9 +50,9 @@ pub fn Records.award(edit self, wedding: Wedding, stars: Stars, time: Tenths?) {
 
   claim @is_muted == old @is_muted
 
-  @best[key(wedding)] = max(stars, @stars(wedding))
+  @best_stars[key(wedding)] = max(stars, @stars(wedding))
   if time is some(tenths) {
-    @times[key(wedding)] = min(tenths, @time(wedding) else tenths)
+    @best_times[key(wedding)] = min(tenths, @time(wedding) else tenths)
   }
 }
 

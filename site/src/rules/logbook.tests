@@ -30,3 +30,10 @@ test "after any crossings and reloads, each wedding has its own most stars and l
     expect records.time(wedding) == own.filter_map(it => it.2).min()
   }
 }
+
+test "records are read and written under the names that they always had" {
+  saved = `{"best":{"one":3,"39":1},"times":{"one":231},"is_muted":true}`
+  records = json.decode<Records>(saved)
+  expect (records.stars(:reel(:one)), records.stars(:charter(39))) == (3, 1)
+  expect records.time(:reel(:one)) == 231 and json.encode(records) == saved
+}

@@ -84,21 +84,25 @@ fn gap(left: Role, right: Role) -> F64 {
 
 // How many centimeters someone takes up to each side, with their hat, their arms and what they
 // hold.
-table reach(role: Role) -> F64 {
-  :cousins or :neighbors or :in_laws => 87.0
-  :cook                              => 80.0
-  :tuba_player                       => 72.0
-  :aunt                              => 64.0
-  :bride                             => 57.0
-  else                               => 51.0
+fn reach(role: Role) -> F64 {
+  match role {
+    _ if role.is_a_waltzing_pair() => 87.0
+    :cook => 80.0
+    :tuba_player => 72.0
+    :aunt => 64.0
+    :bride => 57.0
+    else => 51.0
+  }
 }
 
 // How much of that has to stay in sight: a face, or a newlywed's veil or hat.
-table headroom(role: Role) -> F64 {
-  :cousins or :neighbors or :in_laws => 52.0
-  :bride                             => 57.0
-  :groom                             => 34.0
-  else                               => 28.0
+fn headroom(role: Role) -> F64 {
+  match role {
+    _ if role.is_a_waltzing_pair() => 52.0
+    :bride => 57.0
+    :groom => 34.0
+    else => 28.0
+  }
 }
 
 pub fn blots(wedding: Wedding, stains: [Stain]) -> Blots {

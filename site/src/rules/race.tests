@@ -55,6 +55,6 @@ test "a cook who throws the couple their soup, and never reaches them, has three
   docked = crossing.played_out()
   expect docked.stage == :docked and verdict.stars(docked) == 3 and time(docked) is none
 
-  crossing.stop()
+  crossing.cut_short()
   expect crossing.is_over() and verdict.stars(crossing) == 3 and time(crossing) is none
 }

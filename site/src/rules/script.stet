@@ -71,9 +71,11 @@ table apology(role: Role) -> Str {
   else          => "Pardon us. The soup has cut in."
 }
 
-table excuse(role: Role) -> Str {
-  :bench                             => "We apologise. The bench had the right of way."
-  :cake                              => "Pardon us. The courses have met out of order."
-  :cousins or :neighbors or :in_laws => "“Excuse me!” It was not that kind of waltz."
-  else                               => "Beg pardon. Service is best from a distance."
+fn excuse(role: Role) -> Str {
+  match role {
+    :bench => "We apologise. The bench had the right of way."
+    :cake => "Pardon us. The courses have met out of order."
+    _ if role.is_a_waltzing_pair() => "“Excuse me!” It was not that kind of waltz."
+    else => "Beg pardon. Service is best from a distance."
+  }
 }

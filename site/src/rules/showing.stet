@@ -135,7 +135,7 @@ pub fn Showing.cut_short(edit self) {
 
   (as_last_seen, last_tick) = (@cards, @crossing.tick)
   var unseen = List<Happening>()
-  @crossing.stop()
+  @crossing.cut_short()
   @lookout = Lookout(@crossing, Steering {})
   spec stopped = @crossing
   while not @crossing.is_over() {

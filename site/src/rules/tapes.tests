@@ -15,7 +15,7 @@ test "every crossing lets you feed everyone, and bring two servings to the coupl
     }
 
     // A person needs room for mistakes: four whole servings, and half of the time.
-    expect crossing.soup.pan >= 80 and crossing.tick < crossing.reel.docking_tick() / 2
+    expect crossing.soup.pan >= 80 and crossing.tick < crossing.setting.docking_tick() / 2
     expect crossing.soup.stains.is_empty()
   }
 }
