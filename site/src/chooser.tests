@@ -123,8 +123,7 @@ test "on any phone, the whole chooser is in sight, even with the longest title" 
 test "charter 39 plays the same after another charter and a reload, and just as the rules do" {
   set_time_limit(5m)
   keys = "U105 R30 L30 W90 L45 R45 U150 L45 R45 U1500"
-  var same = Crossing(:charter(39))
-  for steering in tapes.unwind(keys) { same.step(steering) }
+  same = crossings.steered(Crossing(:charter(39)), tapes.unwind(keys))
   drops = verdict.account(same.soup)
   account = [drops.in_bowls, drops.in_pan, drops.on_people, drops.on_deck, drops.at_sea, 360]
   expect same.is_over() and same.soup.stains.size > 50

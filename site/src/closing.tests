@@ -4,11 +4,9 @@ import ./helpers {
   color_in_print, figures, hold, is_soup, play, serve_the_vicar, shows_soup, start, swerve,
 }
 import ./rules/cast { Role }
-import ./rules/crossing { Crossing }
 import ./rules/helpers as crossings
 import ./rules/portrait
 import ./rules/reels { Reel }
-import ./rules/tapes
 
 with test_tabs
 
@@ -52,8 +50,7 @@ test "the closing card accounts for the soup, and the photograph shows every sta
   expect shows_soup(tab, 235.0, 544.0) and not shows_soup(tab, 338.0, 565.0)
   expect shows_soup(tab, 287.0, 675.0) and not shows_soup(tab, 287.0, 735.0)
 
-  var same = Crossing(:reel(:one))
-  for keys in tapes.unwind("U102 R30 L24 W90 L30 R24 W90 U1800") { same.step(keys) }
+  same = crossings.after(:one, "U102 R30 L24 W90 L30 R24 W90 U1800")
   expect same.soup.stains.size == 30
   for blot in crossings.all_blots(:reel(:one), same.soup.stains) {
     expect shows_soup(tab, blot.x, blot.y)

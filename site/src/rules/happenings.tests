@@ -1,15 +1,15 @@
-import ./helpers { after, wild_steering }
+import ./helpers { after, feed_all, steered, to_the_captain, wild_steering }
 import ./tapes
 import ./reels { Reel }
 
-fn watch(take crossing: Crossing, keys: [Steering]) -> List<Happening> {
+fn reports(take crossing: Crossing, keys: [Steering]) -> List<Happening> {
   var seen = List<Happening>()
   for steering in keys { seen += during_step(edit crossing, steering) }
   seen
 }
 
 test "a clean crossing reports each guest once, and has nothing to apologise for" {
-  seen = watch(Crossing(:reel(:one)), tapes.performance(:reel(:one)))
+  seen = reports(Crossing(:reel(:one)), tapes.performance(:reel(:one)))
     .filter(it => not (it is :threw | :sloshed))
   expect seen == [
     :began(:reel(:one)), :fed(:vicar), :fed(:grandmother), :fed(:aunt), :fed(:captain),
@@ -18,11 +18,11 @@ test "a clean crossing reports each guest once, and has nothing to apologise for
 }
 
 test "walking past everyone brings a reminder" {
-  expect watch(Crossing(:reel(:one)), tapes.unwind("U1200")).has(:left_guests_hungry)
+  expect reports(Crossing(:reel(:one)), tapes.unwind("U1200")).has(:left_guests_hungry)
 }
 
 test "emptying the pan brings one warning when it's low, and one when the couple's share goes" {
-  seen = watch(Crossing(:reel(:one)), tapes.unwind("L40 R40 ".repeat(40)))
+  seen = reports(Crossing(:reel(:one)), tapes.unwind("L40 R40 ".repeat(40)))
   expect seen.filter(it => it is :pan_is_low | :pan_is_short) == [:pan_is_low, :pan_is_short]
 }
 
@@ -40,14 +40,11 @@ test "a taste that spills nothing is still reported, and leaves the guest hungry
   crossing = after(:one, keys)
   expect 0 < crossing.soup.bowl(:vicar) < 20 and crossing.soup.stains.is_empty()
   expect crossing.hungry_guests().has(:vicar)
-  expect watch(Crossing(:reel(:one)), tapes.unwind(keys)).count(it => it == :half_fed) == 1
+  expect reports(Crossing(:reel(:one)), tapes.unwind(keys)).count(it => it == :half_fed) == 1
 }
 
-// This feeds three guests, and stops on the captain's line.
-const to_the_captain = "U100 W20 R34 L28 W85 U149 W20 L42 R28 W100 U201 W20 R34 L28 W85 U150 W20"
-
 test "a cook who serves the captain and hurries on isn't told to go back" {
-  seen = watch(Crossing(:reel(:one)), tapes.unwind("{to_the_captain} L34 R28 U200"))
+  seen = reports(Crossing(:reel(:one)), tapes.unwind("{feed_all} U200"))
   expect seen.has(:fed(:captain)) and not seen.has(:left_guests_hungry)
 }
 
@@ -56,11 +53,8 @@ test "whatever the last throw, the reminder comes just when somebody ends up hun
   on_his_line = after(:one, to_the_captain)
   for run in 0..60 by 3 {
     for pause in 0..100 by 20 {
-      var crossing = copy on_his_line, seen = List<Happening>()
-      for steering in tapes.unwind("L{run} R28 W{pause} U300") {
-        seen += during_step(edit crossing, steering)
-      }
-
+      keys = tapes.unwind("L{run} R28 W{pause} U300")
+      (seen, crossing) = (reports(on_his_line, keys), steered(on_his_line, keys))
       expect seen.has(:left_guests_hungry) == (crossing.soup.bowl(:captain) < 20)
       outcomes.add(seen.has(:left_guests_hungry))
     }
@@ -87,7 +81,7 @@ test "whatever the bride has caught, the couple are mourned just when the pan ca
 }
 
 test "a cook who stands in the cousins' way is bumped twice, and both are reported" {
-  expect watch(Crossing(:reel(:one)), tapes.unwind("U320 W300"))
+  expect reports(Crossing(:reel(:one)), tapes.unwind("U320 W300"))
       .count(it => it == :bumped(:cousins))
     == 2
 }

@@ -8,6 +8,7 @@ import ./party { Party }
 import ./portrait { Blot }
 import ./reels { Reel }
 import ./script
+import ./showing { Showing }
 import ./soup { Stain }
 import ./tapes
 import ./wedding { Wedding }
@@ -17,16 +18,45 @@ pub const all_weddings: List<Wedding> = Reel.all.map(reel => Wedding.reel(reel))
 
 pub fn party_of(reel: Reel) -> Party { Wedding.reel(reel).party() }
 
-// This feeds the first reel's four guests without a stain, and stops short of the couple.
-pub const feed_all =
-  "U100 W20 R34 L28 W85 U149 W20 L42 R28 W100 U201 W20 R34 L28 W85 U150 W20 L34 R28"
+// This feeds three of the first reel's guests without a stain, and stops on the captain's line.
+pub const to_the_captain =
+  "U100 W20 R34 L28 W85 U149 W20 L42 R28 W100 U201 W20 R34 L28 W85 U150 W20"
 
-// The crossing that these words of a tape lead to.
-pub fn after(reel: Reel, words: Str) -> Crossing {
-  var crossing = Crossing(:reel(reel))
-  for steering in tapes.unwind(words) { crossing.step(steering) }
+// This feeds him too, and stops short of the couple.
+pub const feed_all = "{to_the_captain} L34 R28"
+
+// The crossing that these keys lead to, from this one.
+pub fn steered(take crossing: Crossing, keys: [Steering]) -> Crossing {
+  for steering in keys { crossing.step(steering) }
   crossing
 }
+
+// The same, for the words of a tape from the start of a reel.
+pub fn after(reel: Reel, words: Str) -> Crossing {
+  steered(Crossing(:reel(reel)), tapes.unwind(words))
+}
+
+// Plays a tick for each of these keys, and returns what `look` saw after each. As on the page, no
+// key is played once the film has ended.
+pub fn watch<T: Owned>(edit showing: Showing, keys: [Steering], look: fn(Showing) -> T) -> List<T> {
+  var seen = List<T>()
+  for steering in keys {
+    if showing.has_ended() { break }
+    _ = showing.advance(1.0 / 60.0, steering)
+    seen.push(look(showing))
+  }
+
+  seen
+}
+
+// The same, for a player's own showing from its start.
+pub fn during<T: Owned>(wedding: Wedding, keys: [Steering], look: fn(Showing) -> T) -> List<T> {
+  var showing = Showing.for_player(wedding)
+  watch(edit showing, keys, look)
+}
+
+// These keys, and then a wait that outlasts any film.
+pub fn to_the_end(keys: [Steering] = []) -> List<Steering> { keys + tapes.unwind("W16000") }
 
 // The steering for each tick of a lurch toward the bow, with new keys at least once a second.
 pub fn wild_steering(seed: Int, ticks: Int) -> List<Steering> {

@@ -1,24 +1,14 @@
 import ./cast { Role }
-import ./helpers { after, party_of, wild_steering }
+import ./helpers { after, during, party_of, to_the_end, watch, wild_steering }
 import ./reels { Reel }
 import ./showing { Showing }
 import ./tapes
 import ./verdict { Account }
 
 // The sign after each tick of these keys.
-fn signs(take showing: Showing, keys: [Steering]) -> List<Sign?> {
-  var shown = List<Sign?>()
-  for steering in keys {
-    _ = showing.advance(1.0 / 60.0, steering)
-    shown.push(showing.sign())
-  }
+fn signs(reel: Reel, keys: [Steering]) -> List<Sign?> { during(:reel(reel), keys, it => it.sign()) }
 
-  shown
-}
-
-fn sign_after(keys: Str) -> Sign? {
-  try signs(Showing.for_player(:reel(:one)), tapes.unwind("U100 W20 {keys}")).last()
-}
+fn sign_after(keys: Str) -> Sign? { try signs(:one, tapes.unwind("U100 W20 {keys}")).last() }
 
 test sign_after {
   "R1"     => none
@@ -34,7 +24,7 @@ fn account_after(keys: Str) -> Account { verdict.account(after(:one, keys).soup)
 
 test "a run at the vicar gets both signs and the ring, while a wind-up's spill is in the air" {
   keys = "U100 W20 L30 R56"
-  shown = signs(Showing.for_player(:reel(:one)), tapes.unwind(keys))
+  shown = signs(:one, tapes.unwind(keys))
   expect shown[150..].any(sign => sign is some(:ready(_))) and shown[205] == :swerve
 
   crossing = after(:one, keys)
@@ -49,7 +39,7 @@ test "a run at the vicar gets both signs and the ring, while a wind-up's spill i
 
 test "a second run at the vicar gets no sign, while the throw that will feed him is in the air" {
   keys = "U100 W20 R34 L28 R40"
-  shown = signs(Showing.for_player(:reel(:one)), tapes.unwind(keys))
+  shown = signs(:one, tapes.unwind(keys))
   expect shown[182..] == List.filled(40, none)
   expect account_after("{keys} W150")
     == Account { in_bowls: 25, in_pan: 335, on_people: 0, on_deck: 0, at_sea: 0 }
@@ -58,7 +48,7 @@ test "a second run at the vicar gets no sign, while the throw that will feed him
 // If he kept still, the pan would be in that soup's way, and the vicar would seem to need more.
 test "a cook who runs after a throw that will feed the vicar gets no sign" {
   keys = "U100 W20 R30 L18 R54"
-  shown = signs(Showing.for_player(:reel(:one)), tapes.unwind(keys))
+  shown = signs(:one, tapes.unwind(keys))
   expect shown[150..] == List.filled(18 + 54, none)
   expect account_after("{keys} W150")
     == Account { in_bowls: 25, in_pan: 335, on_people: 0, on_deck: 0, at_sea: 0 }
@@ -68,16 +58,15 @@ test "each of the head waiter's throws is counted down for the 18 ticks before i
   var countdowns = 0
   for reel in Reel.all {
     var showing = Showing.by_head_waiter(:reel(reel)), shown = List<Sign?>(), cued = Set<Role>()
-    while not showing.has_ended() {
-      _ = showing.advance(1.0 / 60.0, Steering {})
-      if showing.aim()?.feeds is some(guest) and not cued.has(guest) {
-        expect showing.sign() == :swerve
+    for (sign, feeds) in watch(edit showing, to_the_end(), it => (it.sign(), it.aim()?.feeds)) {
+      if feeds is some(guest) and not cued.has(guest) {
+        expect sign == :swerve
         for ticks in 1..=18 { expect shown[shown.size - ticks] == :ready(ticks) }
         cued.add(guest)
         countdowns += 1
       }
 
-      shown.push(showing.sign())
+      shown.push(sign)
     }
   }
 
@@ -100,7 +89,7 @@ fn plain_sign(take crossing: Crossing, steering: Steering) -> Sign? {
 // Returns the number of ticks at which "Ready…" showed.
 fn compare_with_plain(reel: Reel, keys: [Steering]) -> Int {
   var crossing = Crossing(:reel(reel))
-  shown = signs(Showing.for_player(:reel(reel)), keys)
+  shown = signs(reel, keys)
   for tick, steering in keys {
     crossing.step(steering)
     expect shown[tick] == plain_sign(crossing, steering)

@@ -1,8 +1,5 @@
-import random
-
-import ./cook { Helm, Pace, Steering }
 import ./crossing { Crossing }
-import ./helpers { after, all_blots, all_weddings, party_of, wild_steering }
+import ./helpers { after, all_blots, all_weddings, party_of, steered, wild_steering }
 import ./soup { Drop, Soup }
 
 test "everyone who can be splashed is in the photograph, once" {
@@ -20,12 +17,8 @@ test "a stain on the groom is drawn on the groom" {
 
 test "however wild the crossing, every stain is inside the frame" {
   reel = Reel.all[each(0..4)]
-  var rng = random.new(each(0..8)), crossing = Crossing(:reel(reel))
-  while not crossing.is_over() {
-    steering = Steering { helm: Helm.all[rng.below(3)], pace: Pace.all[min(rng.below(7) / 2, 2)] }
-    for _ in 0..rng.between(10, 60) { crossing.step(steering) }
-  }
-
+  crossing = steered(Crossing(:reel(reel)), wild_steering(each(0..8), 15000))
+  expect crossing.is_over()
   expect crossing.soup.stains.size > 100
   for it in all_blots(:reel(reel), crossing.soup.stains) {
     expect it.radius < it.x < width - it.radius and it.radius < it.y < height - it.radius
@@ -35,8 +28,7 @@ test "however wild the crossing, every stain is inside the frame" {
 test "in every charter, a wild crossing's stains are inside the frame, each in a place of its own" {
   set_time_limit(3m)
   for number in 1..=400 {
-    var crossing = Crossing(:charter(number))
-    for steering in wild_steering(number, 2000) { crossing.step(steering) }
+    crossing = steered(Crossing(:charter(number)), wild_steering(number, 2000))
     marks = all_blots(crossing.wedding, crossing.soup.stains)
     expect marks.size > 20 and none_is_hidden(marks)
     for it in marks {
@@ -55,8 +47,7 @@ test "each blot is on what its drop hit: the planks, the open water on that side
   reel = Reel.all[each(0..4)]
   var stains = List<Stain>()
   for seed in 0..8 {
-    var crossing = Crossing(:reel(reel))
-    for steering in wild_steering(seed, 4000) { crossing.step(steering) }
+    crossing = steered(Crossing(:reel(reel)), wild_steering(seed, 4000))
     stains += crossing.soup.stains
   }
 
@@ -96,8 +87,7 @@ fn none_is_hidden(marks: [Blot]) -> Bool {
 test "however wild the crossing, every stain has a place of its own" {
   reel = Reel.all[each(0..4)]
   for seed in 0..60 {
-    var crossing = Crossing(:reel(reel))
-    for steering in wild_steering(seed, 3000) { crossing.step(steering) }
+    crossing = steered(Crossing(:reel(reel)), wild_steering(seed, 3000))
     expect none_is_hidden(all_blots(:reel(reel), crossing.soup.stains))
   }
 }

@@ -1,5 +1,5 @@
 import ./cook { Steering }
-import ./helpers { after, all_charters, feed_all }
+import ./helpers { after, all_charters, feed_all, steered }
 import ./reels { Reel }
 
 test "the head waiter's times in the reels" {
@@ -49,7 +49,7 @@ test "a cook who throws the couple their soup, and never reaches them, has three
     lob = tapes.unwind("R{step_aside} W300 R18 L42")
       + List.filled(20, Steering { helm: :starboard, pace: :ahead })
       + tapes.unwind("W200 D20")
-    for steering in lob { crossing.step(steering) }
+    crossing = steered(crossing, lob)
   }
 
   docked = crossing.played_out()

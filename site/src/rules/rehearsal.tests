@@ -2,6 +2,7 @@
 import ./aim
 import ./cast { Role }
 import ./crossing { Crossing }
+import ./helpers { after, steered }
 import ./lookout { warning_ticks }
 import ./party { Body }
 import ./tapes
@@ -15,9 +16,8 @@ data Rehearsal { crossing: Crossing, tape: Text = "" }
 
 fn Rehearsal.then(self, key: Str, ticks: Int) -> Rehearsal {
   if ticks <= 0 { return self }
-  var next = Rehearsal { crossing: @crossing, tape: "{@tape}{key}{ticks} " }
-  for steering in tapes.unwind("{key}{ticks}") { next.crossing.step(steering) }
-  next
+  crossing = steered(@crossing, tapes.unwind("{key}{ticks}"))
+  Rehearsal { crossing, tape: "{@tape}{key}{ticks} " }
 }
 
 fn Rehearsal.spilled(self) -> Int { @crossing.soup.stains.size + @crossing.soup.flying.size }
@@ -100,7 +100,5 @@ pub fn record(wedding: Wedding) -> Text? {
 }
 
 test "the search still finds a way to win the first reel" {
-  var crossing = Crossing(:reel(:one))
-  for steering in tapes.unwind("{record(:reel(:one)) else ""} W60") { crossing.step(steering) }
-  expect verdict.stars(crossing) == 3
+  expect verdict.stars(after(:one, "{record(:reel(:one)) else ""} W60")) == 3
 }

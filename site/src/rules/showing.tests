@@ -1,11 +1,17 @@
 import ./cast { Role }
 import ./helpers {
-  Run, all_charters, apologises_for_a_miss, expect_thanks, feed_all, is_an_apology, runs,
-  to_and_fro, wild_steering,
+  Run, all_charters, apologises_for_a_miss, during, expect_thanks, feed_all, is_an_apology, runs,
+  to_and_fro, to_the_end, watch, wild_steering,
 }
 import ./race
 import ./verdict
 import ./reels { Reel }
+
+fn shown(wedding: Wedding, keys: [Steering]) -> Showing {
+  var showing = Showing.for_player(wedding)
+  _ = watch(edit showing, keys, it => it.crossing.tick)
+  showing
+}
 
 fn swerve_at(frames_a_second: Int) -> Crossing {
   var showing = Showing.for_player(:reel(:four))
@@ -54,13 +60,7 @@ test "the head waiter takes no notice of the player's keys" {
 
 // The cards that go up during the first reel, after the opening one.
 fn cards_during(words: Str) -> List<Text> {
-  var showing = Showing.for_player(:reel(:one)), shown = List<Text>()
-  for steering in tapes.unwind(words) {
-    _ = showing.advance(1.0 / 60.0, steering)
-    if showing.card() is some(card) and shown.last() != card { shown.push(card) }
-  }
-
-  shown[1..]
+  runs(during(:reel(:one), tapes.unwind(words), it => it.card()))[1..].map(run => run.words)
 }
 
 test cards_during {
@@ -100,14 +100,12 @@ test "however wild the crossing, each stain soon gets an apology that there's ti
   var apologised_for = 0
   var reading = 0
   var waiting = 0
-  for steering in wild_steering(each(0..8), 15000) {
-    _ = showing.advance(1.0 / 60.0, steering)
-    stains = showing.crossing.soup.stains.size
-    reading = if apologises_for_a_miss(showing.card()) { reading + 1 } else { 0 }
+  keys = wild_steering(each(0..8), 15000)
+  for (card, stains) in watch(edit showing, keys, it => (it.card(), it.crossing.soup.stains.size)) {
+    reading = if apologises_for_a_miss(card) { reading + 1 } else { 0 }
     if reading >= 90 { apologised_for = stains }
     waiting = if apologised_for < stains { waiting + 1 } else { 0 }
     expect waiting < 600
-    if showing.has_ended() { break }
   }
 
   expect showing.has_ended() and apologised_for == showing.crossing.soup.stains.size > 100
@@ -129,14 +127,14 @@ test "the film ends two seconds after the ferry docks" {
 
 // Plays until the photograph, and returns the cards that were seen and the guests who were fed.
 fn watch_to_the_end(edit showing: Showing, keys: [Steering]) -> (List<Run>, List<Role>) {
-  var screens = List<Text?>(), fed = List<Role>()
-  while not showing.has_ended() {
-    hungry = showing.crossing.hungry_guests()
-    _ = showing.advance(1.0 / 60.0, keys.get(showing.crossing.tick) else Steering {})
-    fed += hungry.filter(guest => showing.crossing.soup.bowl(guest) >= 20)
-    screens.push(showing.card())
-  }
+  var fed = List<Role>()
+  screens = watch(edit showing, to_the_end(keys), it => {
+    fed += it.crossing.party.guests()
+      .filter(guest => it.crossing.soup.bowl(guest) >= 20 and not fed.has(guest))
+    it.card()
+  })
 
+  expect showing.has_ended()
   (runs(screens), fed)
 }
 
@@ -177,13 +175,9 @@ test "however wild the crossing, everyone who's fed is thanked before the photog
 
 // The ticks of the first reel at which something is so.
 fn ticks_when(words: Str, is_so: fn(Showing) -> Bool) -> List<Int> {
-  var showing = Showing.for_player(:reel(:one)), ticks = List<Int>()
-  for steering in tapes.unwind(words) {
-    _ = showing.advance(1.0 / 60.0, steering)
-    if is_so(showing) { ticks.push(showing.crossing.tick) }
-  }
-
-  ticks
+  during(:reel(:one), tapes.unwind(words), it => (it.crossing.tick, is_so(it)))
+    .filter(it => it.1)
+    .map(it => it.0)
 }
 
 fn span(first: Int, count: Int) -> List<Int> { List.filled_by(count, index => first + index) }
@@ -209,20 +203,20 @@ test "a charter's opening card gives its number and title" {
 // Watches the head waiter up to the photograph.
 fn expect_a_faultless_showing(wedding: Wedding) {
   var showing = Showing.by_head_waiter(wedding)
-  var screens = List<Text?>(), signs = List<Sign?>(), cued = List<Role>()
-  while not showing.has_ended() {
-    _ = showing.advance(1.0 / 60.0, Steering {})
-    expect showing.reminder() is none and showing.crossing.cook.bump is none
-    is_new_cue = showing.sign() == :swerve and signs[signs.size - 1] != :swerve
-    if is_new_cue and showing.aim()?.feeds is some(guest) and not cued.has(guest) {
+  var signs = List<Sign?>(), cued = List<Role>()
+  screens = watch(edit showing, to_the_end(), it => {
+    expect it.reminder() is none and it.crossing.cook.bump is none
+    is_new_cue = it.sign() == :swerve and signs[signs.size - 1] != :swerve
+    if is_new_cue and it.aim()?.feeds is some(guest) and not cued.has(guest) {
       for ticks in 1..=18 { expect signs[signs.size - ticks] == :ready(ticks) }
       cued.push(guest)
     }
 
-    screens.push(showing.card())
-    signs.push(showing.sign())
-  }
+    signs.push(it.sign())
+    it.card()
+  })
 
+  expect showing.has_ended()
   expect cued == wedding.party().guests() and verdict.stars(showing.crossing) == 3
   expect_thanks(runs(screens), cued)
 }
@@ -230,12 +224,6 @@ fn expect_a_faultless_showing(wedding: Wedding) {
 test "in every charter, the head waiter gets both signs and thanks at each guest, and three stars" {
   set_time_limit(10m)
   for wedding in all_charters { expect_a_faultless_showing(wedding) }
-}
-
-fn shown(wedding: Wedding, keys: [Steering]) -> Showing {
-  var showing = Showing.for_player(wedding)
-  for steering in keys { _ = showing.advance(1.0 / 60.0, steering) }
-  showing
 }
 
 fn photographed(take showing: Showing) -> Crossing {

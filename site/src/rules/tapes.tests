@@ -1,4 +1,4 @@
-import ./helpers { all_weddings }
+import ./helpers { all_weddings, steered }
 import ./crossing { Crossing }
 
 expect unwind("L2 W1") == [Steering { helm: :port }, Steering { helm: :port }, Steering {}]
@@ -6,10 +6,9 @@ expect unwind("L2 W1") == [Steering { helm: :port }, Steering { helm: :port }, S
 test "every crossing lets you feed everyone, and bring two servings to the couple" {
   set_time_limit(3m)
   for wedding in all_weddings {
-    var crossing = Crossing(wedding)
-    for keys in performance(wedding) { crossing.step(keys) }
-    expect crossing.stage == :at_the_bow
-    while not crossing.is_over() { crossing.step(Steering {}) }
+    at_the_end = steered(Crossing(wedding), performance(wedding))
+    expect at_the_end.stage == :at_the_bow
+    crossing = at_the_end.played_out()
     for role in crossing.party.roles().filter(role => role.has_bowl()) {
       expect crossing.soup.bowl(role) >= 20
     }
