@@ -1,6 +1,6 @@
 import test_tabs { css, open_tab, wait }
 
-import ./helpers { figures, hold, is_soup, serve_the_vicar, start, swerve }
+import ./helpers { figures, hold, is_soup, serve_the_vicar, start, start_the_head_waiter, swerve }
 
 with test_tabs
 
@@ -77,7 +77,7 @@ test "leaving the tab calls an interval" {
 }
 
 test "starting again refills the pan of the same reel" {
-  tab = start(reel: "Reel three")
+  tab = start(reel: :three)
   swerve(tab, "right", "left")
   expect figures(tab)[0] == "16.7"
   tab.click("Pause")
@@ -86,7 +86,7 @@ test "starting again refills the pan of the same reel" {
 }
 
 test "the head waiter serves by himself, until you take the pan" {
-  tab = start(reel: "Watch the head waiter")
+  tab = start_the_head_waiter()
   wait(5s)
   expect figures(tab)[1] == "1 of 4"
   tab.click("Try it yourself")
@@ -147,7 +147,7 @@ test "on a phone, either way up, the card, the figures and the buttons keep clea
 }
 
 test "on a phone, the button to take the pan doesn't cover the lesson" {
-  tab = start(reel: "Watch the head waiter")
+  tab = start_the_head_waiter()
   tab.resize(390, 664)
   wait(200ms)
   expect not tab.bounding_box("Try it yourself").overlaps(tab.bounding_box(css(".prompter")))

@@ -1,6 +1,9 @@
-import test_tabs { BrowserTab, becomes_true, css, wait }
+import test_tabs { BrowserTab, css, wait }
 
-import ./helpers { figures, play, shows_soup, start }
+import ./helpers {
+  await_the_photograph, earned, figures, offer, open_charters, play, sail, shows_soup, start,
+  walk_to_the_photograph,
+}
 import ./rules/crossing { Crossing }
 import ./rules/helpers as crossings
 import ./rules/race
@@ -10,30 +13,6 @@ import ./rules/verdict
 with test_tabs
 
 const charter_tapes: Str = embed "rules/charter_tapes.txt"
-
-fn open_charters(frames_a_second: Int = 4) -> BrowserTab {
-  start(reel: "Private charters", frames_a_second: frames_a_second)
-}
-
-fn sail(tab: BrowserTab, number: Int) {
-  tab.type("Charter number", "{number}")
-  tab.press("enter")
-}
-
-// The number, the count of charters won, and the particulars.
-fn offer(tab: BrowserTab) -> List<Text> {
-  [tab.value("Charter number")] + tab.texts(css(".chooser p, .chooser h2"))
-}
-
-fn await_the_photograph(tab: BrowserTab) {
-  expect becomes_true(250s, () => tab.count(css("#photograph")) == 1)
-}
-
-fn walk_to_the_photograph(tab: BrowserTab) {
-  tab.key_down("up")
-  await_the_photograph(tab)
-  tab.key_up("up")
-}
 
 test "with nothing saved, charter 1 is offered, and Enter starts it without a lesson" {
   tab = open_charters()
@@ -153,8 +132,8 @@ test "the head waiter wins charter 400 within two minutes, and nothing is saved"
   tab = open_charters()
   tab.type("Charter number", "400")
   tab.click("Watch the head waiter")
-  expect becomes_true(2m, () => tab.count(css("#photograph")) == 1)
-  expect tab.count(css(".earned")) == 3
+  await_the_photograph(tab, within: 2m)
+  expect earned(tab).size == 3
   expect tab.texts(css(".account dd")) == ["11.80", "6.20", "0.00", "0.00", "0.00", "18.00"]
   expect tab.texts(css(".race dt, .race dd, .faster")) == ["Head waiter", "54.7 s"]
   expect tab.stored(:local, "wedding-ferry") is none
@@ -183,7 +162,7 @@ test "charter 399 leads to 400, which leads no further, and each keeps its own s
 
 test "reel four's closing card leads to the charters, and so does a charter's interval" {
   set_time_limit(3m)
-  tab = start(reel: "Reel four", frames_a_second: 4)
+  tab = start(reel: :four, frames_a_second: 4)
   walk_to_the_photograph(tab)
   tab.click("Private charters")
   sail(tab, 2)

@@ -1,7 +1,8 @@
-import test_tabs { BrowserTab, TestColor, becomes_true, css, wait }
+import test_tabs { BrowserTab, TestColor, css, wait }
 
 import ./helpers {
-  color_in_print, figures, hold, is_soup, play, serve_the_vicar, shows_soup, start, swerve,
+  await_the_photograph, color_in_print, earned, figures, is_soup, play, race_results,
+  serve_the_vicar, shows_soup, start, start_the_head_waiter, swerve, walk_to_the_photograph,
 }
 import ./rules/cast { Role }
 import ./rules/helpers as crossings
@@ -15,9 +16,7 @@ fn cross_badly(tab: BrowserTab) {
   serve_the_vicar(tab)
   swerve(tab, "left", "right")
   tab.set_frame_rate(4)
-  tab.key_down("up")
-  expect becomes_true(30s, () => tab.count(css("#photograph")) == 1)
-  tab.key_up("up")
+  walk_to_the_photograph(tab, within: 30s)
 }
 
 // The color at a place on someone in the photograph, in the wardrobe's units.
@@ -43,7 +42,7 @@ test "the closing card accounts for the soup, and the photograph shows every sta
   // The vicar has 25 drops and the couple 40. One miss is 25 more, and the bench knocks out 5.
   // Those come down on the cook, or splash up onto him.
   expect tab.texts(css(".account dd")) == ["3.25", "13.25", "0.25", "1.25", "0.00", "18.00"]
-  expect tab.texts(css(".earned")) == ["★ Two servings for the couple"]
+  expect earned(tab) == ["★ Two servings for the couple"]
   expect tab.is_visible("Still hungry: Grandmother · Aunt Augusta · The captain")
 
   // These are the vicar's bowl and Grandmother's, and the deck to port and to starboard.
@@ -98,10 +97,10 @@ test "the photograph shows soup on the sea, the deck and the party, and none on 
 
 test "the head waiter earns all three stars, but not for you" {
   set_time_limit(3m)
-  tab = start(reel: "Watch the head waiter")
+  tab = start_the_head_waiter()
   tab.set_frame_rate(4)
   wait(28s)
-  expect tab.is_visible("A Triumph of Catering") and tab.count(css(".earned")) == 3
+  expect tab.is_visible("A Triumph of Catering") and earned(tab).size == 3
   expect tab.texts(css(".account dd")) == ["7.00", "11.00", "0.00", "0.00", "0.00", "18.00"]
   expect race_card(tab) == ["Head waiter", "24.0 s"] and tab.stored(:local, "wedding-ferry") is none
   tab.click("All reels")
@@ -124,7 +123,7 @@ test "on a phone, the closing screen opens at the photograph" {
   tab = start(frames_a_second: 4)
   tab.resize(360, 640)
   play(tab, "U900")
-  expect becomes_true(10s, () => tab.count(css("#photograph")) == 1)
+  await_the_photograph(tab, within: 10s)
   expect tab.bounding_box(css("#photograph")).y >= 0.0
 }
 
@@ -134,7 +133,7 @@ test "in any window, the whole photograph is in sight, and Enter goes on to the 
   tab = start(frames_a_second: 4)
   play(tab, "U900")
   tab.resize(width, height)
-  expect becomes_true(10s, () => tab.count(css("#photograph")) == 1)
+  await_the_photograph(tab, within: 10s)
   wait(500ms)
 
   box = tab.bounding_box(css("#photograph"))
@@ -171,7 +170,7 @@ test "however you leave, a reel's stars are yours from the moment that you reach
 
 test "the head waiter's photograph of reel four shows the groom's whole top hat and face" {
   set_time_limit(3m)
-  tab = start(reel: "Reel four", frames_a_second: 4)
+  tab = start(reel: :four, frames_a_second: 4)
   tab.press("p")
   tab.click("Watch the head waiter")
   wait(70s)
@@ -199,7 +198,7 @@ fn run_the_race(tab: BrowserTab, ticks: Int, pause: Duration = 0s) -> List<Text>
   }
 
   play(tab, "W{ticks - 15} U156 W180")
-  tab.texts(css(".race dd, .faster"))
+  race_results(tab)
 }
 
 test "four races in the first reel: a best time only falls, and a tie isn't faster" {

@@ -1,7 +1,7 @@
 import random
-import test_tabs { css, wait }
+import test_tabs { css }
 
-import ./helpers { figures, hold, photograph_now, play, start }
+import ./helpers { figures, photograph_now, play, start }
 
 with test_tabs
 

@@ -1,14 +1,44 @@
 // Steps that the page's tests share.
-import test_tabs { BrowserTab, TestColor, css, open_tab, wait }
+import test_tabs { BrowserTab, TestColor, becomes_true, css, open_tab, wait }
+
+import ./rules/helpers as crossings
+import ./rules/reels { Reel }
 
 // A small window is quick to draw. At ten frames a second, each 100 ms of a test is six ticks.
-pub fn start(reel: Str = "Reel one", frames_a_second: Int = 10) -> BrowserTab {
+pub fn open_titles(frames_a_second: Int = 10) -> BrowserTab {
   tab = open_tab("/")
   tab.resize(640, 400)
   tab.set_frame_rate(frames_a_second)
   wait(2s / frames_a_second)
-  tab.click(reel)
   tab
+}
+
+pub fn start(reel: Reel = :one, frames_a_second: Int = 10) -> BrowserTab {
+  tab = open_titles(frames_a_second: frames_a_second)
+  tab.click("Reel {reel.name}")
+  tab
+}
+
+pub fn start_the_head_waiter() -> BrowserTab {
+  tab = open_titles()
+  tab.click("Watch the head waiter")
+  tab
+}
+
+pub fn open_charters(frames_a_second: Int = 4) -> BrowserTab {
+  tab = open_titles(frames_a_second: frames_a_second)
+  tab.click("Private charters")
+  tab
+}
+
+// What the charters' screen shows: the number, the count of charters won, and the particulars.
+pub fn offer(tab: BrowserTab) -> List<Text> {
+  [tab.value("Charter number")] + tab.texts(css(".chooser p, .chooser h2"))
+}
+
+pub fn sail(tab: BrowserTab, number: Int) {
+  tab.type("Charter number", "{number}")
+  tab.press("enter")
 }
 
 pub fn hold(tab: BrowserTab, key: Str, time: Duration) {
@@ -44,6 +74,12 @@ pub fn serve_the_vicar(tab: BrowserTab) {
   swerve(tab, "right", "left")
 }
 
+// These keys need every frame, so they're played in a window that's quick to draw.
+pub fn feed_the_guests(tab: BrowserTab, then: Str) {
+  tab.resize(64, 40)
+  play(tab, "{crossings.feed_all} {then}")
+}
+
 // The servings in the pan, the guests fed and the time left.
 pub fn figures(tab: BrowserTab) -> List<Text> { tab.texts(css(".tally dd")) }
 
@@ -55,6 +91,25 @@ pub fn photograph_now(tab: BrowserTab, width: Int = 640, height: Int = 400) -> L
   expect tab.is_visible(css("#photograph")) and tab.count(css("dialog, .fades-in")) == 0
   tab.texts(css(".account dd"))[..5]
 }
+
+pub fn await_the_photograph(tab: BrowserTab, within: Duration = 250s) {
+  expect becomes_true(within, () => tab.count(css("#photograph")) == 1)
+}
+
+pub fn walk_to_the_photograph(tab: BrowserTab, within: Duration = 250s) {
+  tab.key_down("up")
+  await_the_photograph(tab, within: within)
+  tab.key_up("up")
+}
+
+// The stars that the closing card gives.
+pub fn earned(tab: BrowserTab) -> List<Text> { tab.texts(css(".earned")) }
+
+// Its times, and whether it calls you faster.
+pub fn race_results(tab: BrowserTab) -> List<Text> { tab.texts(css(".race dd, .faster")) }
+
+// Its thanks and apology.
+pub fn dues(tab: BrowserTab) -> List<Text> { tab.texts(css(".verdict .dues p")) }
 
 pub fn is_soup(color: TestColor) -> Bool { color.r > color.g + 70 }
 

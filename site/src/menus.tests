@@ -1,34 +1,18 @@
 import test_tabs { BrowserTab, css, open_blank_tab, wait }
 
-import ./helpers { figures, is_soup, photograph_now, play, serve_the_vicar, shows_soup, start }
-import ./rules/helpers as crossings
+import ./helpers {
+  dues, earned, feed_the_guests, figures, is_soup, open_charters, photograph_now, play,
+  race_results, sail, serve_the_vicar, shows_soup, start, start_the_head_waiter,
+}
 
 with test_tabs
-
-// These keys need every frame, so they're played in a window that's quick to draw.
-fn feed_the_guests(tab: BrowserTab, then: Str) {
-  tab.resize(64, 40)
-  play(tab, "{crossings.feed_all} {then}")
-}
-
-fn earned(tab: BrowserTab) -> List<Text> { tab.texts(css(".earned, .race dd, .faster")) }
-
-// The closing card's thanks and apology.
-fn dues(tab: BrowserTab) -> List<Text> { tab.texts(css(".verdict .dues p")) }
-
-fn start_charter(number: Int) -> BrowserTab {
-  tab = start(reel: "Private charters", frames_a_second: 4)
-  tab.type("Charter number", "{number}")
-  tab.press("enter")
-  tab
-}
 
 test "a photograph at the start has no star and no time, and the reel can be crossed again" {
   set_time_limit(3m)
   tab = start()
   play(tab, "W120")
   expect photograph_now(tab) == ["0.00", "18.00", "0.00", "0.00", "0.00"]
-  expect earned(tab).is_empty() and tab.is_focused("Next reel")
+  expect earned(tab).is_empty() and race_results(tab).is_empty() and tab.is_focused("Next reel")
   expect tab.is_visible("Still hungry: The vicar · Grandmother · Aunt Augusta · The captain")
   tab.click("Cross again")
   expect figures(tab) == ["18.0", "0 of 4", "3:00"]
@@ -41,7 +25,9 @@ test "a photograph short of the couple serves them nothing, and the guests' star
   tab = start(frames_a_second: 60)
   feed_the_guests(tab, "W300")
   expect photograph_now(tab) == ["5.00", "13.00", "0.00", "0.00", "0.00"]
-  expect earned(tab) == ["★ Every guest fed"] and dues(tab).is_empty()
+  expect earned(tab) == ["★ Every guest fed"]
+    and race_results(tab).is_empty()
+    and dues(tab).is_empty()
   tab.reload()
   expect tab.texts(css(".best, .best-time")) == ["★☆☆", "☆☆☆", "☆☆☆", "☆☆☆"]
 }
@@ -51,13 +37,13 @@ test "a photograph at the bow keeps the time, and a later one short of it spoils
   tab = start(frames_a_second: 60)
   feed_the_guests(tab, "W30 U156 W60")
   expect photograph_now(tab) == ["7.00", "11.00", "0.00", "0.00", "0.00"]
-  expect tab.count(css(".earned")) == 3
-  expect earned(tab)[3..] == ["23.1 s", "23.1 s", "24.0 s", "Faster than the head waiter!"]
+  expect earned(tab).size == 3
+  expect race_results(tab) == ["23.1 s", "23.1 s", "24.0 s", "Faster than the head waiter!"]
 
   tab.click("Cross again")
   feed_the_guests(tab, "W300")
   expect photograph_now(tab) == ["5.00", "13.00", "0.00", "0.00", "0.00"]
-  expect earned(tab) == ["★ Every guest fed"]
+  expect earned(tab) == ["★ Every guest fed"] and race_results(tab).is_empty()
   tab.click("All reels")
   expect tab.texts(css(".best, .best-time"))[..2] == ["23.1 s", "★★★"]
 }
@@ -69,7 +55,7 @@ test "a last serving that's still in the air is thanked for, and its star is rem
   expect figures(tab)[1] == "3 of 4"
   expect photograph_now(tab) == ["5.00", "13.00", "0.00", "0.00", "0.00"]
   expect dues(tab) == ["The captain dines. Nobody asks who is steering."]
-  expect earned(tab) == ["★ Every guest fed"]
+  expect earned(tab) == ["★ Every guest fed"] and race_results(tab).is_empty()
   tab.reload()
   expect tab.texts(css(".best"))[0] == "★☆☆"
 }
@@ -157,11 +143,11 @@ test "soup that goes over the starboard rail makes one slick, to the right of th
 
 test "a cook who empties his pan at the stern can see the photograph from there" {
   set_time_limit(3m)
-  tab = start(reel: "Reel four")
+  tab = start(reel: :four)
   tab.resize(64, 40)
   play(tab, "L42 R42 ".repeat(22) + "W600")
   expect photograph_now(tab) == ["0.00", "0.00", "0.60", "15.40", "2.00"]
-  expect earned(tab).is_empty()
+  expect earned(tab).is_empty() and race_results(tab).is_empty()
 
   // Each puddle is long through its middle, and has no corner at its far edge or its near one.
   tab.resize(1280, 800)
@@ -174,7 +160,7 @@ test "a cook who empties his pan at the stern can see the photograph from there"
 
 // Plays reel four, and returns the account and how many points of a grid on the water are red.
 fn red_at_sea(keys: Str) -> (List<Text>, Int) {
-  tab = start(reel: "Reel four", frames_a_second: 30)
+  tab = start(reel: :four, frames_a_second: 30)
   tab.resize(64, 40)
   play(tab, keys)
   tab.set_frame_rate(4)
@@ -205,10 +191,13 @@ test "four times the soup overboard puts at least three times the red on the sea
 
 test "a charter's photograph can be taken at once too, and leads to the next charter" {
   set_time_limit(3m)
-  tab = start_charter(39)
+  tab = open_charters()
+  sail(tab, 39)
   play(tab, "U105 R30 L30 W90 L45 R45 W600")
   expect photograph_now(tab) == ["1.25", "15.50", "0.00", "1.25", "0.00"]
-  expect earned(tab).is_empty() and tab.is_visible("The end of charter 39")
+  expect earned(tab).is_empty()
+    and race_results(tab).is_empty()
+    and tab.is_visible("The end of charter 39")
 
   others = Wedding.charter(39).party().guests().filter(guest => guest != :colonel)
   expect others.size == 7
@@ -220,7 +209,7 @@ test "a charter's photograph can be taken at once too, and leads to the next cha
 
 test "the head waiter's interval has no photograph to offer, and yours still starts at Carry on" {
   set_time_limit(2m)
-  tab = start(reel: "Watch the head waiter")
+  tab = start_the_head_waiter()
   tab.press("p")
   expect tab.texts(css(".choices button"))
     == ["Carry on", "Start again", "Watch the head waiter", "All reels"]
@@ -254,7 +243,7 @@ test "a ferry that docks first ends the film two seconds later, with nothing ear
   play(tab, "W15")
   expect tab.count(css("#photograph.fades-in")) == 1
   expect tab.texts(css(".verdict h2")) == ["Our Sincere Apologies"]
-  expect earned(tab).is_empty() and dues(tab).is_empty()
+  expect earned(tab).is_empty() and race_results(tab).is_empty() and dues(tab).is_empty()
   expect tab.texts(css(".account dd"))[..5] == ["0.00", "18.00", "0.00", "0.00", "0.00"]
 }
 
@@ -265,8 +254,7 @@ test "on a small phone, either way up, a charter's interval shows all six button
   tab.visit("/")
   tab.set_frame_rate(4)
   tab.click("Private charters")
-  tab.type("Charter number", "340")
-  tab.press("enter")
+  sail(tab, 340)
   tab.press("p")
   for (width, height) in [(320, 568), (568, 320), (375, 553), (667, 331)] {
     tab.resize(width, height)

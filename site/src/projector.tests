@@ -1,6 +1,6 @@
 import test_tabs { BoundingBox, BrowserTab, TestColor, css, wait }
 
-import ./helpers { hold, is_soup, play, serve_the_vicar, start, swerve }
+import ./helpers { hold, is_soup, play, serve_the_vicar, start, start_the_head_waiter, swerve }
 import ./picture/camera { Camera }
 import ./picture/guides
 import ./rules/aim
@@ -33,7 +33,7 @@ fn color_of(tab: BrowserTab, crossing: Crossing, point: Point) -> TestColor {
 
 test "only the soup is tinted" {
   set_time_limit(2m)
-  tab = start(reel: "Reel four")
+  tab = start(reel: :four)
   wait(1s)
   for x in 20..640 by 50 {
     for y in 7..400 by 40 {
@@ -92,7 +92,7 @@ test "neither sign hides the bench" {
 
 test "in any window, nothing on the page covers the signs" {
   set_time_limit(3m)
-  tab = start(reel: "Watch the head waiter")
+  tab = start_the_head_waiter()
   wait(2100ms)
   expect tab.has_text(css(".prompter"), "When “Ready…” runs out, swerve")
   for (width, height) in [
@@ -243,7 +243,7 @@ fn height_of_deck(tab: BrowserTab, x: Int) -> Int {
 
 test "the sea and the deck are drawn low on the same side, which is the side that the soup feels" {
   set_time_limit(3m)
-  tab = start(reel: "Reel three")
+  tab = start(reel: :three)
   tab.set_reduced_motion(true)
   var ticks = 0
   for (later, low_side) in [(96, 1), (90, 0), (96, -1), (96, 0)] {
