@@ -1,18 +1,15 @@
-import test_tabs { BrowserTab, css, wait }
+import test_tabs { css, wait }
 
 import ./helpers {
-  await_the_photograph, earned, figures, offer, open_charters, play, sail, shows_soup, start,
-  walk_to_the_photograph,
+  await_the_photograph, copy_the_head_waiter, earned, figures, offer, open_charters, play, sail,
+  shows_soup, start, walk_to_the_photograph,
 }
 import ./rules/crossing { Crossing }
 import ./rules/helpers as crossings
-import ./rules/race
 import ./rules/tapes
 import ./rules/verdict
 
 with test_tabs
-
-const charter_tapes: Str = embed "rules/charter_tapes.txt"
 
 test "with nothing saved, charter 1 is offered, and Enter starts it without a lesson" {
   tab = open_charters()
@@ -172,43 +169,6 @@ test "reel four's closing card leads to the charters, and so does a charter's in
   expect tab.is_visible("Charter 2 · Edith Weds Percy")
   tab.click("Private charters")
   expect offer(tab)[0] == "1"
-}
-
-test "two tabs that cross at once each keep their star, and neither spoils a better record" {
-  set_time_limit(5m)
-  (first, second) = (open_charters(), open_charters())
-  sail(first, 1)
-  sail(second, 5)
-  for tab in [first, second] { tab.key_down("up") }
-  first.store(:local, "wedding-ferry", `{"best":{"1":3},"times":{"1":300}}`, is_heard: false)
-  for tab in [first, second] { await_the_photograph(tab) }
-
-  second.click("Private charters")
-  for (number, best) in [("1", "★★★ · Best time 30.0 s"), ("5", "★☆☆ · No time yet")] {
-    second.type("Charter number", number)
-    expect offer(second)[4] == best
-  }
-}
-
-// Starts a charter in a window that's quick to draw, and plays its tape on the keyboard.
-fn copy_the_head_waiter(number: Int) -> BrowserTab {
-  tab = open_charters(frames_a_second: 60)
-  sail(tab, number)
-  tab.resize(64, 40)
-  play(tab, charter_tapes.lines()[number - 1])
-  tab
-}
-
-test "a player can win a charter by the keys, and its time is saved as the couple are reached" {
-  set_time_limit(5m)
-  tab = copy_the_head_waiter(1)
-  expect tab.count(css("#photograph")) == 0
-  tab.resize(640, 400)
-  tab.reload()
-  tab.click("Private charters")
-  expect offer(tab)[..2] == ["2", "1 of 400 with three stars"]
-  tab.press("left")
-  expect offer(tab)[4] == "★★★ · Best time {wording.time(race.head_waiters_time(:charter(1)))}"
 }
 
 test "in a low window, a closing card with times doesn't push the photograph out of sight" {

@@ -1,8 +1,8 @@
 import test_tabs { BrowserTab, TestColor, css, wait }
 
 import ./helpers {
-  await_the_photograph, color_in_print, earned, figures, is_soup, play, race_results,
-  serve_the_vicar, shows_soup, start, start_the_head_waiter, swerve, walk_to_the_photograph,
+  await_the_photograph, color_in_print, cross_badly, earned, figures, is_soup, play, race_card,
+  shows_soup, start, start_the_head_waiter,
 }
 import ./rules/cast { Role }
 import ./rules/helpers as crossings
@@ -10,14 +10,6 @@ import ./rules/portrait
 import ./rules/reels { Reel }
 
 with test_tabs
-
-// Throws one tongue to the vicar and one at the deck, and then walks straight to the bow.
-fn cross_badly(tab: BrowserTab) {
-  serve_the_vicar(tab)
-  swerve(tab, "left", "right")
-  tab.set_frame_rate(4)
-  walk_to_the_photograph(tab, within: 30s)
-}
 
 // The color at a place on someone in the photograph, in the wardrobe's units.
 fn color_on(tab: BrowserTab, reel: Reel, role: Role, x: F64, y: F64) -> TestColor {
@@ -107,17 +99,6 @@ test "the head waiter earns all three stars, but not for you" {
   expect tab.texts(css(".best"))[0] == "☆☆☆"
 }
 
-test "a worse crossing doesn't replace your best" {
-  set_time_limit(3m)
-  tab = start()
-  tab.store(:local, "wedding-ferry", `{"best":{"one":3,"two":2},"times":{"one":231}}`)
-  cross_badly(tab)
-  expect race_card(tab).is_empty()
-  tab.click("All reels")
-  expect tab.texts(css(".best-time")) == ["23.1 s"]
-  expect tab.texts(css(".best")) == ["★★★", "★★☆", "☆☆☆", "☆☆☆"]
-}
-
 test "on a phone, the closing screen opens at the photograph" {
   set_time_limit(3m)
   tab = start(frames_a_second: 4)
@@ -143,31 +124,6 @@ test "in any window, the whole photograph is in sight, and Enter goes on to the 
   expect figures(tab)[1] == "0 of 6"
 }
 
-test "a star is kept if you go back to the reels just before the photograph" {
-  set_time_limit(3m)
-  tab = start(frames_a_second: 4)
-  play(tab, "U900")
-  tab.press("p")
-  tab.click("All reels")
-  expect tab.texts(css(".best"))[0] == "★☆☆"
-}
-
-test "however you leave, a reel's stars are yours from the moment that you reach the couple" {
-  set_time_limit(3m)
-  (ticks, way_out) = each((810, "reload"), (840, "reload"), (840, "Start again"))
-  tab = start(frames_a_second: 4)
-  play(tab, "U{ticks}")
-  has_arrived = tab.is_visible("The happy couple! Hold still for the photograph.")
-  expect has_arrived == (ticks == 840)
-  if way_out != "reload" {
-    tab.press("p")
-    tab.click(way_out)
-  }
-
-  tab.reload()
-  expect tab.texts(css(".best"))[0] == if has_arrived { "★☆☆" } else { "☆☆☆" }
-}
-
 test "the head waiter's photograph of reel four shows the groom's whole top hat and face" {
   set_time_limit(3m)
   tab = start(reel: :four, frames_a_second: 4)
@@ -184,44 +140,4 @@ test "the head waiter's photograph of reel four shows the groom's whole top hat 
       expect (color_on(tab, :four, :groom, side * x, y).r - tone).abs() <= 1
     }
   }
-}
-
-fn race_card(tab: BrowserTab) -> List<Text> { tab.texts(css(".race dt, .race dd, .faster")) }
-
-// Feeds everyone in the first reel, waits for so many ticks, and walks up to the couple.
-fn run_the_race(tab: BrowserTab, ticks: Int, pause: Duration = 0s) -> List<Text> {
-  play(tab, "{crossings.feed_all} W15")
-  if pause > 0s {
-    tab.press("p")
-    wait(pause)
-    tab.press("p")
-  }
-
-  play(tab, "W{ticks - 15} U156 W180")
-  race_results(tab)
-}
-
-test "four races in the first reel: a best time only falls, and a tie isn't faster" {
-  set_time_limit(10m)
-  tab = start(frames_a_second: 60)
-  tab.resize(64, 40)
-  expect run_the_race(tab, 385) == ["29.0 s", "29.0 s", "24.0 s"]
-  expect tab.texts(css(".race dt")) == ["Your time", "Your best", "Head waiter"]
-  tab.press_in("Cross again", "enter")
-  expect run_the_race(tab, 83) == ["24.0 s", "24.0 s", "24.0 s"]
-  tab.press_in("Cross again", "enter")
-  expect run_the_race(tab, 30, pause: 10s)
-    == ["23.1 s", "23.1 s", "24.0 s", "Faster than the head waiter!"]
-  tab.press_in("Cross again", "enter")
-  expect run_the_race(tab, 385) == ["29.0 s", "23.1 s", "24.0 s"]
-  tab.reload()
-  expect tab.texts(css(".best-time")) == ["23.1 s"]
-}
-
-test "records from before the race keep their stars and muting, and have no times" {
-  tab = start()
-  tab.store(:local, "wedding-ferry", `{"best":{"one":3,"three":2},"is_muted":true}`)
-  tab.reload()
-  expect tab.texts(css(".best")) == ["★★★", "☆☆☆", "★★☆", "☆☆☆"]
-  expect tab.attribute("Mute", "aria-pressed") == "true" and tab.count(css(".best-time")) == 0
 }

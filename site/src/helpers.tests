@@ -4,6 +4,8 @@ import test_tabs { BrowserTab, TestColor, becomes_true, css, open_tab, wait }
 import ./rules/helpers as crossings
 import ./rules/reels { Reel }
 
+const charter_tapes: Str = embed "rules/charter_tapes.txt"
+
 // A small window is quick to draw. At ten frames a second, each 100 ms of a test is six ticks.
 pub fn open_titles(frames_a_second: Int = 10) -> BrowserTab {
   tab = open_tab("/")
@@ -69,6 +71,15 @@ pub fn play(tab: BrowserTab, words: Str) {
   }
 }
 
+// Starts a charter in a window that's quick to draw, and plays its tape on the keyboard.
+pub fn copy_the_head_waiter(number: Int) -> BrowserTab {
+  tab = open_charters(frames_a_second: 60)
+  sail(tab, number)
+  tab.resize(64, 40)
+  play(tab, charter_tapes.lines()[number - 1])
+  tab
+}
+
 pub fn serve_the_vicar(tab: BrowserTab) {
   hold(tab, "up", 1700ms)
   swerve(tab, "right", "left")
@@ -102,11 +113,22 @@ pub fn walk_to_the_photograph(tab: BrowserTab, within: Duration = 250s) {
   tab.key_up("up")
 }
 
+// Throws one tongue to the vicar and one at the deck, and then walks straight to the bow.
+pub fn cross_badly(tab: BrowserTab) {
+  serve_the_vicar(tab)
+  swerve(tab, "left", "right")
+  tab.set_frame_rate(4)
+  walk_to_the_photograph(tab, within: 30s)
+}
+
 // The stars that the closing card gives.
 pub fn earned(tab: BrowserTab) -> List<Text> { tab.texts(css(".earned")) }
 
 // Its times, and whether it calls you faster.
 pub fn race_results(tab: BrowserTab) -> List<Text> { tab.texts(css(".race dd, .faster")) }
+
+// The same, with each time's label.
+pub fn race_card(tab: BrowserTab) -> List<Text> { tab.texts(css(".race dt, .race dd, .faster")) }
 
 // Its thanks and apology.
 pub fn dues(tab: BrowserTab) -> List<Text> { tab.texts(css(".verdict .dues p")) }

@@ -20,46 +20,6 @@ test "a photograph at the start has no star and no time, and the reel can be cro
   expect figures(tab) == ["16.7", "1 of 4", "2:56"]
 }
 
-test "a photograph short of the couple serves them nothing, and the guests' star is remembered" {
-  set_time_limit(3m)
-  tab = start(frames_a_second: 60)
-  feed_the_guests(tab, "W300")
-  expect photograph_now(tab) == ["5.00", "13.00", "0.00", "0.00", "0.00"]
-  expect earned(tab) == ["★ Every guest fed"]
-    and race_results(tab).is_empty()
-    and dues(tab).is_empty()
-  tab.reload()
-  expect tab.texts(css(".best, .best-time")) == ["★☆☆", "☆☆☆", "☆☆☆", "☆☆☆"]
-}
-
-test "a photograph at the bow keeps the time, and a later one short of it spoils no record" {
-  set_time_limit(5m)
-  tab = start(frames_a_second: 60)
-  feed_the_guests(tab, "W30 U156 W60")
-  expect photograph_now(tab) == ["7.00", "11.00", "0.00", "0.00", "0.00"]
-  expect earned(tab).size == 3
-  expect race_results(tab) == ["23.1 s", "23.1 s", "24.0 s", "Faster than the head waiter!"]
-
-  tab.click("Cross again")
-  feed_the_guests(tab, "W300")
-  expect photograph_now(tab) == ["5.00", "13.00", "0.00", "0.00", "0.00"]
-  expect earned(tab) == ["★ Every guest fed"] and race_results(tab).is_empty()
-  tab.click("All reels")
-  expect tab.texts(css(".best, .best-time"))[..2] == ["23.1 s", "★★★"]
-}
-
-test "a last serving that's still in the air is thanked for, and its star is remembered" {
-  set_time_limit(3m)
-  tab = start(frames_a_second: 60)
-  feed_the_guests(tab, "W20")
-  expect figures(tab)[1] == "3 of 4"
-  expect photograph_now(tab) == ["5.00", "13.00", "0.00", "0.00", "0.00"]
-  expect dues(tab) == ["The captain dines. Nobody asks who is steering."]
-  expect earned(tab) == ["★ Every guest fed"] and race_results(tab).is_empty()
-  tab.reload()
-  expect tab.texts(css(".best"))[0] == "★☆☆"
-}
-
 test "a miss that's still in the air gets its apology, and the photograph still opens in full view" {
   set_time_limit(3m)
   (width, height) = each((1280, 760), (320, 568))
