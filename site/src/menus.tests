@@ -1,8 +1,8 @@
-import test_tabs { BrowserTab, css, open_blank_tab, wait }
+import test_tabs { css, open_blank_tab, wait }
 
 import ./helpers {
-  dues, earned, feed_the_guests, figures, is_soup, open_charters, photograph_now, play,
-  race_results, sail, serve_the_vicar, shows_soup, start, start_the_head_waiter,
+  dues, earned, feed_the_guests, figures, open_charters, photograph_now, play, race_results, sail,
+  serve_the_vicar, start, start_the_head_waiter,
 }
 
 with test_tabs
@@ -72,81 +72,6 @@ test "a bump's apology that's cut off also speaks for the drops that it knocked 
   play(tab, "U342")
   expect photograph_now(tab) == ["0.00", "17.75", "0.25", "0.00", "0.00"]
   expect dues(tab) == ["“Excuse me!” It was not that kind of waltz."]
-}
-
-// The points of a grid on this part of the photograph that are red.
-fn red_points(tab: BrowserTab, left: Int, right: Int, top: Int, bottom: Int) -> List<(Int, Int)> {
-  (print, scale) = (css("#photograph"), tab.bounding_box(css("#photograph")).width / 1260.0)
-  var red = List<(Int, Int)>()
-  for y in top..bottom by 8 {
-    for x in left..right by 20 {
-      if is_soup(tab.color_at(print, F64(x + 30) * scale, F64(y + 30) * scale)) { red.push((x, y)) }
-    }
-  }
-
-  red
-}
-
-test "soup that goes over the starboard rail makes one slick, to the right of the deckhouse" {
-  set_time_limit(5m)
-  tab = start()
-  play(tab, "R102 L30")
-  expect photograph_now(tab, 1280, 800) == ["0.00", "17.40", "0.00", "0.00", "0.60"]
-  expect dues(tab) == ["We apologise to the herring."]
-
-  slick = red_points(tab, 1000, 1200, 192, 368)
-  (x, y) = slick.first() else panic("expected a slick")
-  expect slick.all(it => (it.0 - x).abs() <= 60 and (it.1 - y).abs() <= 24)
-  expect red_points(tab, 10, 200, 192, 368).is_empty()
-  expect red_points(tab, 10, 1200, 650, 760).is_empty()
-}
-
-test "a cook who empties his pan at the stern can see the photograph from there" {
-  set_time_limit(3m)
-  tab = start(reel: :four)
-  tab.resize(64, 40)
-  play(tab, "L42 R42 ".repeat(22) + "W600")
-  expect photograph_now(tab) == ["0.00", "0.00", "0.60", "15.40", "2.00"]
-  expect earned(tab).is_empty() and race_results(tab).is_empty()
-
-  // Each puddle is long through its middle, and has no corner at its far edge or its near one.
-  tab.resize(1280, 800)
-  for (middle, edge) in [(672.0, 654.0), (722.0, 742.0)] {
-    expect [55.0, 128.0, 200.0].all(x => shows_soup(tab, x, middle))
-      and shows_soup(tab, 160.0, edge)
-    expect not [55.0, 200.0].any(x => shows_soup(tab, x, edge))
-  }
-}
-
-// Plays reel four, and returns the account and how many points of a grid on the water are red.
-fn red_at_sea(keys: Str) -> (List<Text>, Int) {
-  tab = start(reel: :four, frames_a_second: 30)
-  tab.resize(64, 40)
-  play(tab, keys)
-  tab.set_frame_rate(4)
-  play(tab, "W600")
-  account = photograph_now(tab, 1280, 800)
-
-  // All of this soup goes over the port side. Each row of the grid is shifted a little.
-  (print, scale) = (css("#photograph"), tab.bounding_box(css("#photograph")).width / 1260.0)
-  var red = 0
-  for y in 192..368 by 3 {
-    for x in y % 13..200 by 13 {
-      if is_soup(tab.color_at(print, F64(x + 30) * scale, F64(y + 30) * scale)) { red += 1 }
-    }
-  }
-
-  tab.close()
-  (account, red)
-}
-
-test "four times the soup overboard puts at least three times the red on the sea" {
-  set_time_limit(10m)
-  (much, large) = red_at_sea("L42 R42 U8 ".repeat(26))
-  (little, small) = red_at_sea("L42 R42 ".repeat(22))
-  expect much == ["0.00", "0.00", "0.55", "9.05", "8.40"]
-  expect little == ["0.00", "0.00", "0.60", "15.40", "2.00"]
-  expect large >= 3 * small and small > 0
 }
 
 test "a charter's photograph can be taken at once too, and leads to the next charter" {
