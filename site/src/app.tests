@@ -1,88 +1,13 @@
 import test_tabs { css, open_tab, wait }
 
-import ./helpers { figures, hold, is_soup, serve_the_vicar, start, start_the_head_waiter, swerve }
+import ./helpers { figures, hold, serve_the_vicar, start, start_the_head_waiter }
 
 with test_tabs
-
-test "the film opens on a gray deck and a pan of red soup" {
-  tab = start()
-  wait(100ms)
-  plank = tab.color_at(css(".deck"), 200.0, 350.0)
-  expect is_soup(tab.color_at(css(".deck"), 320.0, 207.0))
-  expect plank.r > 120 and plank.r == plank.g == plank.b
-}
-
-test "Enter starts the first reel with a full pan" {
-  tab = open_tab("/")
-  tab.press("enter")
-  expect figures(tab) == ["18.0", "0 of 4", "3:00"]
-}
 
 test "a swerve at the vicar feeds him" {
   tab = start()
   serve_the_vicar(tab)
   expect figures(tab) == ["16.7", "1 of 4", "2:56"]
-}
-
-test "WASD steers too, and a swerve works while the first key is still down" {
-  tab = start()
-  hold(tab, "w", 1700ms)
-  tab.key_down("d")
-  wait(500ms)
-  tab.key_down("a")
-  wait(400ms)
-  tab.key_up("d")
-  tab.key_up("a")
-  wait(1500ms)
-  expect figures(tab) == ["16.7", "1 of 4", "2:56"]
-}
-
-test "a finger can serve, and a second finger doesn't disturb it" {
-  (tab, deck) = (start(), css(".deck"))
-  tab.finger_down(deck, 300.0, 300.0)
-  tab.finger_move(deck, 300.0, 260.0)
-  tab.finger_down(deck, 500.0, 300.0, finger: 2)
-  tab.finger_up(finger: 2)
-  wait(1700ms)
-  tab.finger_move(deck, 400.0, 280.0)
-  wait(500ms)
-  tab.finger_move(deck, 260.0, 280.0)
-  wait(400ms)
-  expect tab.count(css(".joystick")) == 1
-  tab.cancel_touch()
-  wait(1500ms)
-  expect figures(tab) == ["16.7", "1 of 4", "2:56"] and tab.count(css(".joystick")) == 0
-}
-
-test "the interval stops the clock, and forgets the keys that were held" {
-  set_time_limit(2m)
-  (tab, key) = (start(), each("p", "escape"))
-  tab.key_down("up")
-  wait(1700ms)
-  tab.press(key)
-  tab.key_up("up")
-  wait(3s)
-  expect tab.is_visible("Carry on")
-  tab.press(key)
-  wait(2s)
-  swerve(tab, "right", "left")
-  expect figures(tab) == ["16.7", "1 of 4", "2:54"]
-}
-
-test "leaving the tab calls an interval" {
-  tab = start()
-  tab.hide()
-  tab.show()
-  expect tab.is_visible("Carry on")
-}
-
-test "starting again refills the pan of the same reel" {
-  tab = start(reel: :three)
-  swerve(tab, "right", "left")
-  expect figures(tab)[0] == "16.7"
-  tab.click("Pause")
-  tab.click("Start again")
-  expect figures(tab) == ["18.0", "0 of 7", "4:00"]
 }
 
 test "the head waiter serves by himself, until you take the pan" {

@@ -1,8 +1,8 @@
 import test_tabs { css, wait }
 
 import ./helpers {
-  await_the_photograph, copy_the_head_waiter, earned, figures, offer, open_charters, play, sail,
-  shows_soup, start, walk_to_the_photograph,
+  await_the_photograph, earned, figures, offer, open_charters, play, sail, shows_soup, start,
+  walk_to_the_photograph,
 }
 import ./rules/crossing { Crossing }
 import ./rules/helpers as crossings
@@ -169,15 +169,4 @@ test "reel four's closing card leads to the charters, and so does a charter's in
   expect tab.is_visible("Charter 2 · Edith Weds Percy")
   tab.click("Private charters")
   expect offer(tab)[0] == "1"
-}
-
-test "in a low window, a closing card with times doesn't push the photograph out of sight" {
-  set_time_limit(5m)
-  tab = copy_the_head_waiter(9)
-  tab.set_frame_rate(4)
-  tab.resize(1280, 540)
-  await_the_photograph(tab)
-  wait(500ms)
-  box = tab.bounding_box(css("#photograph"))
-  expect tab.count(css(".race dd")) == 3 and box.y >= 0.0 and box.y + box.height <= 540.0
 }

@@ -1,9 +1,39 @@
 import random
-import test_tabs { css }
+import test_tabs { css, wait }
 
-import ./helpers { figures, photograph_now, play, start }
+import ./helpers { figures, hold, photograph_now, play, start }
 
 with test_tabs
+
+test "WASD steers too, and a swerve works while the first key is still down" {
+  tab = start()
+  hold(tab, "w", 1700ms)
+  tab.key_down("d")
+  wait(500ms)
+  tab.key_down("a")
+  wait(400ms)
+  tab.key_up("d")
+  tab.key_up("a")
+  wait(1500ms)
+  expect figures(tab) == ["16.7", "1 of 4", "2:56"]
+}
+
+test "a finger can serve, and a second finger doesn't disturb it" {
+  (tab, deck) = (start(), css(".deck"))
+  tab.finger_down(deck, 300.0, 300.0)
+  tab.finger_move(deck, 300.0, 260.0)
+  tab.finger_down(deck, 500.0, 300.0, finger: 2)
+  tab.finger_up(finger: 2)
+  wait(1700ms)
+  tab.finger_move(deck, 400.0, 280.0)
+  wait(500ms)
+  tab.finger_move(deck, 260.0, 280.0)
+  wait(400ms)
+  expect tab.count(css(".joystick")) == 1
+  tab.cancel_touch()
+  wait(1500ms)
+  expect figures(tab) == ["16.7", "1 of 4", "2:56"] and tab.count(css(".joystick")) == 0
+}
 
 test "a swerve with two thumbs feeds the vicar, though the second lands before the first lifts" {
   set_time_limit(2m)

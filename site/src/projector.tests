@@ -31,6 +31,14 @@ fn color_of(tab: BrowserTab, crossing: Crossing, point: Point) -> TestColor {
   tab.color_at(css(".deck"), spot.x, spot.y)
 }
 
+test "the film opens on a gray deck and a pan of red soup" {
+  tab = start()
+  wait(100ms)
+  plank = tab.color_at(css(".deck"), 200.0, 350.0)
+  expect is_soup(tab.color_at(css(".deck"), 320.0, 207.0))
+  expect plank.r > 120 and plank.r == plank.g == plank.b
+}
+
 test "only the soup is tinted" {
   set_time_limit(2m)
   tab = start(reel: :four)

@@ -61,6 +61,23 @@ test "however wild the steering, a swerve on the cue feeds the guest" {
   expect promises >= 4
 }
 
+test "however wild the steering, no throw that would feed a guest is given up as hopeless" {
+  set_time_limit(3m)
+  reel = Reel.all[each(0..4)]
+  var cues = 0
+  for seed in 0..40 {
+    var crossing = Crossing(:reel(reel))
+    for steering in wild_steering(seed, 2500) {
+      crossing.step(steering)
+      feeds = forecast(crossing, steering)?.feeds is not none
+      expect calls_for_a_swerve(crossing, steering) == feeds
+      if feeds { cues += 1 }
+    }
+  }
+
+  expect cues >= 100
+}
+
 // Keeps this steering until the tongues that have begun are down, and counts what the guest then
 // has from them and from before.
 fn share_of(take crossing: Crossing, steering: Steering, guest: Role) -> Int {

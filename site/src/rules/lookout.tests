@@ -111,20 +111,3 @@ test "at every tick, the sign is the one that keeping the steering calls for" {
 
   expect warnings >= 18
 }
-
-test "however wild the steering, no throw that would feed a guest is given up as hopeless" {
-  set_time_limit(3m)
-  reel = Reel.all[each(0..4)]
-  var cues = 0
-  for seed in 0..40 {
-    var crossing = Crossing(:reel(reel))
-    for steering in wild_steering(seed, 2500) {
-      crossing.step(steering)
-      feeds = aim.forecast(crossing, steering)?.feeds is not none
-      expect aim.calls_for_a_swerve(crossing, steering) == feeds
-      if feeds { cues += 1 }
-    }
-  }
-
-  expect cues >= 100
-}
