@@ -1,6 +1,6 @@
-import test_tabs { css, open_tab, wait }
+import test_tabs { css, wait }
 
-import ./helpers { figures, hold, serve_the_vicar, start, start_the_head_waiter }
+import ./helpers { figures, hold, open_titles, serve_the_vicar, start, start_the_head_waiter }
 
 with test_tabs
 
@@ -18,21 +18,14 @@ test "the head waiter serves by himself, until you take the pan" {
   expect figures(tab) == ["18.0", "0 of 4", "3:00"] and not tab.is_visible("Try it yourself")
 }
 
-test "M mutes the band, and that's remembered" {
+test "M mutes the band, in a crossing or its interval, and that's remembered" {
   tab = start()
-  tab.press("m")
+  for key in each("m", "p m p").words() { tab.press(key) }
+  expect tab.attribute("Mute", "aria-pressed") == "true"
   tab.reload()
   expect tab.attribute("Mute", "aria-pressed") == "true"
   tab.click("Mute")
   expect tab.attribute("Mute", "aria-pressed") == "false"
-}
-
-test "M mutes the band during the interval" {
-  tab = start()
-  tab.press("p")
-  tab.press("m")
-  tab.press("p")
-  expect tab.attribute("Mute", "aria-pressed") == "true"
 }
 
 test "each press of M mutes or unmutes, on every screen" {
@@ -58,41 +51,30 @@ test "each press of M mutes or unmutes, on every screen" {
   }
 }
 
-test "on a phone, either way up, the card, the figures and the buttons keep clear of each other" {
-  tab = start()
-  (width, height) = each((360, 740), (740, 360))
-  tab.resize(width, height)
-  wait(200ms)
-  boxes = tab.bounding_boxes(css(".tally, .title-card p, .prompter, .toolbar"))
-  expect boxes.size == 4
-  for index, box in boxes {
-    expect box.x >= 0.0 and box.x + box.width <= F64(width) and box.y + box.height <= F64(height)
-    expect not boxes[..index].any(other => other.overlaps(box))
-  }
-}
-
-test "on a phone, the button to take the pan doesn't cover the lesson" {
-  tab = start_the_head_waiter()
-  tab.resize(390, 664)
-  wait(200ms)
-  expect not tab.bounding_box("Try it yourself").overlaps(tab.bounding_box(css(".prompter")))
-}
-
-test "on any phone, each screen's buttons can be pressed, and nothing covers anything else" {
+test "on any phone, the card, the figures, the lesson and the buttons keep clear of each other" {
   set_time_limit(3m)
-  (width, height) = each((320, 568), (375, 553), (360, 800), (568, 320))
-  tab = open_tab("/")
+  (button, width, height) = each(
+    ("Reel one", 360, 740),
+    ("Reel one", 740, 360),
+    ("Watch the head waiter", 320, 568),
+    ("Watch the head waiter", 360, 800),
+    ("Watch the head waiter", 375, 553),
+    ("Watch the head waiter", 390, 664),
+    ("Watch the head waiter", 568, 320),
+  )
+  tab = open_titles()
   tab.resize(width, height)
-  tab.set_frame_rate(4)
-  wait(500ms)
-  tab.click("Watch the head waiter")
-  wait(2s)
+  tab.click(button)
 
-  boxes = tab.bounding_boxes(css(".tally, .title-card p, .prompter, .toolbar, .take-over"))
-  expect boxes.size == 5
-  for index, box in boxes {
-    expect box.x >= 0.0 and box.x + box.width <= F64(width) and box.y + box.height <= F64(height)
-    expect not boxes[..index].any(other => other.overlaps(box))
+  // Two seconds in, the head waiter has come to a longer lesson.
+  for time in [200ms, 1800ms] {
+    wait(time)
+    boxes = tab.bounding_boxes(css(".tally, .title-card p, .prompter, .toolbar, .take-over"))
+    expect boxes.size == if button == "Reel one" { 4 } else { 5 }
+    for index, box in boxes {
+      expect box.x >= 0.0 and box.x + box.width <= F64(width) and box.y + box.height <= F64(height)
+      expect not boxes[..index].any(other => other.overlaps(box))
+    }
   }
 
   tab.click("Pause")

@@ -1,4 +1,4 @@
-import test_tabs { css, wait }
+import test_tabs { BrowserTab, css, wait }
 
 import ./helpers {
   await_the_photograph, copy_the_head_waiter, cross_badly, dues, earned, feed_the_guests, figures,
@@ -167,32 +167,25 @@ test "a miss that's still in the air gets its apology, and the photograph still 
   expect dues(tab) == ["Sorry, Captain. Red is correct only on the port side."]
 
   wait(250ms)
+  expect_the_whole_photograph(tab, width, height)
+}
+
+fn expect_the_whole_photograph(tab: BrowserTab, width: Int, height: Int) {
   box = tab.bounding_box(css("#photograph"))
   expect box.x >= 0.0 and box.x + box.width <= F64(width) and box.width >= 280.0
   expect box.y >= 0.0 and box.y + box.height <= F64(height)
-}
-
-test "on a phone, the closing screen opens at the photograph" {
-  set_time_limit(3m)
-  tab = start(frames_a_second: 4)
-  tab.resize(360, 640)
-  play(tab, "U900")
-  await_the_photograph(tab, within: 10s)
-  expect tab.bounding_box(css("#photograph")).y >= 0.0
 }
 
 test "in any window, the whole photograph is in sight, and Enter goes on to the next reel" {
   set_time_limit(3m)
-  (width, height) = each((320, 568), (640, 280), (800, 600), (932, 330), (1280, 720))
+  (width, height) = each((320, 568), (360, 640), (640, 280), (800, 600), (932, 330), (1280, 720))
   tab = start(frames_a_second: 4)
   play(tab, "U900")
   tab.resize(width, height)
   await_the_photograph(tab, within: 10s)
+  expect_the_whole_photograph(tab, width, height)
   wait(500ms)
-
-  box = tab.bounding_box(css("#photograph"))
-  expect box.x >= 0.0 and box.x + box.width <= F64(width) and box.width >= 280.0
-  expect box.y >= 0.0 and box.y + box.height <= F64(height)
+  expect_the_whole_photograph(tab, width, height)
   tab.press("enter")
   expect figures(tab)[1] == "0 of 6"
 }
@@ -204,6 +197,6 @@ test "in a low window, a closing card with times doesn't push the photograph out
   tab.resize(1280, 540)
   await_the_photograph(tab)
   wait(500ms)
-  box = tab.bounding_box(css("#photograph"))
-  expect tab.count(css(".race dd")) == 3 and box.y >= 0.0 and box.y + box.height <= 540.0
+  expect tab.count(css(".race dd")) == 3
+  expect_the_whole_photograph(tab, 1280, 540)
 }
