@@ -15,25 +15,65 @@ test "a stain on the groom is drawn on the groom" {
   expect all_blots(:reel(:one), [stain]).map(it => (it.x.round(), it.y)) == [(601.0, 510.0)]
 }
 
-test "however wild the crossing, every stain is inside the frame" {
-  reel = Reel.all[each(0..4)]
-  crossing = steered(Crossing(:reel(reel)), wild_steering(each(0..8), 15000))
-  expect crossing.is_over()
-  expect crossing.soup.stains.size > 100
-  for it in all_blots(:reel(reel), crossing.soup.stains) {
-    expect it.radius < it.x < width - it.radius and it.radius < it.y < height - it.radius
+fn covers(sitter: Sitter, mark: Blot) -> Bool {
+  meter = 100.0 * sitter.scale
+  (across, up) = ((mark.x - sitter.x) / meter, (sitter.y - mark.y) / meter)
+
+  // A hat stands above its wearer's height. wardrobe.tests checks each costume's own outline.
+  across.abs() < sitter.role.radius and 0.1 < up < 1.11 * sitter.role.height
+}
+
+// Each blot has to be on what its drop hit: the planks, the open water on that side, or the person.
+fn expect_on_their_surfaces(wedding: Wedding, stains: [Stain]) {
+  everyone = sitters(wedding)
+  for it in all_blots(wedding, stains) {
+    stain = stains[it.number]
+    expect match stain.surface {
+      // The front row stands at 640, and the deckhouse is between 206 and 994.
+      :deck => 640.0 < it.y < 760.0
+      :sea => 190.0 < it.y < 368.0 and if stain.at.x > 0.0 { it.x > 994.0 } else { it.x < 206.0 }
+      :person(role) => everyone.any(sitter => sitter.role == role and covers(sitter, it))
+    }
   }
 }
 
-test "in every charter, a wild crossing's stains are inside the frame, each in a place of its own" {
+fn none_is_hidden(marks: [Blot]) -> Bool {
+  Set.of(marks.map(it => "{it.x} {it.y}")).size == marks.size
+}
+
+// Steers wildly for so many ticks, checks the crossing's photograph, and returns the crossing.
+fn check_a_wild_crossing(wedding: Wedding, seed: Int, ticks: Int) -> Crossing {
+  crossing = steered(Crossing(wedding), wild_steering(seed, ticks))
+  marks = all_blots(wedding, crossing.soup.stains)
+  expect none_is_hidden(marks)
+  for it in marks {
+    expect it.radius < it.x < width - it.radius and it.radius < it.y < height - it.radius
+  }
+
+  expect_on_their_surfaces(wedding, crossing.soup.stains)
+  crossing
+}
+
+test "however wild the crossing, each stain has a place of its own, in the frame and on what it hit" {
   set_time_limit(3m)
   for number in 1..=400 {
-    crossing = steered(Crossing(:charter(number)), wild_steering(number, 2000))
-    marks = all_blots(crossing.wedding, crossing.soup.stains)
-    expect marks.size > 20 and none_is_hidden(marks)
-    for it in marks {
-      expect it.radius < it.x < width - it.radius and it.radius < it.y < height - it.radius
+    expect check_a_wild_crossing(:charter(number), number, 2000).soup.stains.size > 20
+  }
+
+  for wedding in Reel.all.map(reel => Wedding.reel(reel)) {
+    for seed in 0..60 { _ = check_a_wild_crossing(wedding, seed, 3000) }
+
+    var heap = List<Stain>()
+    for seed in 0..8 {
+      whole = check_a_wild_crossing(wedding, seed, 15000)
+      expect whole.is_over() and whole.soup.stains.size > 100
+      heap += check_a_wild_crossing(wedding, seed, 4000).soup.stains
     }
+
+    // Several pans' worth in one photograph still keep to their surfaces.
+    expect heap.any(it => it.surface == :deck) and heap.any(it => it.surface == :sea)
+    expect heap.any(it => it.surface is :person(_))
+    expect_on_their_surfaces(wedding, heap)
   }
 }
 
@@ -43,53 +83,17 @@ test "soup that was thrown astern of the start is in the frame" {
   expect all_blots(:reel(:one), stains).all(it => it.x > it.radius)
 }
 
-test "each blot is on what its drop hit: the planks, the open water on that side, or the person" {
-  reel = Reel.all[each(0..4)]
-  var stains = List<Stain>()
-  for seed in 0..8 {
-    crossing = steered(Crossing(:reel(reel)), wild_steering(seed, 4000))
-    stains += crossing.soup.stains
-  }
-
-  expect stains.any(it => it.surface == :deck) and stains.any(it => it.surface == :sea)
-  expect stains.any(it => it.surface is :person(_))
-  for index, it in all_blots(:reel(reel), stains) {
-    stain = stains[index]
-    expect match stain.surface {
-      // The front row stands at 640, and the deckhouse is between 206 and 994.
-      :deck => 640.0 < it.y < 760.0
-      :sea => 190.0 < it.y < 368.0 and if stain.at.x > 0.0 { it.x > 994.0 } else { it.x < 206.0 }
-      :person(role) =>
-        sitters(:reel(reel)).any(sitter => sitter.role == role and covers(sitter, it))
-    }
-  }
-}
-
-fn covers(sitter: Sitter, mark: Blot) -> Bool {
-  meter = 100.0 * sitter.scale
-  (across, up) = ((mark.x - sitter.x) / meter, (sitter.y - mark.y) / meter)
-
-  // A hat stands above its wearer's height. wardrobe.tests checks each costume's own outline.
-  across.abs() < sitter.role.radius and 0.1 < up < 1.11 * sitter.role.height
-}
-
-test "ten drops that run over the vicar's bowl are ten blots on him" {
+test "ten drops that run over the vicar's bowl are ten blots, on both sides and clear of his face" {
   stains = after(:one, "U100 W20 R34 L28 W200 R30 L28 W200").soup.stains
   expect stains.size == 10 and stains.all(stain => stain.surface == :person(:vicar))
-  expect Set.of(all_blots(:reel(:one), stains).map(it => "{it.x.round()} {it.y.round()}")).size
-    == 10
-}
+  marks = all_blots(:reel(:one), stains)
+  expect Set.of(marks.map(it => "{it.x.round()} {it.y.round()}")).size == 10
 
-fn none_is_hidden(marks: [Blot]) -> Bool {
-  Set.of(marks.map(it => "{it.x} {it.y}")).size == marks.size
-}
+  places = stains.map(stain => stain.at)
+  expect places.count(at => at.x < -0.08) >= 2 and places.count(at => at.x > 0.08) >= 2
 
-test "however wild the crossing, every stain has a place of its own" {
-  reel = Reel.all[each(0..4)]
-  for seed in 0..60 {
-    crossing = steered(Crossing(:reel(reel)), wild_steering(seed, 3000))
-    expect none_is_hidden(all_blots(:reel(reel), crossing.soup.stains))
-  }
+  // His chin is at 1.25 m and his brows at 1.63, and a stain is 0.07 in radius.
+  expect not places.any(at => 1.18 < at.y < 1.7)
 }
 
 test "whoever's bowl runs over, more drops stain more of them" {
@@ -107,24 +111,11 @@ test "whoever's bowl runs over, more drops stain more of them" {
   expect none_is_hidden(marks) and squares.size > spilled / 2
 }
 
-test "ten drops that run over the vicar's bowl lie on both sides of him, and clear of his face" {
-  places = after(:one, "U100 W20 R34 L28 W200 R30 L28 W200").soup.stains.map(stain => stain.at)
-  expect places.size == 10
-  expect places.count(at => at.x < -0.08) >= 2 and places.count(at => at.x > 0.08) >= 2
-
-  // His chin is at 1.25 m and his brows at 1.63, and a stain is 0.07 in radius.
-  expect not places.any(at => 1.18 < at.y < 1.7)
-}
-
 test "a pan that's emptied at the stern leaves two puddles, which taper where a brick wouldn't" {
   stains = after(:four, "L42 R42 ".repeat(22) + "W600").soup.stains
   is_to_port = each(true, false)
-  var puddle = List<Blot>()
-  for index, it in all_blots(:reel(:four), stains) {
-    if stains[index].surface == :deck and (stains[index].at.x < 0.0) == is_to_port {
-      puddle.push(it)
-    }
-  }
+  on_deck = blots(:reel(:four), stains).on_deck
+  puddle = on_deck.filter(it => (stains[it.number].at.x < 0.0) == is_to_port)
 
   // An oval just touches the sides of the box around it, at 1, and a box's corners are at 1.41.
   (across, down) = (puddle.map(it => it.x).sorted(), puddle.map(it => it.y).sorted())
