@@ -1,6 +1,6 @@
 import test_tabs { css, wait }
 
-import ./helpers { figures, hold, open_titles, serve_the_vicar, start, start_the_head_waiter }
+import ./helpers { figures, hold, open_titles, play, serve_the_vicar, start, start_the_head_waiter }
 
 with test_tabs
 
@@ -8,6 +8,15 @@ test "a swerve at the vicar feeds him" {
   tab = start()
   serve_the_vicar(tab)
   expect figures(tab) == ["16.7", "1 of 4", "2:56"]
+}
+
+test "the README's example feeds the first guest, with or without a pause on his line" {
+  set_time_limit(2m)
+  tab = open_titles()
+  tab.press("enter")
+  play(tab, "U102 W{each(0, 30, 120)} R30 L30 W90")
+  expect figures(tab)[..2] == ["16.7", "1 of 4"]
+  expect tab.texts(css(".title-card p")) == ["“For what we have just received, at speed…”"]
 }
 
 test "the head waiter serves by himself, until you take the pan" {
