@@ -63,6 +63,8 @@ pub fn Showing.advance(edit self, seconds: F64, steering: Steering) -> List<Happ
 }
 
 fn Showing.step(edit self, steering: Steering) -> List<Happening> {
+  claim follows(@crossing.soup, old @crossing.soup)
+
   // No drop ever splashes without a title card on the screen, and an apology being owed.
   claim if @crossing.soup.stains.size > old @crossing.soup.stains.size {
     @card() is not none and @cards.owes_an_apology()
@@ -75,6 +77,17 @@ fn Showing.step(edit self, steering: Steering) -> List<Happening> {
 
   claim every guest: Role {
     if @cards.fed.has(guest) { (old @cards).fed.has(guest) or result.has(:fed(guest)) }
+  }
+
+  // Once the steering has ended, nothing changes how or where it ended.
+  claim if old @crossing.stage != :under_way {
+    @crossing.stage == old @crossing.stage
+      and @crossing.arrival == old @crossing.arrival
+      and identical(@crossing.cook.at, old @crossing.cook.at)
+  }
+
+  claim if (old @crossing).stage is :docked | :cut_short {
+    @crossing.soup.pan == old @crossing.soup.pan
   }
 
   // The reminder goes up at once, with at least a second and a half to run, and only the end of the
@@ -141,6 +154,7 @@ pub fn Showing.cut_short(edit self) {
   while not @crossing.is_over() {
     invariant @crossing.stage == stopped.stage and @crossing.arrival == stopped.arrival
     invariant identical(@crossing.cook.at, stopped.cook.at)
+    invariant follows(@crossing.soup, stopped.soup)
     invariant if stopped.stage != :at_the_bow { @crossing.soup.pan == stopped.soup.pan }
     invariant if @crossing.soup.stains.size > stopped.soup.stains.size {
       unseen.any(it => it is :splashed(_))
