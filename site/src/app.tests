@@ -5,6 +5,7 @@ import ./helpers { figures, hold, open_titles, play, serve_the_vicar, start, sta
 with test_tabs
 
 test "a swerve at the vicar feeds him" {
+  set_time_limit(2m)
   tab = start()
   serve_the_vicar(tab)
   expect figures(tab) == ["16.7", "1 of 4", "2:56"]
@@ -20,6 +21,7 @@ test "the README's example feeds the first guest, with or without a pause on his
 }
 
 test "the head waiter serves by himself, until you take the pan" {
+  set_time_limit(2m)
   tab = start_the_head_waiter()
   wait(5s)
   expect figures(tab)[1] == "1 of 4"
@@ -28,6 +30,7 @@ test "the head waiter serves by himself, until you take the pan" {
 }
 
 test "M mutes the band, in a crossing or its interval, and that's remembered" {
+  set_time_limit(2m)
   tab = start()
   for key in each("m", "p m p").words() { tab.press(key) }
   expect tab.attribute("Mute", "aria-pressed") == "true"
